@@ -1,0 +1,18 @@
+// One block of a band plan.
+import ./span { Span }
+
+pub type Label = Text where is_label(it)
+
+// A label is the rest of a line in the file, so only these read back as they were written.
+fn is_label(text: Str) -> Bool {
+  not text.is_empty()
+    and text == text.trim()
+    and not text.char_list().any(c => c.is_unsafe_to_print())
+}
+
+pub data Block { label: Label, span: Span }
+
+test "a label is one line, with no space around it" {
+  expect Label.of("Søfart #2") is not none
+  expect Label.of(each("", " a", "a ", "a\nb", "a\x1b[2J")) is none
+}

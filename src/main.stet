@@ -1,0 +1,51 @@
+// bandplan FILE
+//
+// Edits the band plan in FILE, on the whole terminal.
+import cli
+import io
+import screen_io { ScreenIo }
+import system
+import terminal
+import extra/term_ui as ui
+import ./editor { Editor }
+import ./reading
+import ./view
+
+// Edits the band plan in FILE.
+data Options { file: cli.File }
+
+Options is cli.Cli { file as "FILE" }
+
+// How long the program has to finish after a signal such as SIGTERM.
+const time_to_stop = 5s
+
+// Takes over the terminal, runs the view until it ends, and then puts the terminal back.
+fn run_on_screen(edit editor: Editor) -> ui.Ending {
+  (ending, received) = terminal.full_screen(time_to_stop, screen => with ScreenIo = screen.io() {
+    ui.run(edit editor, (edit draft, edit provider) => with ui.View = edit provider {
+      view.show(edit draft)
+    })
+  })
+
+  // If a signal stopped the program, it exits by that signal once main has returned.
+  if received is some(signal) { Signals.exit_with_signal(signal) }
+  ending
+}
+
+fn main() -> u8 {
+  options = cli.read<Options>("bandplan") catch e { return cli.report(e) }
+  text = io.read_text(options.file.path()) catch e { return io.report(1, "bandplan: {e}") }
+  plan = reading.parse(text) catch e {
+    return io.report(1, "bandplan: line {e.number}: {system.unquoted_line(e.problem.message)}")
+  }
+
+  var editor = Editor.new(plan)
+  ending = run_on_screen(edit editor) catch e {
+    return io.report(1, "bandplan: can't use the terminal: {e}")
+  }
+
+  match ending {
+    :quit => 0
+    :interrupted => 130  // as a shell reports Ctrl-C
+  }
+}

@@ -1,0 +1,23 @@
+// The arithmetic of a frequency range on a raster.
+
+pub type Hertz = Int where it >= 0
+pub type Raster = Int where it >= 1
+
+// The frequencies from `low` up to, but not including, `high`. The raster starts at `low`.
+pub type Span { pub readonly low: Hertz, pub readonly high: Hertz, pub readonly raster: Raster }
+  // A span is a whole number of channels, so both of its edges are on the raster.
+  claim @low < @high and (@high - @low) % @raster == 0
+
+pub fn Span.of(low: Hertz, high: Hertz, raster: Raster) -> Span? {
+  if low < high and (high - low) % raster == 0 { Span { low, high, raster } } else { none }
+}
+
+pub fn Span.width(self) -> Hertz { @high - @low }
+
+pub fn Span.channel_count(self) -> Int { @width() / @raster }
+
+test "a span is one or more whole channels, counted from its lower edge" {
+  expect Span.of(105, 135, 10)?.channel_count() == 3
+  expect Span.of(105, 130, 10) is none
+  expect Span.of(105, 105, 10) is none and Span.of(135, 105, 10) is none
+}

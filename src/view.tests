@@ -1,0 +1,41 @@
+// A Session runs the view with no terminal.
+import ./reading
+
+const down = "\x1b[B"
+
+const sample = """
+  block 446000000 446200000 12500 PMR446
+  block 156000000 156100000 25000 Marine
+  """
+
+type Screen { editor: Editor, session: ui.Session, text: Text = "", highlighted: Text = "" }
+
+fn open(plan_text: Str) -> Screen {
+  var screen = Screen {
+    editor: Editor.new(reading.parse(plan_text)),
+    session: ui.Session.new((80, 24)),
+  }
+
+  screen.press("")
+  screen
+}
+
+fn Screen.press(edit self, keys: Str) {
+  @session.send_keys(keys)
+  frame = @session.render((edit provider) => with ui.View = edit provider { show(edit @editor) })
+  @text = frame.text()
+  @highlighted = ui.highlighted_text(frame)
+}
+
+// Returns true if a line of the screen has these words, however they're spaced.
+fn Screen.shows(self, words: Str) -> Bool {
+  @text.lines().any(line => line.words().list().join(" ").contains(words))
+}
+
+test "the blocks are listed from the lowest frequency up" {
+  var screen = open(sample)
+  expect screen.shows("PMR446 446 446.2 16 × 12.5 kHz")
+  expect screen.highlighted.contains("Marine")
+  screen.press(down)
+  expect screen.highlighted.contains("PMR446")
+}
