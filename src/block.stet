@@ -10,7 +10,10 @@ fn is_label(text: Str) -> Bool {
     and not text.char_list().any(c => c.is_unsafe_to_print())
 }
 
-pub data Block { label: Label, span: Span }
+// How far above a block its duplex partner is, in hertz. It's negative if the partner is below.
+pub type Offset = Int where it != 0 and it >= -Int.max_value()
+
+pub data Block { label: Label, span: Span, duplex: Offset? = none }
 
 test "a label is one line, with no space around it" {
   expect Label.of("Søfart #2") is not none

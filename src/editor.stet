@@ -2,14 +2,21 @@
 import ./block { Block }
 import ./plan { BlockId, Plan }
 
+// What came of the engineer's last command.
+pub type Notice = nothing | done(Text) | refused(Text)
+
 // The editor is copied at every key, so whatever grows with the plan is Frozen.
 pub type Editor {
   pub readonly plan: Frozen<Plan>,
   pub readonly order: Frozen<List<BlockId>>,
   pub readonly row: Size = 0,
+  pub readonly notice: Notice = :nothing,
 }
 
+// There's always a selected block, since no edit can empty a plan.
 pub fn Editor.new(take plan: Plan) -> Editor {
+  require plan.blocks.size() > 0
+
   Editor { order: Frozen.of(plan.in_order()), plan: Frozen.of(plan) }
 }
 
@@ -17,4 +24,25 @@ pub fn Editor.row_count(self) -> Size { @order.value.size }
 
 pub fn Editor.block_at(self, row: Size) -> read Block { @plan.block(@order.value[row]) }
 
-pub fn Editor.select_row(edit self, row: Size) { @row = row }
+pub fn Editor.selected(self) -> read Block { @block_at(@row) }
+
+fn Editor.selected_id(self) -> BlockId { @order.value[@row] }
+
+pub fn Editor.partner(self) -> read Block? { @plan.block(try @plan.partner_of(@selected_id())) }
+
+pub fn Editor.select_row(edit self, row: Size) {
+  if row == @row { return }
+  @row = row
+  @notice = :nothing
+}
+
+fn Editor.select(edit self, id: BlockId) {
+  @select_row(@order.value.find(id) else panic("every block of the plan has a row"))
+}
+
+pub fn Editor.go_to_partner(edit self) {
+  match @plan.partner_of(@selected_id()) {
+    some(partner) => @select(partner)
+    none => @notice = :refused("{@selected().label} has no duplex partner.")
+  }
+}

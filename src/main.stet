@@ -39,6 +39,10 @@ fn main() -> u8 {
     return io.report(1, "bandplan: line {e.number}: {system.unquoted_line(e.problem.message)}")
   }
 
+  if plan.blocks.size() == 0 {
+    return io.report(1, "bandplan: the file has no blocks to edit")
+  }
+
   var editor = Editor.new(plan)
   ending = run_on_screen(edit editor) catch e {
     return io.report(1, "bandplan: can't use the terminal: {e}")

@@ -3,7 +3,7 @@ import sockets { FakeSignals }
 import system { FakeDisk, FakeEnv, FakeLog, FakeStdin, FakeStdout }
 import unix { FakeTerminal }
 
-const sample = "block 446000000 446200000 12500 PMR446\n"
+const sample = "block 446000000 446200000 12500 - PMR446\n"
 
 fn disk_with_sample() -> FakeDisk {
   var disk = FakeDisk.new()
@@ -47,7 +47,7 @@ test "it says so if there's no terminal" {
 
 test "a mistake in the file is reported with its line" {
   run_as_written()
-  Fs.files["plan.txt"] = copy "# Plan\nblock 100 130 0 A\n".bytes
+  Fs.files["plan.txt"] = copy "# Plan\nblock 100 130 0 - A\n".bytes
   expect main() == 1
   expect Log.lines == ["bandplan: line 2: expected a raster, as a whole number of hertz above 0"]
 }
@@ -56,4 +56,10 @@ test "a missing file is reported" {
   run_as_written()
   Fs.files.clear()
   expect main() == 1 and Log.lines.any(line => line.contains("no such file"))
+}
+
+test "a file with no blocks is reported" {
+  run_as_written()
+  Fs.files["plan.txt"] = copy "# To do\n".bytes
+  expect main() == 1 and Log.lines == ["bandplan: the file has no blocks to edit"]
 }

@@ -1,5 +1,5 @@
 // Reads a plan from its text, which README.md describes.
-import ./block { Block, Label }
+import ./block { Block, Label, Offset }
 import ./plan { Plan }
 import ./span { Hertz, Raster, Span }
 
@@ -8,6 +8,8 @@ pub table Problem | message: Str {
   bad_frequency   | "expected a frequency, as a whole number of hertz"
   bad_raster      | "expected a raster, as a whole number of hertz above 0"
   bad_span        | "the upper edge has to be a whole number of channels above the lower edge"
+  bad_offset      | "expected a duplex offset in hertz, such as +600000 or -600000, or - for none"
+  no_partner      | "no block of the same width lies the duplex offset away, with the opposite offset"
   bad_label       | "expected a label, with no control characters"
 }
 
@@ -33,27 +35,71 @@ fn Fields.raster(edit self) -> Raster {
   Raster.of(@word().parse_digits(10) else fail Problem.bad_raster) else fail Problem.bad_raster
 }
 
+// The sign is required, so that a label that begins with a number can't pass for an offset.
+fn Fields.duplex(edit self) -> Offset? {
+  word = @word()
+  if word == "-" { return none }
+  if not (word.starts_with("+") or word.starts_with("-")) { fail Problem.bad_offset }
+  offset = Offset.of(word.to_int() else fail Problem.bad_offset) else fail Problem.bad_offset
+  offset
+}
+
 fn Fields.label(self) -> Label { Label.of(@rest) else fail Problem.bad_label }
 
 fn Fields.block(edit self) -> Block {
   low = @frequency()
   high = @frequency()
   span = Span.of(low, high, @raster()) else fail Problem.bad_span
-  Block { span, label: @label() }
+  Block { span, duplex: @duplex(), label: @label() }
 }
 
-fn add_line(edit plan: Plan, line: Str) {
+// A block, and the number of the line that it's on.
+type Entry { line: Size, block: Block }
+
+fn add_line(edit entries: List<Entry>, number: Size, line: Str) {
   if line.is_empty() or line.starts_with("#") { return }
   var fields = Fields { rest: line }
   if fields.word() != "block" { fail Problem.unknown_line }
-  plan.add(fields.block())
+  entries.push(Entry { line: number, block: fields.block() })
 }
 
-pub fn parse(text: Str) -> Plan {
+// Pairs each block that has a duplex offset with the block that points back at it. If several do,
+// they're paired in the order of the file.
+fn pair_up(take entries: List<Entry>) -> Plan {
   var plan = Plan.new()
-  for index, line in text.trim_prefix("\u{feff}").lines() {
-    add_line(edit plan, line.trim()) catch problem { fail BadLine { number: index + 1, problem } }
+
+  // The blocks whose partners haven't come yet, by lower edge, width and offset.
+  var waiting = Map<(Int, Int, Int), Deque<Entry>>()
+  for entry in take entries {
+    some(offset) = entry.block.duplex else {
+      plan.add_unpaired(entry.block)
+      continue
+    }
+
+    (low, width) = (entry.block.span.low, entry.block.span.width())
+    partner_low = low.checked_add(offset)
+      else fail BadLine { number: entry.line, problem: :no_partner }
+    if edit waiting.get((partner_low, width, -offset)) is some(queue)
+        and queue.pop_front() is some(earlier) {
+      plan.add_pair(earlier.block, entry.block)
+    } else {
+      waiting.get_or_insert((low, width, offset), Deque()).push_back(entry)
+    }
+  }
+
+  if waiting.filter_map((_, queue) => queue.first()?.line).min() is some(number) {
+    fail BadLine { number, problem: :no_partner }
   }
 
   plan
+}
+
+pub fn parse(text: Str) -> Plan {
+  var entries = List<Entry>()
+  for index, line in text.trim_prefix("\u{feff}").lines() {
+    number = index + 1
+    add_line(edit entries, number, line.trim()) catch problem { fail BadLine { number, problem } }
+  }
+
+  pair_up(entries)
 }

@@ -1,5 +1,6 @@
 // What the screen shows, and what each key does.
 import extra/term_ui as ui
+import extra/tui { Style }
 import ./editor { Editor }
 import ./units
 
@@ -8,11 +9,16 @@ table Column | title: Str | align: ui.Align {
   low        | "From MHz" | :right
   high       | "To MHz"   | :right
   channels   | "Channels" | :right
+  duplex     | "Duplex"   | :right
 }
 
 // This runs again after every key, so the editor is changed only inside a handler.
 pub fn show(edit editor: Editor) {
   block_table(edit editor)
+  ui.separator()
+  selection_details(editor)
+  notice_line(editor)
+  if ui.is_pressed(:char('p'), help: "partner") { editor.go_to_partner() }
   if ui.is_pressed(:char('q'), help: "quit") { ui.quit() }
   ui.key_help()
 }
@@ -39,5 +45,21 @@ fn cell_text(editor: Editor, row: Size, column: Column) -> Text {
     :low => units.megahertz(block.span.low)
     :high => units.megahertz(block.span.high)
     :channels => "{block.span.channel_count()} × {units.with_unit(block.span.raster)}"
+    :duplex => if block.duplex is some(offset) { units.with_sign(offset) } else { "" }
+  }
+}
+
+fn selection_details(editor: Editor) {
+  ui.label(match editor.partner() {
+    some(partner) => "Partner  {units.range(partner.span)}  {partner.label}"
+    none => "Partner  none"
+  })
+}
+
+fn notice_line(editor: Editor) {
+  match editor.notice {
+    :nothing => ui.label("")
+    :done(message) => ui.text(message, style: Style { color: :green })
+    :refused(message) => ui.text(message, style: Style { color: :red, bold: true })
   }
 }

@@ -4,8 +4,9 @@ import ./reading
 const down = "\x1b[B"
 
 const sample = """
-  block 446000000 446200000 12500 PMR446
-  block 156000000 156100000 25000 Marine
+  block 446000000 446200000 12500 - PMR446
+  block 156000000 156100000 25000 +4600000 Ship
+  block 160600000 160700000 25000 -4600000 Coast
   """
 
 type Screen { editor: Editor, session: ui.Session, text: Text = "", highlighted: Text = "" }
@@ -35,7 +36,18 @@ fn Screen.shows(self, words: Str) -> Bool {
 test "the blocks are listed from the lowest frequency up" {
   var screen = open(sample)
   expect screen.shows("PMR446 446 446.2 16 × 12.5 kHz")
-  expect screen.highlighted.contains("Marine")
+  expect screen.highlighted.contains("Ship")
   screen.press(down)
-  expect screen.highlighted.contains("PMR446")
+  expect screen.highlighted.contains("Coast")
+}
+
+test "p goes to the partner and back" {
+  var screen = open(sample)
+  expect screen.shows("4 × 25 kHz +4.6 MHz") and screen.shows("Partner 160.6–160.7 MHz Coast")
+  screen.press("p")
+  expect screen.highlighted.contains("Coast")
+  screen.press("p")
+  expect screen.highlighted.contains("Ship")
+  screen.press("{down}{down}p")
+  expect screen.shows("PMR446 has no duplex partner.")
 }

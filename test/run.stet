@@ -26,7 +26,7 @@ fn main() {
     input_permit: exec.any_input(),
   }
 
-  io.save("plan.txt", "block 446000000 446200000 12500 PMR446\n")
+  io.save("plan.txt", "block 446000000 446200000 12500 - PMR446\n")
   :started(child) = exec.start("{program} plan.txt", options) else panic("it didn't start")
   terminal = Exec.stream(child, :input) else panic("it has no terminal")
   var screen = tui.Pane.new(80, 24, 0)
