@@ -13,7 +13,15 @@ fn is_label(text: Str) -> Bool {
 // How far above a block its duplex partner is, in hertz. It's negative if the partner is below.
 pub type Offset = Int where it != 0 and it >= -Int.max_value()
 
-pub data Block { label: Label, span: Span, duplex: Offset? = none }
+pub data LabeledChannel { label: Label }
+
+pub data Block {
+  label: Label,
+  span: Span,
+  duplex: Offset? = none,
+  // The channels that have labels, by their indexes in this block.
+  labeled: Map<Int, LabeledChannel> = Map(),
+}
 
 test "a label is one line, with no space around it" {
   expect Label.of("Søfart #2") is not none

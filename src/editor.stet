@@ -1,6 +1,7 @@
 // The plan that's being edited, and where the engineer is in it. This knows nothing of the screen.
 import ./block { Block }
 import ./plan { BlockId, Plan }
+import ./span { Hertz, Span }
 
 // What came of the engineer's last command.
 pub type Notice = nothing | done(Text) | refused(Text)
@@ -10,6 +11,8 @@ pub type Editor {
   pub readonly plan: Frozen<Plan>,
   pub readonly order: Frozen<List<BlockId>>,
   pub readonly row: Size = 0,
+  // The index of the selected channel in the selected block.
+  pub readonly channel: Int = 0,
   pub readonly notice: Notice = :nothing,
 }
 
@@ -33,16 +36,31 @@ pub fn Editor.partner(self) -> read Block? { @plan.block(try @plan.partner_of(@s
 pub fn Editor.select_row(edit self, row: Size) {
   if row == @row { return }
   @row = row
+  @channel = 0
   @notice = :nothing
 }
 
-fn Editor.select(edit self, id: BlockId) {
-  @select_row(@order.value.find(id) else panic("every block of the plan has a row"))
+pub fn Editor.selected_channel(self) -> Span { @selected().span.channel(@channel) }
+
+// How far the selected channel is above its block's lower edge.
+fn Editor.channel_offset(self) -> Hertz { @selected_channel().low - @selected().span.low }
+
+// Selects a block, and its channel that's `offset` above its lower edge.
+fn Editor.select(edit self, id: BlockId, offset: Hertz) {
+  @row = @order.value.find(id) else panic("every block of the plan has a row")
+  @channel = offset / @selected().span.raster
+  @notice = :nothing
+}
+
+// Moves by some channels, and stops at the block's edges.
+pub fn Editor.step_channel(edit self, steps: Int) {
+  @channel += steps.clamp(-@channel, @selected().span.channel_count() - 1 - @channel)
+  @notice = :nothing
 }
 
 pub fn Editor.go_to_partner(edit self) {
   match @plan.partner_of(@selected_id()) {
-    some(partner) => @select(partner)
+    some(partner) => @select(partner, @channel_offset())
     none => @notice = :refused("{@selected().label} has no duplex partner.")
   }
 }

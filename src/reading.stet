@@ -1,15 +1,18 @@
 // Reads a plan from its text, which README.md describes.
-import ./block { Block, Label, Offset }
+import ./block { Block, Label, LabeledChannel, Offset }
 import ./plan { Plan }
 import ./span { Hertz, Raster, Span }
 
 pub table Problem | message: Str {
-  unknown_line    | "expected a line that begins with block or #"
+  unknown_line    | "expected a line that begins with block, channel or #"
   bad_frequency   | "expected a frequency, as a whole number of hertz"
   bad_raster      | "expected a raster, as a whole number of hertz above 0"
   bad_span        | "the upper edge has to be a whole number of channels above the lower edge"
   bad_offset      | "expected a duplex offset in hertz, such as +600000 or -600000, or - for none"
   no_partner      | "no block of the same width lies the duplex offset away, with the opposite offset"
+  no_block        | "a channel has to come after its block"
+  bad_channel     | "expected the number of one of the block's channels, which start at 1"
+  labeled_twice   | "that channel already has a label"
   bad_label       | "expected a label, with no control characters"
 }
 
@@ -59,8 +62,21 @@ type Entry { line: Size, block: Block }
 fn add_line(edit entries: List<Entry>, number: Size, line: Str) {
   if line.is_empty() or line.starts_with("#") { return }
   var fields = Fields { rest: line }
-  if fields.word() != "block" { fail Problem.unknown_line }
-  entries.push(Entry { line: number, block: fields.block() })
+  match fields.word() {
+    "block" => entries.push(Entry { line: number, block: fields.block() })
+    "channel" => {
+      edit entry = entries.last() else fail Problem.no_block
+      add_channel(edit entry.block, edit fields)
+    }
+    else => fail Problem.unknown_line
+  }
+}
+
+fn add_channel(edit block: Block, edit fields: Fields) {
+  number = fields.word().parse_digits(10) else fail Problem.bad_channel
+  if not 1 <= number <= block.span.channel_count() { fail Problem.bad_channel }
+  if block.labeled.has(number - 1) { fail Problem.labeled_twice }
+  block.labeled[number - 1] = LabeledChannel { label: fields.label() }
 }
 
 // Pairs each block that has a duplex offset with the block that points back at it. If several do,

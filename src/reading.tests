@@ -20,6 +20,18 @@ test "a mistake is reported with its line" {
     == (1, :bad_offset)
 }
 
+test "a channel line labels a channel of the block above it" {
+  plan = parse("block 0 5 1 - A\nblock 100 130 10 - B\n  channel 3 Distress call")
+  expect plan.blocks.values[0].labeled.is_empty()
+  expect plan.blocks.values[1].labeled.get(2)?.label == "Distress call"
+}
+
+test "a labeled channel has to be in its block, once" {
+  expect problem_in("channel 1 X") == (1, :no_block)
+  expect problem_in("block 100 130 10 - A\nchannel {each("0", "4", "x")} X") == (2, :bad_channel)
+  expect problem_in("block 100 130 10 - A\nchannel 1 X\nchannel 1 Y") == (3, :labeled_twice)
+}
+
 fn partner_labels(plan: Plan) -> List<Text> {
   plan.in_order().map(id => if plan.partner_of(id) is some(partner) {
     copy plan.block(partner).label

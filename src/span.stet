@@ -16,8 +16,21 @@ pub fn Span.width(self) -> Hertz { @high - @low }
 
 pub fn Span.channel_count(self) -> Int { @width() / @raster }
 
+// Returns the span of one channel. Channels are counted from 0 here, and from 1 for people.
+pub fn Span.channel(self, index: Int) -> Span {
+  require 0 <= index < @channel_count()
+
+  low = @low + index * @raster
+  Span { low, high: low + @raster, raster: @raster }
+}
+
 test "a span is one or more whole channels, counted from its lower edge" {
   expect Span.of(105, 135, 10)?.channel_count() == 3
   expect Span.of(105, 130, 10) is none
   expect Span.of(105, 105, 10) is none and Span.of(135, 105, 10) is none
+}
+
+test "the channels fill the span" {
+  span = Span { low: 105, high: 135, raster: 10 }
+  expect span.channel(0) == Span.of(105, 115, 10) and span.channel(2) == Span.of(125, 135, 10)
 }

@@ -18,9 +18,17 @@ pub fn show(edit editor: Editor) {
   ui.separator()
   selection_details(editor)
   notice_line(editor)
+  channel_keys(edit editor)
   if ui.is_pressed(:char('p'), help: "partner") { editor.go_to_partner() }
   if ui.is_pressed(:char('q'), help: "quit") { ui.quit() }
   ui.key_help()
+}
+
+fn channel_keys(edit editor: Editor) {
+  if ui.is_pressed(:left) { editor.step_channel(-1) }
+  if ui.is_pressed(:right) { editor.step_channel(1) }
+  if ui.is_pressed(:left, mods: :shift) { editor.step_channel(-10) }
+  if ui.is_pressed(:right, mods: :shift) { editor.step_channel(10) }
 }
 
 fn block_table(edit editor: Editor) {
@@ -50,6 +58,10 @@ fn cell_text(editor: Editor, row: Size, column: Column) -> Text {
 }
 
 fn selection_details(editor: Editor) {
+  block = editor.selected()
+  position = "{editor.channel + 1} of {block.span.channel_count()}"
+  label = if block.labeled.get(editor.channel) is some(channel) { channel.label[..] } else { "" }
+  ui.label("Channel  {units.range(editor.selected_channel())}  {position}  {label}")
   ui.label(match editor.partner() {
     some(partner) => "Partner  {units.range(partner.span)}  {partner.label}"
     none => "Partner  none"

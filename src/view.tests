@@ -2,10 +2,14 @@
 import ./reading
 
 const down = "\x1b[B"
+const right = "\x1b[C"
+const left = "\x1b[D"
+const shift_right = "\x1b[1;2C"
 
 const sample = """
   block 446000000 446200000 12500 - PMR446
   block 156000000 156100000 25000 +4600000 Ship
+  channel 3 Port operations
   block 160600000 160700000 25000 -4600000 Coast
   """
 
@@ -50,4 +54,18 @@ test "p goes to the partner and back" {
   expect screen.highlighted.contains("Ship")
   screen.press("{down}{down}p")
   expect screen.shows("PMR446 has no duplex partner.")
+}
+
+test "left and right go through the channels, and stop at the edges" {
+  var screen = open(sample)
+  screen.press(left)
+  expect screen.shows("Channel 156–156.025 MHz 1 of 4")
+  screen.press("{right}{right}")
+  expect screen.shows("Channel 156.05–156.075 MHz 3 of 4 Port operations")
+  screen.press("p")
+  expect screen.shows("Channel 160.65–160.675 MHz 3 of 4")
+  screen.press("{down}{shift_right}")
+  expect screen.shows("11 of 16")
+  screen.press(shift_right)
+  expect screen.shows("16 of 16")
 }
