@@ -23,6 +23,62 @@ pub data Block {
   labeled: Map<Int, LabeledChannel> = Map(),
 }
 
+// Why an edit can't be made.
+pub table Refusal        | reason: Str {
+  not_a_boundary         | "that isn't a boundary between two of its channels"
+  not_a_partner_boundary | "that isn't a boundary between two of its partner's channels"
+}
+
+// Returns the two halves. Each channel's label stays on its frequency.
+pub fn Block.split(self, offset: Int, upper_label: Label) -> (Block, Block)? {
+  (lower, upper) = try @span.split(offset)
+  count = lower.channel_count()
+  (
+    Block { ..self, span: lower, labeled: renumbered(@labeled, 0, count, 0) },
+    Block {
+      label: upper_label,
+      span: upper,
+      duplex: @duplex,
+      labeled: renumbered(@labeled, count, @span.channel_count(), -count),
+    },
+  )
+}
+
+// Returns the channels whose indexes are in `first..end`, with `shift` added to those indexes.
+fn renumbered(
+  labeled: Map<Int, LabeledChannel>,
+  first: Int,
+  end: Int,
+  shift: Int,
+) -> Map<Int, LabeledChannel> {
+  var kept = Map<Int, LabeledChannel>()
+  for index, channel in labeled {
+    if first <= index < end { kept[index + shift] = channel }
+  }
+
+  kept
+}
+
+// Returns a label like this one that none of the blocks has: "Ship (2)", "Ship (3)" and so on.
+pub fn numbered_label(label: Label, blocks: [Block]) -> Label {
+  stem = without_number(label)
+  taken = Set.of(blocks.filter_map(block => if block.label.starts_with(stem) {
+    block.label[..]
+  } else {
+    none
+  }))
+
+  var number = 2
+  while taken.has("{stem} ({number})") { number += 1 }
+  "{stem} ({number})"
+}
+
+fn without_number(label: Str) -> Str {
+  (stem, some(last_word)) = label.cut_last(' ') else return label
+  is_number = last_word.strip_prefix("(")?.strip_suffix(")")?.parse_digits(10) is not none
+  if is_number { stem } else { label }
+}
+
 test "a label is one line, with no space around it" {
   expect Label.of("Søfart #2") is not none
   expect Label.of(each("", " a", "a ", "a\nb", "a\x1b[2J")) is none

@@ -2,6 +2,7 @@
 import ./block { Block }
 import ./plan { BlockId, Plan }
 import ./span { Hertz, Span }
+import ./units
 
 // What came of the engineer's last command.
 pub type Notice = nothing | done(Text) | refused(Text)
@@ -63,4 +64,33 @@ pub fn Editor.go_to_partner(edit self) {
     some(partner) => @select(partner, @channel_offset())
     none => @notice = :refused("{@selected().label} has no duplex partner.")
   }
+}
+
+// Makes an edited plan the current one, and selects a place in it.
+fn Editor.commit(edit self, take plan: Plan, id: BlockId, offset: Hertz, message: Str) {
+  @order = Frozen.of(plan.in_order())
+  @plan = Frozen.of(plan)
+  @select(id, offset)
+  @notice = :done(message)
+}
+
+// Splits the selected block at the lower edge of the selected channel.
+pub fn Editor.split(edit self) {
+  if @channel == 0 {
+    @notice = :refused("Choose the channel that's to begin the upper half, with → or /.")
+    return
+  }
+
+  var plan = copy @plan.value
+  upper = plan.split(@selected_id(), @channel_offset()) catch refusal {
+    @notice = :refused("Can't split {@selected().label}: {refusal.reason}.")
+    return
+  }
+
+  @commit(plan, upper, 0, "Split {@subject()} at {units.megahertz(@selected_channel().low)} MHz.")
+}
+
+// Names the blocks that an edit of the selected one changes.
+fn Editor.subject(self) -> Text {
+  if @partner() is none { @selected().label } else { "{@selected().label} and its partner" }
 }

@@ -1,6 +1,7 @@
 // A band plan: its blocks, and the edits that can be made to them.
 import idmap { Id, IdMap, Pairs }
-import ./block { Block }
+import ./block { Block, Refusal, numbered_label }
+import ./span { Span }
 
 pub type BlockId = Id<Block>
 
@@ -38,12 +39,23 @@ pub fn Plan.block(self, id: BlockId) -> read Block {
   @blocks.at(id)
 }
 
+pub fn Plan.span(self, id: BlockId) -> Span {
+  require @blocks.has(id)
+
+  @blocks.at(id).span
+}
+
 pub fn Plan.partner_of(self, id: BlockId) -> BlockId? { @partners.right_of(id) }
+
+// Returns the blocks' ids from the lowest frequency to the highest.
+pub fn Plan.in_order(self) -> List<BlockId> {
+  @blocks.ids().sorted_by(id => (@span(id).low, @span(id).high))
+}
 
 pub fn Plan.add_unpaired(edit self, take block: Block) {
   require block.duplex is none
 
-  _ = @blocks.add(block)
+  _ = @insert(block, none)
 }
 
 pub fn Plan.add_pair(edit self, take block: Block, take partner: Block) {
@@ -51,17 +63,129 @@ pub fn Plan.add_pair(edit self, take block: Block, take partner: Block) {
   require partner.duplex == block.span.low - partner.span.low
   require block.span.width() == partner.span.width()
 
-  block_id = @blocks.add(block)
-  partner_id = @blocks.add(partner)
-  link(edit @partners, block_id, partner_id)
+  _ = @insert(block, partner)
 }
 
-fn link(edit partners: Pairs<Block, Block>, a: BlockId, b: BlockId) {
-  partners.put(a, b)
-  partners.put(b, a)
+// Splits a block `offset` above its lower edge, and its partner likewise. The lower halves keep the
+// ids and the labels. Returns the id of the block's upper half.
+pub fn Plan.split(edit self, id: BlockId, offset: Int) -> BlockId {
+  require @blocks.has(id)
+  spec before = old self
+  spec partner = before.partner_of(id)
+  claim succeeds
+    == (is_boundary(before.span(id), offset)
+      and (if partner is some(other) { is_boundary(before.span(other), offset) }))
+  claim if fails { identical(self, before) }
+  claim if succeeds { @has_split(before, id, result, offset) }
+  claim if succeeds and partner is some(other) {
+    @partner_of(id) == other
+      and @partner_of(result) is some(upper)
+      and @has_split(before, other, upper, offset)
+  }
+
+  claim if succeeds {
+    @blocks.size() == before.blocks.size() + before.group_size(id)
+  }
+
+  claim every other: BlockId { other == id or other == partner or @keeps(before, other) }
+
+  (lower, upper) = @halves(id, offset) else fail Refusal.not_a_boundary
+  some(partner_id) = @partner_of(id) else {
+    @overwrite(id, lower, none)
+    return @insert(upper, none)
+  }
+
+  (partner_lower, partner_upper) =
+    @halves(partner_id, offset) else fail Refusal.not_a_partner_boundary
+  @overwrite(id, lower, partner_lower)
+  @insert(upper, partner_upper)
 }
 
-// Returns the blocks' ids from the lowest frequency to the highest.
-pub fn Plan.in_order(self) -> List<BlockId> {
-  @blocks.ids().sorted_by(id => (@block(id).span.low, @block(id).span.high))
+fn Plan.halves(self, id: BlockId, offset: Int) -> (Block, Block)? {
+  require @blocks.has(id)
+
+  @block(id).split(offset, numbered_label(@block(id).label, @blocks.values))
+}
+
+spec fn is_boundary(span: Span, offset: Int) -> Bool {
+  0 < offset < span.high - span.low and offset % span.raster == 0
+}
+
+// True if the block that had the id `lower` has become these two, which meet on its raster.
+spec fn Plan.has_split(self, before: Plan, lower: BlockId, upper: BlockId, offset: Int) -> Bool {
+  if not (before.blocks.has(lower) and @blocks.has(lower) and @blocks.has(upper)) { return false }
+
+  (whole, a, b) = (before.blocks.at(lower), @blocks.at(lower), @blocks.at(upper))
+  not before.blocks.has(upper)
+    and a.span.low == whole.span.low
+    and a.span.high == whole.span.low + offset
+    and b.span.low == a.span.high
+    and b.span.high == whole.span.high
+    and a.span.raster == whole.span.raster
+    and b.span.raster == whole.span.raster
+    and a.duplex == whole.duplex
+    and b.duplex == whole.duplex
+}
+
+// Every edit is made of the steps below, and each of those takes a block and its partner together.
+
+fn Plan.insert(edit self, take block: Block, take partner: Block?) -> BlockId {
+  proved require belong_together(block, partner)
+  spec before = old self
+  claim not before.blocks.has(result) and @holds(result, old block, old partner)
+  claim if @partner_of(result) is some(other) { not before.blocks.has(other) }
+  claim @blocks.size() == before.blocks.size() + @group_size(result)
+  claim every other: BlockId { @keeps(before, other) }
+
+  id = @blocks.add(block)
+  if take partner is some(other) {
+    partner_id = @blocks.add(other)
+    @partners.put(id, partner_id)
+    @partners.put(partner_id, id)
+  }
+
+  id
+}
+
+fn Plan.overwrite(edit self, id: BlockId, take block: Block, take partner: Block?) {
+  proved require @blocks.has(id) and (partner is none) == (@partner_of(id) is none)
+  proved require belong_together(block, partner)
+  spec before = old self
+  claim @holds(id, old block, old partner) and identical(@partners, before.partners)
+  claim @blocks.size() == before.blocks.size()
+  claim every other: BlockId { @blocks.has(other) == before.blocks.has(other) }
+  claim every other: BlockId {
+    other == id or other == @partner_of(id) or @keeps(before, other)
+  }
+
+  @blocks.at(id) = block
+  if @partners.right_of(id) is some(partner_id) and take partner is some(other) {
+    @blocks.at(partner_id) = other
+  }
+}
+
+spec fn belong_together(block: Block, partner: Block?) -> Bool {
+  if partner is some(other) { is_duplex_pair(block, other) } else { block.duplex is none }
+}
+
+// True if this id has this block, with this partner.
+spec fn Plan.holds(self, id: BlockId, block: Block, partner: Block?) -> Bool {
+  @blocks.has(id) and identical(@blocks.at(id), block) and match @partner_of(id) {
+    none => partner is none
+    some(other) =>
+      @blocks.has(other) and partner is some(expected) and identical(@blocks.at(other), expected)
+  }
+}
+
+// True if a block that was in `before` is still just as it was, with the same partner.
+spec fn Plan.keeps(self, before: Plan, id: BlockId) -> Bool {
+  if before.blocks.has(id) {
+    @blocks.has(id)
+      and identical(@blocks.at(id), before.blocks.at(id))
+      and @partner_of(id) == before.partner_of(id)
+  }
+}
+
+spec fn Plan.group_size(self, id: BlockId) -> Int {
+  if @partner_of(id) is none { 1 } else { 2 }
 }

@@ -24,6 +24,13 @@ pub fn Span.channel(self, index: Int) -> Span {
   Span { low, high: low + @raster, raster: @raster }
 }
 
+// Cuts the span `offset` above its lower edge, if there's a boundary between two channels there.
+pub fn Span.split(self, offset: Int) -> (Span, Span)? {
+  if not (0 < offset < @width() and offset % @raster == 0) { return none }
+  cut = @low + offset
+  (Span { ..self, high: cut }, Span { ..self, low: cut })
+}
+
 test "a span is one or more whole channels, counted from its lower edge" {
   expect Span.of(105, 135, 10)?.channel_count() == 3
   expect Span.of(105, 130, 10) is none

@@ -69,3 +69,13 @@ test "left and right go through the channels, and stop at the edges" {
   screen.press(shift_right)
   expect screen.shows("16 of 16")
 }
+
+test "s splits a pair below the selected channel" {
+  var screen = open(sample)
+  screen.press("s")
+  expect screen.shows("Choose the channel") and screen.editor.row_count() == 3
+  screen.press("{right}s")
+  expect screen.shows("Split Ship and its partner at 156.025 MHz.")
+  expect screen.shows("Ship 156 156.025 1 ×") and screen.shows("Coast (2) 160.625 160.7 3 ×")
+  expect screen.highlighted.contains("Ship (2)")
+}

@@ -1,0 +1,59 @@
+import ./reading
+
+const pair = """
+  block 105 145 10 +500 Up
+  channel 1 First
+  channel 4 Last
+  block 605 645 10 -500 Down
+  """
+
+fn Plan.id_of(self, label: Str) -> BlockId {
+  @blocks.ids().first_where(id => @block(id).label == label)
+    else panic("no block is called {label}")
+}
+
+// Lists the blocks, each with its partner and the lower edges of its labeled channels.
+fn Plan.summary(self) -> List<Text> {
+  @in_order().map(id => {
+    block = @block(id)
+    var line = "{block.label} {block.span.low}-{block.span.high}"
+    if @partner_of(id) is some(partner) { line.add(" with {@block(partner).label}") }
+    for index, channel in block.labeled {
+      line.add(", {channel.label}@{block.span.channel(index).low}")
+    }
+
+    line
+  })
+}
+
+test "a split from either side cuts both blocks, and leaves each label on its frequency" {
+  var plan = reading.parse(pair)
+  _ = plan.split(plan.id_of(each("Up", "Down")), 30)
+  expect plan.summary() == [
+    "Up 105-135 with Down, First@105",
+    "Up (2) 135-145 with Down (2), Last@135",
+    "Down 605-635 with Up",
+    "Down (2) 635-645 with Up (2)",
+  ]
+}
+
+test "a split has to be between two channels" {
+  var plan = reading.parse(pair)
+  expect plan.split(plan.id_of("Up"), each(-10, 0, 15, 40, 50)) fails :not_a_boundary
+}
+
+test "a split has to be on the partner's raster too" {
+  var plan = reading.parse("block 0 40 10 +500 Up\nblock 500 540 20 -500 Down")
+  expect plan.split(plan.id_of("Up"), 10) fails :not_a_partner_boundary
+  _ = plan.split(plan.id_of("Up"), 20)
+  expect plan.blocks.size() == 4
+}
+
+test "each new half gets the first number that's free" {
+  var plan = reading.parse("block 0 40 10 - Band (x)")
+  upper = plan.split(plan.id_of("Band (x)"), 20)
+  _ = plan.split(upper, 10)
+  _ = plan.split(plan.id_of("Band (x)"), 10)
+  expect plan.summary()
+    == ["Band (x) 0-10", "Band (x) (4) 10-20", "Band (x) (2) 20-30", "Band (x) (3) 30-40"]
+}
