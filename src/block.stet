@@ -24,9 +24,14 @@ pub data Block {
 }
 
 // Why an edit can't be made.
-pub table Refusal        | reason: Str {
-  not_a_boundary         | "that isn't a boundary between two of its channels"
-  not_a_partner_boundary | "that isn't a boundary between two of its partner's channels"
+pub table Refusal           | reason: Str {
+  not_a_boundary            | "that isn't a boundary between two of its channels"
+  not_a_partner_boundary    | "that isn't a boundary between two of its partner's channels"
+  not_touching              | "they don't touch"
+  different_rasters         | "their rasters differ"
+  only_one_paired           | "only one of them has a duplex partner"
+  different_offsets         | "their duplex offsets differ"
+  different_partner_rasters | "their partners' rasters differ"
 }
 
 // Returns the two halves. Each channel's label stays on its frequency.
@@ -42,6 +47,18 @@ pub fn Block.split(self, offset: Int, upper_label: Label) -> (Block, Block)? {
       labeled: renumbered(@labeled, count, @span.channel_count(), -count),
     },
   )
+}
+
+// Returns one block in place of this one and the one above it. It has this one's label.
+pub fn Block.merge(self, upper: Block) -> Block {
+  if @span.high != upper.span.low { fail Refusal.not_touching }
+  if @span.raster != upper.span.raster { fail Refusal.different_rasters }
+  if (@duplex is none) != (upper.duplex is none) { fail Refusal.only_one_paired }
+  if @duplex != upper.duplex { fail Refusal.different_offsets }
+
+  var labeled = copy @labeled
+  for index, channel in upper.labeled { labeled[@span.channel_count() + index] = channel }
+  Block { ..self, span: @span.join(upper.span), labeled }
 }
 
 // Returns the channels whose indexes are in `first..end`, with `shift` added to those indexes.

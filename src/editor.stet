@@ -90,6 +90,29 @@ pub fn Editor.split(edit self) {
   @commit(plan, upper, 0, "Split {@subject()} at {units.megahertz(@selected_channel().low)} MHz.")
 }
 
+// Merges the selected block with the one above it. Where blocks overlap, several may begin at its
+// upper edge, and the first that suits it is taken.
+pub fn Editor.merge(edit self) {
+  (id, block) = (@selected_id(), @selected())
+  later = @order.value[@row + 1..]
+  touching = later.filter(other => @plan.span(other).low == block.span.high)
+  candidates = if touching.is_empty() { later.first_items(1) } else { touching[..] }
+
+  var plan = copy @plan.value, problem = "There's no block above {block.label}."
+  for upper in candidates {
+    names = "{block.label} with {@plan.block(upper).label}"
+    plan.merge(id, upper) catch refusal {
+      problem = "Can't merge {names}: {refusal.reason}."
+      continue
+    }
+
+    partners = if block.duplex is none { "" } else { ", and their partners" }
+    return @commit(plan, id, @channel_offset(), "Merged {names}{partners}.")
+  }
+
+  @notice = :refused(problem)
+}
+
 // Names the blocks that an edit of the selected one changes.
 fn Editor.subject(self) -> Text {
   if @partner() is none { @selected().label } else { "{@selected().label} and its partner" }

@@ -1,7 +1,7 @@
 // A band plan: its blocks, and the edits that can be made to them.
 import idmap { Id, IdMap, Pairs }
 import ./block { Block, Refusal, numbered_label }
-import ./span { Span }
+import ./span { Span, covers }
 
 pub type BlockId = Id<Block>
 
@@ -127,6 +127,72 @@ spec fn Plan.has_split(self, before: Plan, lower: BlockId, upper: BlockId, offse
     and b.duplex == whole.duplex
 }
 
+// Merges a block with the one above it, and their partners likewise. The lower ones keep their ids.
+pub fn Plan.merge(edit self, lower: BlockId, upper: BlockId) {
+  require @blocks.has(lower) and @blocks.has(upper)
+  spec before = old self
+  spec lower_partner = before.partner_of(lower)
+  spec upper_partner = before.partner_of(upper)
+  claim succeeds
+    == (before.line_up(lower, upper)
+      and before.block(lower).duplex == before.block(upper).duplex
+      and (if lower_partner is some(a) and upper_partner is some(b) { before.line_up(a, b) }))
+  claim if fails { identical(self, before) }
+  claim if succeeds {
+    @has_merged(before, lower, upper) and @partner_of(lower) == lower_partner
+  }
+
+  claim if succeeds and lower_partner is some(a) {
+    upper_partner is some(b) and @has_merged(before, a, b)
+  }
+
+  claim if succeeds {
+    @blocks.size() == before.blocks.size() - before.group_size(upper)
+  }
+
+  claim every other: BlockId {
+    other == lower
+      or other == upper
+      or other == lower_partner
+      or other == upper_partner
+      or @keeps(before, other)
+  }
+
+  merged = @block(lower).merge(@block(upper))
+  var merged_partner: Block? = none
+  if @partner_of(lower) is some(a) and @partner_of(upper) is some(b) {
+    // The partners are as far from these blocks as each other, so they touch too.
+    if @span(a).raster != @span(b).raster { fail Refusal.different_partner_rasters }
+    merged_partner = @block(a).merge(@block(b))
+  }
+
+  @overwrite(lower, merged, merged_partner)
+  @remove(upper)
+}
+
+// True if the two blocks touch and share a raster.
+spec fn Plan.line_up(self, lower: BlockId, upper: BlockId) -> Bool {
+  @blocks.has(lower)
+    and @blocks.has(upper)
+    and @blocks.at(lower).span.high == @blocks.at(upper).span.low
+    and @blocks.at(lower).span.raster == @blocks.at(upper).span.raster
+}
+
+// True if `upper` has gone, and `lower` covers just the frequencies that the two did.
+spec fn Plan.has_merged(self, before: Plan, lower: BlockId, upper: BlockId) -> Bool {
+  if not (before.blocks.has(lower) and before.blocks.has(upper) and @blocks.has(lower)) {
+    return false
+  }
+
+  (a, b, whole) = (before.blocks.at(lower), before.blocks.at(upper), @blocks.at(lower))
+  not @blocks.has(upper)
+    and whole.span.raster == a.span.raster
+    and whole.duplex == a.duplex
+    and every hertz: Int {
+      covers(whole.span, hertz) == (covers(a.span, hertz) or covers(b.span, hertz))
+    }
+}
+
 // Every edit is made of the steps below, and each of those takes a block and its partner together.
 
 fn Plan.insert(edit self, take block: Block, take partner: Block?) -> BlockId {
@@ -162,6 +228,22 @@ fn Plan.overwrite(edit self, id: BlockId, take block: Block, take partner: Block
   if @partners.right_of(id) is some(partner_id) and take partner is some(other) {
     @blocks.at(partner_id) = other
   }
+}
+
+fn Plan.remove(edit self, id: BlockId) {
+  proved require @blocks.has(id)
+  spec before = old self
+  spec partner = before.partner_of(id)
+  claim not @blocks.has(id) and (if partner is some(other) { not @blocks.has(other) })
+  claim @blocks.size() == before.blocks.size() - before.group_size(id)
+  claim every other: BlockId { other == id or other == partner or @keeps(before, other) }
+
+  if @partners.remove_left(id) is some(partner_id) {
+    _ = @partners.remove_left(partner_id)
+    _ = @blocks.remove(partner_id)
+  }
+
+  _ = @blocks.remove(id)
 }
 
 spec fn belong_together(block: Block, partner: Block?) -> Bool {

@@ -57,3 +57,34 @@ test "each new half gets the first number that's free" {
   expect plan.summary()
     == ["Band (x) 0-10", "Band (x) (4) 10-20", "Band (x) (2) 20-30", "Band (x) (3) 30-40"]
 }
+
+test "a merge from either side puts back what a split cut" {
+  var plan = reading.parse(pair)
+  id = plan.id_of(each("Up", "Down"))
+  upper = plan.split(id, each(10, 30))
+  plan.merge(id, upper)
+  expect plan.summary() == ["Up 105-145 with Down, First@105, Last@135", "Down 605-645 with Up"]
+}
+
+fn merge_refusal(text: Str) -> Refusal? {
+  var plan = reading.parse(text)
+  plan.merge(plan.id_of("A"), plan.id_of("B")) catch refusal { return refusal }
+  none
+}
+
+test "blocks that merge have to touch and share a raster" {
+  expect merge_refusal("block 0 20 10 - A\nblock 20 30 10 - B") is none
+  expect merge_refusal("block 0 20 10 - A\nblock {each("21 31", "10 30", "0 20")} 10 - B")
+    == :not_touching
+  expect merge_refusal("block 0 20 10 - A\nblock 20 30 5 - B") == :different_rasters
+}
+
+test "a merge never leaves a block without its partner" {
+  paired = "block 0 20 10 +100 A\nblock 100 120 10 -100 a\n"
+  expect merge_refusal("{paired}block 20 30 10 - B") == :only_one_paired
+  expect merge_refusal("{paired}block 20 30 10 +200 B\nblock 220 230 10 -200 b")
+    == :different_offsets
+  expect merge_refusal("{paired}block 20 30 10 +100 B\nblock 120 130 5 -100 b")
+    == :different_partner_rasters
+  expect merge_refusal("block 0 20 10 +20 A\nblock 20 40 10 -20 B") == :different_offsets
+}

@@ -8,6 +8,8 @@ pub type Span { pub readonly low: Hertz, pub readonly high: Hertz, pub readonly 
   // A span is a whole number of channels, so both of its edges are on the raster.
   claim @low < @high and (@high - @low) % @raster == 0
 
+pub spec fn covers(span: Span, hertz: Int) -> Bool { span.low <= hertz < span.high }
+
 pub fn Span.of(low: Hertz, high: Hertz, raster: Raster) -> Span? {
   if low < high and (high - low) % raster == 0 { Span { low, high, raster } } else { none }
 }
@@ -29,6 +31,13 @@ pub fn Span.split(self, offset: Int) -> (Span, Span)? {
   if not (0 < offset < @width() and offset % @raster == 0) { return none }
   cut = @low + offset
   (Span { ..self, high: cut }, Span { ..self, low: cut })
+}
+
+// Returns the span that covers this one and the one just above it.
+pub fn Span.join(self, upper: Span) -> Span {
+  proved require @high == upper.low and @raster == upper.raster
+
+  Span { ..self, high: upper.high }
 }
 
 test "a span is one or more whole channels, counted from its lower edge" {

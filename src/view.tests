@@ -1,6 +1,7 @@
 // A Session runs the view with no terminal.
 import ./reading
 
+const up = "\x1b[A"
 const down = "\x1b[B"
 const right = "\x1b[C"
 const left = "\x1b[D"
@@ -78,4 +79,22 @@ test "s splits a pair below the selected channel" {
   expect screen.shows("Split Ship and its partner at 156.025 MHz.")
   expect screen.shows("Ship 156 156.025 1 ×") and screen.shows("Coast (2) 160.625 160.7 3 ×")
   expect screen.highlighted.contains("Ship (2)")
+}
+
+test "m merges a pair with the pair above it, or says why it can't" {
+  var screen = open(sample)
+  screen.press("{right}spm")
+  expect screen.shows("Can't merge Coast (2) with PMR446: they don't touch.")
+  screen.press("{up}m")
+  expect screen.shows("Merged Coast with Coast (2), and their partners.")
+  expect screen.shows("Ship 156 156.1 4 ×") and screen.editor.row_count() == 3
+  screen.press("{down}m")
+  expect screen.shows("There's no block above PMR446.")
+}
+
+test "m finds the block that suits, among several that overlap" {
+  var screen =
+    open("block 0 10 5 - A\nblock 5 8 1 - Inside\nblock 10 12 2 - Fine\nblock 10 15 5 - B")
+  screen.press("m")
+  expect screen.shows("Merged A with B.")
 }
