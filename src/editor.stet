@@ -7,6 +7,9 @@ import ./units
 // What came of the engineer's last command.
 pub type Notice = nothing | done(Text) | refused(Text)
 
+// The plan and the selection on the far side of a change, and the words for that change.
+type Version { plan: Frozen<Plan>, row: Size, channel: Int, change: Text }
+
 // The editor is copied at every key, so whatever grows with the plan is Frozen.
 pub type Editor {
   pub readonly plan: Frozen<Plan>,
@@ -15,6 +18,8 @@ pub type Editor {
   // The index of the selected channel in the selected block.
   pub readonly channel: Int = 0,
   pub readonly notice: Notice = :nothing,
+  past: List<Version> = [],
+  future: List<Version> = [],
 }
 
 // There's always a selected block, since no edit can empty a plan.
@@ -62,29 +67,58 @@ pub fn Editor.step_channel(edit self, steps: Int) {
 pub fn Editor.go_to_partner(edit self) {
   match @plan.partner_of(@selected_id()) {
     some(partner) => @select(partner, @channel_offset())
-    none => @notice = :refused("{@selected().label} has no duplex partner.")
+    none => @refuse("{@selected().label} has no duplex partner.")
   }
 }
 
 // Makes an edited plan the current one, and selects a place in it.
-fn Editor.commit(edit self, take plan: Plan, id: BlockId, offset: Hertz, message: Str) {
-  @order = Frozen.of(plan.in_order())
-  @plan = Frozen.of(plan)
+fn Editor.commit(edit self, take plan: Plan, id: BlockId, offset: Hertz, change: Str) {
+  @past.push(@version(change))
+  @future.clear()
+  @show(Frozen.of(plan))
   @select(id, offset)
-  @notice = :done(message)
+  @notice = :done(change)
 }
+
+fn Editor.version(self, change: Str) -> Version {
+  Version { plan: @plan, row: @row, channel: @channel, change }
+}
+
+fn Editor.show(edit self, take plan: Frozen<Plan>) {
+  @order = Frozen.of(plan.in_order())
+  @plan = plan
+}
+
+pub fn Editor.undo(edit self) {
+  version = @past.pop() else return @refuse("There's nothing to undo.")
+  @future.push(@version(version.change))
+  @restore(version)
+  @notice = :done("Undone: {version.change}")
+}
+
+pub fn Editor.redo(edit self) {
+  version = @future.pop() else return @refuse("There's nothing to redo.")
+  @past.push(@version(version.change))
+  @restore(version)
+  @notice = :done("Redone: {version.change}")
+}
+
+fn Editor.restore(edit self, version: Version) {
+  @show(version.plan)
+  (@row, @channel) = (version.row, version.channel)
+}
+
+fn Editor.refuse(edit self, reason: Str) { @notice = :refused(reason) }
 
 // Splits the selected block at the lower edge of the selected channel.
 pub fn Editor.split(edit self) {
   if @channel == 0 {
-    @notice = :refused("Choose the channel that's to begin the upper half, with → or /.")
-    return
+    return @refuse("Choose the channel that's to begin the upper half, with → or /.")
   }
 
   var plan = copy @plan.value
   upper = plan.split(@selected_id(), @channel_offset()) catch refusal {
-    @notice = :refused("Can't split {@selected().label}: {refusal.reason}.")
-    return
+    return @refuse("Can't split {@selected().label}: {refusal.reason}.")
   }
 
   @commit(plan, upper, 0, "Split {@subject()} at {units.megahertz(@selected_channel().low)} MHz.")
@@ -110,7 +144,7 @@ pub fn Editor.merge(edit self) {
     return @commit(plan, id, @channel_offset(), "Merged {names}{partners}.")
   }
 
-  @notice = :refused(problem)
+  @refuse(problem)
 }
 
 // Names the blocks that an edit of the selected one changes.

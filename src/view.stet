@@ -21,6 +21,8 @@ pub fn show(edit editor: Editor) {
   channel_keys(edit editor)
   if ui.is_pressed(:char('s'), help: "split") { editor.split() }
   if ui.is_pressed(:char('m'), help: "merge") { editor.merge() }
+  if ui.is_pressed(:char('u'), help: "undo") { editor.undo() }
+  if ui.is_pressed(:char('U')) { editor.redo() }
   if ui.is_pressed(:char('p'), help: "partner") { editor.go_to_partner() }
   if ui.is_pressed(:char('q'), help: "quit") { ui.quit() }
   ui.key_help()

@@ -98,3 +98,25 @@ test "m finds the block that suits, among several that overlap" {
   screen.press("m")
   expect screen.shows("Merged A with B.")
 }
+
+test "u undoes each change in turn, and U redoes it" {
+  var screen = open(sample)
+  original = screen.editor.plan.blocks.values
+  screen.press("{right}s{right}s")
+  twice_split = screen.editor.plan.blocks.values
+  screen.press("uu")
+  expect screen.editor.plan.blocks.values == original and screen.shows("2 of 4")
+  expect screen.shows("Undone: Split Ship and its partner at 156.025 MHz.")
+  screen.press("u")
+  expect screen.shows("There's nothing to undo.")
+  screen.press("UU")
+  expect screen.editor.plan.blocks.values == twice_split
+}
+
+test "a new change drops what could be redone, and a refusal doesn't" {
+  var screen = open(sample)
+  screen.press("{right}sumU")
+  expect screen.shows("Redone: Split")
+  screen.press("u{right}sU")
+  expect screen.shows("There's nothing to redo.")
+}
