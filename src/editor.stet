@@ -1,5 +1,6 @@
 // The plan that's being edited, and where the engineer is in it. This knows nothing of the screen.
-import ./block { Block }
+import unicode
+import ./block { Block, Label }
 import ./plan { BlockId, Plan }
 import ./span { Hertz, Span }
 import ./units
@@ -108,6 +109,8 @@ fn Editor.restore(edit self, version: Version) {
   (@row, @channel) = (version.row, version.channel)
 }
 
+pub fn Editor.clear_notice(edit self) { @notice = :nothing }
+
 fn Editor.refuse(edit self, reason: Str) { @notice = :refused(reason) }
 
 // Splits the selected block at the lower edge of the selected channel.
@@ -145,6 +148,22 @@ pub fn Editor.merge(edit self) {
   }
 
   @refuse(problem)
+}
+
+// Returns false if the label is refused.
+pub fn Editor.rename(edit self, typed: Str) -> Bool {
+  label = Label.of(unicode.trim(typed)) else {
+    @refuse("A label can't be blank, or have control characters.")
+    return false
+  }
+
+  old_label = @selected().label
+  if label == old_label { return true }
+
+  var plan = copy @plan.value
+  plan.rename(@selected_id(), label)
+  @commit(plan, @selected_id(), @channel_offset(), "Renamed {old_label} to {label}.")
+  true
 }
 
 // Names the blocks that an edit of the selected one changes.

@@ -9,7 +9,7 @@ import terminal
 import extra/term_ui as ui
 import ./editor { Editor }
 import ./reading
-import ./view
+import ./view { App }
 
 // Edits the band plan in FILE.
 data Options { file: cli.File }
@@ -20,9 +20,9 @@ Options is cli.Cli { file as "FILE" }
 const time_to_stop = 5s
 
 // Takes over the terminal, runs the view until it ends, and then puts the terminal back.
-fn run_on_screen(edit editor: Editor) -> ui.Ending {
+fn run_on_screen(edit app: App) -> ui.Ending {
   (ending, received) = terminal.full_screen(time_to_stop, screen => with ScreenIo = screen.io() {
-    ui.run(edit editor, (edit draft, edit provider) => with ui.View = edit provider {
+    ui.run(edit app, (edit draft, edit provider) => with ui.View = edit provider {
       view.show(edit draft)
     })
   })
@@ -43,8 +43,8 @@ fn main() -> u8 {
     return io.report(1, "bandplan: the file has no blocks to edit")
   }
 
-  var editor = Editor.new(plan)
-  ending = run_on_screen(edit editor) catch e {
+  var app = App.new(Editor.new(plan))
+  ending = run_on_screen(edit app) catch e {
     return io.report(1, "bandplan: can't use the terminal: {e}")
   }
 

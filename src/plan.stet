@@ -1,6 +1,6 @@
 // A band plan: its blocks, and the edits that can be made to them.
 import idmap { Id, IdMap, Pairs }
-import ./block { Block, Refusal, numbered_label }
+import ./block { Block, Label, Refusal, numbered_label }
 import ./span { Span, covers }
 
 pub type BlockId = Id<Block>
@@ -193,7 +193,18 @@ spec fn Plan.has_merged(self, before: Plan, lower: BlockId, upper: BlockId) -> B
     }
 }
 
-// Every edit is made of the steps below, and each of those takes a block and its partner together.
+pub fn Plan.rename(edit self, id: BlockId, label: Label) {
+  require @blocks.has(id)
+  spec before = old self
+  claim @blocks.has(id) and identical(@block(id), Block { ..before.block(id), label })
+  claim @blocks.size() == before.blocks.size()
+  claim every other: BlockId { other == id or @keeps(before, other) }
+
+  @blocks.at(id).label = label
+}
+
+// Edits that change a span are made of the steps below, which take a block and its partner
+// together.
 
 fn Plan.insert(edit self, take block: Block, take partner: Block?) -> BlockId {
   proved require belong_together(block, partner)

@@ -12,20 +12,41 @@ table Column | title: Str | align: ui.Align {
   duplex     | "Duplex"   | :right
 }
 
-// This runs again after every key, so the editor is changed only inside a handler.
-pub fn show(edit editor: Editor) {
-  block_table(edit editor)
+type Dialog = rename
+
+pub type App { pub editor: Editor, dialog: Dialog? = none, typed: Text = "" }
+
+pub fn App.new(take editor: Editor) -> App { App { editor } }
+
+fn App.open(edit self, dialog: Dialog, typed: Str = "") {
+  (@dialog, @typed) = (dialog, typed)
+  @editor.clear_notice()
+}
+
+// This runs again after every key, so the app is changed only inside a handler.
+pub fn show(edit app: App) {
+  block_table(edit app.editor)
   ui.separator()
-  selection_details(editor)
-  notice_line(editor)
-  channel_keys(edit editor)
-  if ui.is_pressed(:char('s'), help: "split") { editor.split() }
-  if ui.is_pressed(:char('m'), help: "merge") { editor.merge() }
-  if ui.is_pressed(:char('u'), help: "undo") { editor.undo() }
-  if ui.is_pressed(:char('U')) { editor.redo() }
-  if ui.is_pressed(:char('p'), help: "partner") { editor.go_to_partner() }
-  if ui.is_pressed(:char('q'), help: "quit") { ui.quit() }
+  selection_details(app.editor)
+  notice_line(app.editor)
+  channel_keys(edit app.editor)
+  command_keys(edit app)
   ui.key_help()
+
+  match app.dialog {
+    none => {}
+    some(:rename) => rename_dialog(edit app)
+  }
+}
+
+fn command_keys(edit app: App) {
+  if ui.is_pressed(:char('s'), help: "split") { app.editor.split() }
+  if ui.is_pressed(:char('m'), help: "merge") { app.editor.merge() }
+  if ui.is_pressed(:char('r'), help: "rename") { app.open(:rename, app.editor.selected().label) }
+  if ui.is_pressed(:char('u'), help: "undo") { app.editor.undo() }
+  if ui.is_pressed(:char('U')) { app.editor.redo() }
+  if ui.is_pressed(:char('p')) { app.editor.go_to_partner() }
+  if ui.is_pressed(:char('q'), help: "quit") { ui.quit() }
 }
 
 fn channel_keys(edit editor: Editor) {
@@ -78,4 +99,16 @@ fn notice_line(editor: Editor) {
     :done(message) => ui.text(message, style: Style { color: :green })
     :refused(message) => ui.text(message, style: Style { color: :red, bold: true })
   }
+}
+
+fn rename_dialog(edit app: App) {
+  ui.dialog("rename", "Rename {app.editor.selected().label}", () => {
+    if ui.text_input("label", edit app.typed) and app.editor.rename(app.typed) { app.dialog = none }
+    cancel_key(edit app)
+  })
+}
+
+fn cancel_key(edit app: App) {
+  if ui.is_pressed(:escape, help: "cancel") { app.dialog = none }
+  ui.key_help()
 }

@@ -5,6 +5,8 @@ const up = "\x1b[A"
 const down = "\x1b[B"
 const right = "\x1b[C"
 const left = "\x1b[D"
+const escape = "\x1b"
+const clear_line = "\x15"
 const shift_right = "\x1b[1;2C"
 
 const sample = """
@@ -14,11 +16,11 @@ const sample = """
   block 160600000 160700000 25000 -4600000 Coast
   """
 
-type Screen { editor: Editor, session: ui.Session, text: Text = "", highlighted: Text = "" }
+type Screen { app: App, session: ui.Session, text: Text = "", highlighted: Text = "" }
 
 fn open(plan_text: Str) -> Screen {
   var screen = Screen {
-    editor: Editor.new(reading.parse(plan_text)),
+    app: App.new(Editor.new(reading.parse(plan_text))),
     session: ui.Session.new((80, 24)),
   }
 
@@ -28,7 +30,7 @@ fn open(plan_text: Str) -> Screen {
 
 fn Screen.press(edit self, keys: Str) {
   @session.send_keys(keys)
-  frame = @session.render((edit provider) => with ui.View = edit provider { show(edit @editor) })
+  frame = @session.render((edit provider) => with ui.View = edit provider { show(edit @app) })
   @text = frame.text()
   @highlighted = ui.highlighted_text(frame)
 }
@@ -74,7 +76,7 @@ test "left and right go through the channels, and stop at the edges" {
 test "s splits a pair below the selected channel" {
   var screen = open(sample)
   screen.press("s")
-  expect screen.shows("Choose the channel") and screen.editor.row_count() == 3
+  expect screen.shows("Choose the channel") and screen.app.editor.row_count() == 3
   screen.press("{right}s")
   expect screen.shows("Split Ship and its partner at 156.025 MHz.")
   expect screen.shows("Ship 156 156.025 1 ×") and screen.shows("Coast (2) 160.625 160.7 3 ×")
@@ -87,7 +89,7 @@ test "m merges a pair with the pair above it, or says why it can't" {
   expect screen.shows("Can't merge Coast (2) with PMR446: they don't touch.")
   screen.press("{up}m")
   expect screen.shows("Merged Coast with Coast (2), and their partners.")
-  expect screen.shows("Ship 156 156.1 4 ×") and screen.editor.row_count() == 3
+  expect screen.shows("Ship 156 156.1 4 ×") and screen.app.editor.row_count() == 3
   screen.press("{down}m")
   expect screen.shows("There's no block above PMR446.")
 }
@@ -101,16 +103,16 @@ test "m finds the block that suits, among several that overlap" {
 
 test "u undoes each change in turn, and U redoes it" {
   var screen = open(sample)
-  original = screen.editor.plan.blocks.values
+  original = screen.app.editor.plan.blocks.values
   screen.press("{right}s{right}s")
-  twice_split = screen.editor.plan.blocks.values
+  twice_split = screen.app.editor.plan.blocks.values
   screen.press("uu")
-  expect screen.editor.plan.blocks.values == original and screen.shows("2 of 4")
+  expect screen.app.editor.plan.blocks.values == original and screen.shows("2 of 4")
   expect screen.shows("Undone: Split Ship and its partner at 156.025 MHz.")
   screen.press("u")
   expect screen.shows("There's nothing to undo.")
   screen.press("UU")
-  expect screen.editor.plan.blocks.values == twice_split
+  expect screen.app.editor.plan.blocks.values == twice_split
 }
 
 test "a new change drops what could be redone, and a refusal doesn't" {
@@ -119,4 +121,20 @@ test "a new change drops what could be redone, and a refusal doesn't" {
   expect screen.shows("Redone: Split")
   screen.press("u{right}sU")
   expect screen.shows("There's nothing to redo.")
+}
+
+test "r renames the block, and not its partner" {
+  var screen = open(sample)
+  screen.press("r stations  \r")
+  expect screen.shows("Renamed Ship to Ship stations.") and screen.shows("Coast 160.6")
+  screen.press("u")
+  expect screen.shows("Ship 156")
+}
+
+test "a blank label is refused, and Escape leaves the old one" {
+  var screen = open(sample)
+  screen.press("r{clear_line} \r")
+  expect screen.shows("A label can't be blank") and screen.shows("Rename Ship")
+  screen.press(escape)
+  expect screen.shows("Ship 156") and not screen.shows("Rename Ship")
 }
