@@ -32,6 +32,8 @@ pub table Refusal           | reason: Str {
   only_one_paired           | "only one of them has a duplex partner"
   different_offsets         | "their duplex offsets differ"
   different_partner_rasters | "their partners' rasters differ"
+  off_raster                | "that would take it or its partner off the raster"
+  out_of_range              | "that would take it or its partner out of the spectrum"
 }
 
 // Returns the two halves. Each channel's label stays on its frequency.
@@ -59,6 +61,11 @@ pub fn Block.merge(self, upper: Block) -> Block {
   var labeled = copy @labeled
   for index, channel in upper.labeled { labeled[@span.channel_count() + index] = channel }
   Block { ..self, span: @span.join(upper.span), labeled }
+}
+
+pub fn Block.moved(self, distance: Int) -> Block {
+  if distance % @span.raster != 0 { fail Refusal.off_raster }
+  Block { ..self, span: @span.shifted(distance) else fail Refusal.out_of_range }
 }
 
 // Returns the channels whose indexes are in `first..end`, with `shift` added to those indexes.

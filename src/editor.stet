@@ -111,7 +111,7 @@ fn Editor.restore(edit self, version: Version) {
 
 pub fn Editor.clear_notice(edit self) { @notice = :nothing }
 
-fn Editor.refuse(edit self, reason: Str) { @notice = :refused(reason) }
+pub fn Editor.refuse(edit self, reason: Str) { @notice = :refused(reason) }
 
 // Splits the selected block at the lower edge of the selected channel.
 pub fn Editor.split(edit self) {
@@ -166,7 +166,26 @@ pub fn Editor.rename(edit self, typed: Str) -> Bool {
   true
 }
 
+// Returns false if the move is refused.
+pub fn Editor.move(edit self, distance: Int) -> Bool {
+  if distance == 0 { return true }
+
+  var plan = copy @plan.value
+  plan.move(@selected_id(), distance) catch refusal {
+    @refuse("Can't move {@selected().label}: {refusal.reason}.")
+    return false
+  }
+
+  @commit(
+    plan,
+    @selected_id(),
+    @channel_offset(),
+    "Moved {@subject()} by {units.with_sign(distance)}.",
+  )
+  true
+}
+
 // Names the blocks that an edit of the selected one changes.
-fn Editor.subject(self) -> Text {
+pub fn Editor.subject(self) -> Text {
   if @partner() is none { @selected().label } else { "{@selected().label} and its partner" }
 }

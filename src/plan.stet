@@ -193,6 +193,43 @@ spec fn Plan.has_merged(self, before: Plan, lower: BlockId, upper: BlockId) -> B
     }
 }
 
+// Moves a block and its partner by the same distance. They may land on other blocks, so that two
+// can change places, but such a plan can't be saved.
+pub fn Plan.move(edit self, id: BlockId, distance: Int) {
+  require @blocks.has(id)
+  spec before = old self
+  spec partner = before.partner_of(id)
+  claim succeeds
+    == (can_move(before.span(id), distance)
+      and (if partner is some(other) { can_move(before.span(other), distance) }))
+  claim if fails { identical(self, before) }
+  claim if succeeds { @has_moved(before, id, distance) }
+  claim if succeeds and partner is some(other) { @has_moved(before, other, distance) }
+  claim @blocks.size() == before.blocks.size() and @partner_of(id) == partner
+  claim every other: BlockId { other == id or other == partner or @keeps(before, other) }
+
+  moved = @block(id).moved(distance)
+  var moved_partner: Block? = none
+  if @partner_of(id) is some(other) { moved_partner = @block(other).moved(distance) }
+  @overwrite(id, moved, moved_partner)
+}
+
+spec fn can_move(span: Span, distance: Int) -> Bool {
+  distance % span.raster == 0
+    and span.low + distance >= 0
+    and span.high + distance <= Int.max_value()
+}
+
+spec fn Plan.has_moved(self, before: Plan, id: BlockId, distance: Int) -> Bool {
+  if not (before.blocks.has(id) and @blocks.has(id)) { return false }
+
+  (was, now) = (before.blocks.at(id), @blocks.at(id))
+  now.span.low == was.span.low + distance
+    and now.span.high == was.span.high + distance
+    and now.span.raster == was.span.raster
+    and identical(now, Block { ..was, span: now.span })
+}
+
 pub fn Plan.rename(edit self, id: BlockId, label: Label) {
   require @blocks.has(id)
   spec before = old self

@@ -88,3 +88,15 @@ test "a merge never leaves a block without its partner" {
     == :different_partner_rasters
   expect merge_refusal("block 0 20 10 +20 A\nblock 20 40 10 -20 B") == :different_offsets
 }
+
+test "a move takes the partner and the labeled channels along" {
+  var plan = reading.parse(pair)
+  plan.move(plan.id_of(each("Up", "Down")), -100)
+  expect plan.summary() == ["Up 5-45 with Down, First@5, Last@35", "Down 505-545 with Up"]
+}
+
+test "a move keeps both blocks on the raster and in the spectrum" {
+  var plan = reading.parse("block 100 140 20 +500 Up\nblock 600 640 10 -500 Down")
+  expect plan.move(plan.id_of("Down"), each(5, 10)) fails :off_raster
+  expect plan.move(plan.id_of("Down"), each(-120, 9_223_372_036_854_775_800)) fails :out_of_range
+}

@@ -40,6 +40,12 @@ pub fn Span.join(self, upper: Span) -> Span {
   Span { ..self, high: upper.high }
 }
 
+// Returns none if an edge would be below 0 Hz, or too high to store.
+pub fn Span.shifted(self, distance: Int) -> Span? {
+  if distance < -@low or distance > Int.max_value() - @high { return none }
+  Span { ..self, low: @low + distance, high: @high + distance }
+}
+
 test "a span is one or more whole channels, counted from its lower edge" {
   expect Span.of(105, 135, 10)?.channel_count() == 3
   expect Span.of(105, 130, 10) is none

@@ -37,6 +37,46 @@ pub fn with_sign(distance: Int) -> Text {
   if distance < 0 { "-{with_unit(-distance)}" } else { "+{with_unit(distance)}" }
 }
 
+// Reads an amount such as "12.5 kHz", "1.2M" or "600", which is in hertz. Returns none if it isn't
+// a whole number of hertz.
+pub fn parse_amount(text: Str) -> Hertz? {
+  number_end = text.bytes.skip(0, number_characters)
+  unit = try unit_named(text[number_end..].trim())
+  (whole, after_point) = text[..number_end].cut('.')
+  fraction = after_point else ""
+  if whole.is_empty() and fraction.is_empty() { return none }
+
+  digits = fraction.pad_end(unit.places, '0')
+  if not digits[unit.places..].bytes.all(digit => digit == '0') { return none }
+  Hertz.of(try "0{whole}{digits[..unit.places]}".parse_digits(10))
+}
+
+const number_characters = ascii_set("0123456789.")
+
+fn unit_named(name: Str) -> Unit? {
+  if name.is_empty() { return Unit.hertz }
+  Unit.all.first_where(
+    unit => name.equals_no_case_ascii(unit.symbol) or name.equals_no_case_ascii(unit.symbol[..1])
+  )
+}
+
+// Reads an amount that may have a sign.
+pub fn parse_distance(text: Str) -> Int? {
+  if text.strip_prefix("-") is some(amount) { return -(try parse_amount(amount)) }
+  parse_amount(text.trim_prefix("+"))
+}
+
+test "a distance can be typed in any unit" {
+  expect parse_distance(each("12500", "+12.5k", "12.5 kHz", ".0125mhz", "12.50000 K")) == 12_500
+  expect parse_distance("-1.2G") == -1_200_000_000
+  expect parse_distance(each("", ".", "k", "0.5", "1.2.3M", "1 mile", "--1", "1e3", "9999999999G"))
+    is none
+}
+
+test "a distance reads back as it's shown" (distance: Int) {
+  if distance > Int.min_value() { expect parse_distance(with_sign(distance)) == distance }
+}
+
 test "a frequency is shown exactly, with no trailing zeros" {
   expect megahertz(890_000_000) == "890" and megahertz(446_006_250) == "446.00625"
   expect megahertz(1) == "0.000001"

@@ -12,7 +12,7 @@ table Column | title: Str | align: ui.Align {
   duplex     | "Duplex"   | :right
 }
 
-type Dialog = rename
+type Dialog = rename | move
 
 pub type App { pub editor: Editor, dialog: Dialog? = none, typed: Text = "" }
 
@@ -36,6 +36,7 @@ pub fn show(edit app: App) {
   match app.dialog {
     none => {}
     some(:rename) => rename_dialog(edit app)
+    some(:move) => move_dialog(edit app)
   }
 }
 
@@ -43,6 +44,9 @@ fn command_keys(edit app: App) {
   if ui.is_pressed(:char('s'), help: "split") { app.editor.split() }
   if ui.is_pressed(:char('m'), help: "merge") { app.editor.merge() }
   if ui.is_pressed(:char('r'), help: "rename") { app.open(:rename, app.editor.selected().label) }
+  if ui.is_pressed(:char('v'), help: "move") { app.open(:move) }
+  if ui.is_pressed(:char('<')) { _ = app.editor.move(-app.editor.selected().span.raster) }
+  if ui.is_pressed(:char('>')) { _ = app.editor.move(app.editor.selected().span.raster) }
   if ui.is_pressed(:char('u'), help: "undo") { app.editor.undo() }
   if ui.is_pressed(:char('U')) { app.editor.redo() }
   if ui.is_pressed(:char('p')) { app.editor.go_to_partner() }
@@ -104,6 +108,20 @@ fn notice_line(editor: Editor) {
 fn rename_dialog(edit app: App) {
   ui.dialog("rename", "Rename {app.editor.selected().label}", () => {
     if ui.text_input("label", edit app.typed) and app.editor.rename(app.typed) { app.dialog = none }
+    cancel_key(edit app)
+  })
+}
+
+fn move_dialog(edit app: App) {
+  ui.dialog("move", "Move {app.editor.subject()}", () => {
+    ui.label("By how much? The raster is {units.with_unit(app.editor.selected().span.raster)}.")
+    if ui.text_input("distance", edit app.typed, placeholder: "+200 kHz, -1.5M") {
+      match units.parse_distance(app.typed.trim()) {
+        some(distance) => if app.editor.move(distance) { app.dialog = none }
+        none => app.editor.refuse("Type a whole number of hertz, such as +200 kHz or -1.5M.")
+      }
+    }
+
     cancel_key(edit app)
   })
 }

@@ -138,3 +138,27 @@ test "a blank label is refused, and Escape leaves the old one" {
   screen.press(escape)
   expect screen.shows("Ship 156") and not screen.shows("Rename Ship")
 }
+
+test "v moves a pair by a typed distance, and the selection follows it" {
+  var screen = open(sample)
+  screen.press("v+300M\r")
+  expect screen.shows("Moved Ship and its partner by +300 MHz.")
+    and screen.shows("Coast 460.6 460.7")
+  expect screen.highlighted.contains("Ship") and screen.app.editor.row == 1
+}
+
+test "a move that's refused can be corrected" {
+  var screen = open(sample)
+  screen.press("vfar\r")
+  expect screen.shows("Type a whole number of hertz")
+  screen.press("{clear_line}-10k\r")
+  expect screen.shows("Can't move Ship: that would take it or its partner off the raster.")
+  screen.press("{clear_line}-100k\r")
+  expect screen.shows("Ship 155.9 156 ")
+}
+
+test "< and > move a pair by one channel" {
+  var screen = open(sample)
+  screen.press(">><")
+  expect screen.shows("Ship 156.025 156.125") and screen.shows("Coast 160.625 160.725")
+}
