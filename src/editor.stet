@@ -1,6 +1,7 @@
 // The plan that's being edited, and where the engineer is in it. This knows nothing of the screen.
 import unicode
 import ./block { Block, Label }
+import ./layout { Layout }
 import ./plan { BlockId, Plan }
 import ./span { Hertz, Span }
 import ./units
@@ -14,7 +15,7 @@ type Version { plan: Frozen<Plan>, row: Size, channel: Int, change: Text }
 // The editor is copied at every key, so whatever grows with the plan is Frozen.
 pub type Editor {
   pub readonly plan: Frozen<Plan>,
-  pub readonly order: Frozen<List<BlockId>>,
+  pub readonly layout: Frozen<Layout>,
   pub readonly row: Size = 0,
   // The index of the selected channel in the selected block.
   pub readonly channel: Int = 0,
@@ -27,16 +28,16 @@ pub type Editor {
 pub fn Editor.new(take plan: Plan) -> Editor {
   require plan.blocks.size() > 0
 
-  Editor { order: Frozen.of(plan.in_order()), plan: Frozen.of(plan) }
+  Editor { layout: Frozen.of(Layout.of(plan)), plan: Frozen.of(plan) }
 }
 
-pub fn Editor.row_count(self) -> Size { @order.value.size }
+pub fn Editor.row_count(self) -> Size { @layout.rows.size }
 
-pub fn Editor.block_at(self, row: Size) -> read Block { @plan.block(@order.value[row]) }
+pub fn Editor.block_at(self, row: Size) -> read Block { @plan.block(@layout.rows[row].id) }
 
 pub fn Editor.selected(self) -> read Block { @block_at(@row) }
 
-fn Editor.selected_id(self) -> BlockId { @order.value[@row] }
+fn Editor.selected_id(self) -> BlockId { @layout.rows[@row].id }
 
 pub fn Editor.partner(self) -> read Block? { @plan.block(try @plan.partner_of(@selected_id())) }
 
@@ -54,7 +55,8 @@ fn Editor.channel_offset(self) -> Hertz { @selected_channel().low - @selected().
 
 // Selects a block, and its channel that's `offset` above its lower edge.
 fn Editor.select(edit self, id: BlockId, offset: Hertz) {
-  @row = @order.value.find(id) else panic("every block of the plan has a row")
+  @row =
+    @layout.rows.find_where(row => row.id == id) else panic("every block of the plan has a row")
   @channel = offset / @selected().span.raster
   @notice = :nothing
 }
@@ -72,6 +74,10 @@ pub fn Editor.go_to_partner(edit self) {
   }
 }
 
+pub fn Editor.go_to_overlap(edit self) {
+  @select_row(@layout.next_overlap(@row) else return @refuse("No blocks overlap."))
+}
+
 // Makes an edited plan the current one, and selects a place in it.
 fn Editor.commit(edit self, take plan: Plan, id: BlockId, offset: Hertz, change: Str) {
   @past.push(@version(change))
@@ -86,7 +92,7 @@ fn Editor.version(self, change: Str) -> Version {
 }
 
 fn Editor.show(edit self, take plan: Frozen<Plan>) {
-  @order = Frozen.of(plan.in_order())
+  @layout = Frozen.of(Layout.of(plan.value))
   @plan = plan
 }
 
@@ -131,14 +137,14 @@ pub fn Editor.split(edit self) {
 // upper edge, and the first that suits it is taken.
 pub fn Editor.merge(edit self) {
   (id, block) = (@selected_id(), @selected())
-  later = @order.value[@row + 1..]
-  touching = later.filter(other => @plan.span(other).low == block.span.high)
+  later = @layout.rows[@row + 1..]
+  touching = later.filter(other => other.span.low == block.span.high)
   candidates = if touching.is_empty() { later.first_items(1) } else { touching[..] }
 
   var plan = copy @plan.value, problem = "There's no block above {block.label}."
   for upper in candidates {
-    names = "{block.label} with {@plan.block(upper).label}"
-    plan.merge(id, upper) catch refusal {
+    names = "{block.label} with {@plan.block(upper.id).label}"
+    plan.merge(id, upper.id) catch refusal {
       problem = "Can't merge {names}: {refusal.reason}."
       continue
     }

@@ -2,14 +2,16 @@
 import extra/term_ui as ui
 import extra/tui { Style }
 import ./editor { Editor }
+import ./layout { Row }
 import ./units
 
-table Column | title: Str | align: ui.Align {
-  label      | "Block"    | :left
-  low        | "From MHz" | :right
-  high       | "To MHz"   | :right
-  channels   | "Channels" | :right
-  duplex     | "Duplex"   | :right
+table Column | title: Str  | align: ui.Align {
+  label      | "Block"     | :left
+  low        | "From MHz"  | :right
+  high       | "To MHz"    | :right
+  channels   | "Channels"  | :right
+  duplex     | "Duplex"    | :right
+  fit        | "Gap above" | :right
 }
 
 type Dialog = rename | move
@@ -50,6 +52,7 @@ fn command_keys(edit app: App) {
   if ui.is_pressed(:char('u'), help: "undo") { app.editor.undo() }
   if ui.is_pressed(:char('U')) { app.editor.redo() }
   if ui.is_pressed(:char('p')) { app.editor.go_to_partner() }
+  if ui.is_pressed(:char('o')) { app.editor.go_to_overlap() }
   if ui.is_pressed(:char('q'), help: "quit") { ui.quit() }
 }
 
@@ -69,7 +72,11 @@ fn block_table(edit editor: Editor) {
 
   selected = ui.table_list("blocks", headings, editor.row_count(), editor.row, (row, index) => {
     column = Column.all[index]
-    ui.label(cell_text(editor, row, column), align: column.align)
+    ui.label(
+      cell_text(editor, row, column),
+      style: cell_style(editor.layout.rows[row], column),
+      align: column.align,
+    )
   })
 
   editor.select_row(selected)
@@ -83,7 +90,18 @@ fn cell_text(editor: Editor, row: Size, column: Column) -> Text {
     :high => units.megahertz(block.span.high)
     :channels => "{block.span.channel_count()} × {units.with_unit(block.span.raster)}"
     :duplex => if block.duplex is some(offset) { units.with_sign(offset) } else { "" }
+    :fit => fit_text(editor.layout.rows[row])
   }
+}
+
+fn fit_text(row: Row) -> Text {
+  if row.overlaps is not none { return "OVERLAP" }
+  if row.gap_above > 0 { units.with_unit(row.gap_above) } else { "" }
+}
+
+fn cell_style(row: Row, column: Column) -> Style {
+  if row.overlaps is not none { return Style { color: :red } }
+  if column is :fit and row.gap_above > 0 { Style { color: :yellow } } else { Style {} }
 }
 
 fn selection_details(editor: Editor) {
@@ -99,7 +117,11 @@ fn selection_details(editor: Editor) {
 
 fn notice_line(editor: Editor) {
   match editor.notice {
-    :nothing => ui.label("")
+    :nothing => match editor.layout.rows[editor.row].overlaps {
+      some(other) =>
+        ui.label("Overlaps {editor.block_at(other).label}", style: Style { color: :red })
+      none => ui.label("")
+    }
     :done(message) => ui.text(message, style: Style { color: :green })
     :refused(message) => ui.text(message, style: Style { color: :red, bold: true })
   }

@@ -162,3 +162,12 @@ test "< and > move a pair by one channel" {
   screen.press(">><")
   expect screen.shows("Ship 156.025 156.125") and screen.shows("Coast 160.625 160.725")
 }
+
+test "the list shows gaps and overlaps, and o goes to the next overlap" {
+  var screen = open(sample)
+  screen.press("o")
+  expect screen.shows("+4.6 MHz 4.5 MHz") and screen.shows("No blocks overlap.")
+  screen.press("v+285.45M\ro")
+  expect screen.shows("12.5 kHz OVERLAP") and screen.shows("-4.6 MHz OVERLAP")
+  expect screen.highlighted.contains("PMR446") and screen.shows("Overlaps Coast")
+}
