@@ -3,6 +3,7 @@ import extra/term_ui as ui
 import extra/tui { Style }
 import ./editor { Editor }
 import ./layout { Row }
+import ./ruler
 import ./units
 
 table Column | title: Str  | align: ui.Align {
@@ -16,7 +17,7 @@ table Column | title: Str  | align: ui.Align {
 
 type Dialog = rename | move
 
-pub type App { pub editor: Editor, dialog: Dialog? = none, typed: Text = "" }
+pub type App { pub editor: Editor, dialog: Dialog? = none, typed: Text = "", zoom: Int = 0 }
 
 pub fn App.new(take editor: Editor) -> App { App { editor } }
 
@@ -25,8 +26,20 @@ fn App.open(edit self, dialog: Dialog, typed: Str = "") {
   @editor.clear_notice()
 }
 
+// Steps that wouldn't change the picture aren't counted, so that the opposite key works at once.
+fn App.change_zoom(edit self, step: Int) {
+  shown = ruler.window(@editor, @zoom)
+  var zoom = @zoom + step
+
+  // The zoom may have been set on a block that had further to go.
+  while zoom * step <= 0 and ruler.window(@editor, zoom) == shown { zoom += step }
+  if ruler.window(@editor, zoom) != shown { @zoom = zoom }
+}
+
 // This runs again after every key, so the app is changed only inside a handler.
 pub fn show(edit app: App) {
+  rulers(edit app)
+  ui.separator()
   block_table(edit app.editor)
   ui.separator()
   selection_details(app.editor)
@@ -40,6 +53,19 @@ pub fn show(edit app: App) {
     some(:rename) => rename_dialog(edit app)
     some(:move) => move_dialog(edit app)
   }
+}
+
+fn rulers(edit app: App) {
+  ui.canvas(
+    height: :fixed(ruler.overview_rows),
+    (edit frame) => ruler.draw_overview(edit frame, app.editor),
+  )
+  ui.canvas(
+    height: :fixed(ruler.close_up_rows),
+    (edit frame) => ruler.draw_close_up(edit frame, app.editor, app.zoom),
+  )
+  if ui.is_pressed(:char('+')) { app.change_zoom(1) }
+  if ui.is_pressed(:char('-')) { app.change_zoom(-1) }
 }
 
 fn command_keys(edit app: App) {

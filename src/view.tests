@@ -171,3 +171,12 @@ test "the list shows gaps and overlaps, and o goes to the next overlap" {
   expect screen.shows("12.5 kHz OVERLAP") and screen.shows("-4.6 MHz OVERLAP")
   expect screen.highlighted.contains("PMR446") and screen.shows("Overlaps Coast")
 }
+
+test "+ and - zoom the close-up, and each undoes the other at once" {
+  var screen = open(sample)
+  expect screen.shows("╵156.1") and not screen.shows("╵400")
+  screen.press("-".repeat(30))
+  expect screen.shows("╵400")
+  screen.press("+")
+  expect not screen.shows("╵400")
+}
