@@ -13,7 +13,10 @@ fn is_label(text: Str) -> Bool {
 // How far above a block its duplex partner is, in hertz. It's negative if the partner is below.
 pub type Offset = Int where it != 0 and it >= -Int.max_value()
 
-pub data LabeledChannel { label: Label }
+// The comments and blank lines above an entry in the file, each with its line ending.
+pub type Comments = Text
+
+pub data LabeledChannel { label: Label, comments: Comments = "" }
 
 pub data Block {
   label: Label,
@@ -21,6 +24,7 @@ pub data Block {
   duplex: Offset? = none,
   // The channels that have labels, by their indexes in this block.
   labeled: Map<Int, LabeledChannel> = Map(),
+  comments: Comments = "",
 }
 
 // Why an edit can't be made.
@@ -60,7 +64,7 @@ pub fn Block.merge(self, upper: Block) -> Block {
 
   var labeled = copy @labeled
   for index, channel in upper.labeled { labeled[@span.channel_count() + index] = channel }
-  Block { ..self, span: @span.join(upper.span), labeled }
+  Block { ..self, span: @span.join(upper.span), labeled, comments: @comments + upper.comments }
 }
 
 pub fn Block.moved(self, distance: Int) -> Block {

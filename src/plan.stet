@@ -1,6 +1,6 @@
 // A band plan: its blocks, and the edits that can be made to them.
 import idmap { Id, IdMap, Pairs }
-import ./block { Block, Label, Refusal, numbered_label }
+import ./block { Block, Comments, Label, Refusal, numbered_label }
 import ./span { Span, covers }
 
 pub type BlockId = Id<Block>
@@ -9,6 +9,9 @@ pub type Plan {
   pub readonly blocks: IdMap<Block> = IdMap.new(),
   // Each pair is in here both ways round, so that no edit has to know which side it's on.
   partners: Pairs<Block, Block> = Pairs.new(),
+  // The comments at the top and the bottom of the file.
+  pub header: Comments = "",
+  pub footer: Comments = "",
 }
   claim @partners.joins(@blocks, @blocks)
   // A block that has a duplex offset has a partner, which is that far away and just as wide.

@@ -1,5 +1,5 @@
 // Reads a plan from its text, which README.md describes.
-import ./block { Block, Label, LabeledChannel, Offset }
+import ./block { Block, Comments, Label, LabeledChannel, Offset }
 import ./plan { Plan }
 import ./span { Hertz, Raster, Span }
 
@@ -59,24 +59,23 @@ fn Fields.block(edit self) -> Block {
 // A block, and the number of the line that it's on.
 type Entry { line: Size, block: Block }
 
-fn add_line(edit entries: List<Entry>, number: Size, line: Str) {
-  if line.is_empty() or line.starts_with("#") { return }
+fn add_line(edit entries: List<Entry>, number: Size, line: Str, take comments: Comments) {
   var fields = Fields { rest: line }
   match fields.word() {
-    "block" => entries.push(Entry { line: number, block: fields.block() })
+    "block" => entries.push(Entry { line: number, block: Block { ..fields.block(), comments } })
     "channel" => {
       edit entry = entries.last() else fail Problem.no_block
-      add_channel(edit entry.block, edit fields)
+      add_channel(edit entry.block, edit fields, comments)
     }
     else => fail Problem.unknown_line
   }
 }
 
-fn add_channel(edit block: Block, edit fields: Fields) {
+fn add_channel(edit block: Block, edit fields: Fields, take comments: Comments) {
   number = fields.word().parse_digits(10) else fail Problem.bad_channel
   if not 1 <= number <= block.span.channel_count() { fail Problem.bad_channel }
   if block.labeled.has(number - 1) { fail Problem.labeled_twice }
-  block.labeled[number - 1] = LabeledChannel { label: fields.label() }
+  block.labeled[number - 1] = LabeledChannel { label: fields.label(), comments }
 }
 
 // Pairs each block that has a duplex offset with the block that points back at it. If several do,
@@ -110,12 +109,24 @@ fn pair_up(take entries: List<Entry>) -> Plan {
   plan
 }
 
+// Comments belong to the entry below them. But at the top of the file, those that a blank line
+// parts from the first block are its header.
 pub fn parse(text: Str) -> Plan {
-  var entries = List<Entry>()
+  var entries = List<Entry>(), header = "", comments = ""
   for index, line in text.trim_prefix("\u{feff}").lines() {
+    if line.is_blank() or line.trim_start().starts_with("#") {
+      comments.add("{line.trim_end()}\n")
+      if line.is_blank() and entries.is_empty() { header.add(replace(edit comments, "")) }
+      continue
+    }
+
     number = index + 1
-    add_line(edit entries, number, line.trim()) catch problem { fail BadLine { number, problem } }
+    add_line(edit entries, number, line.trim(), replace(edit comments, "")) catch problem {
+      fail BadLine { number, problem }
+    }
   }
 
-  pair_up(entries)
+  var plan = pair_up(entries)
+  (plan.header, plan.footer) = (header, comments)
+  plan
 }

@@ -1,0 +1,71 @@
+import ./block { Label, LabeledChannel }
+import ./span { Span }
+import ./reading
+
+const commented = """
+  # The header
+
+  # About Up
+  block  100  140   10  +900  Up
+    channel  1  First
+    # About Last
+    channel  4  Last
+
+  # About Alone
+  block  140  160   10  -     Alone # 2
+  block  1000  1040  10  -900  Down
+  # The footer
+
+  """
+
+test "a plan is written in order and in columns" {
+  text = to_text(
+    reading.parse("block 1000 1040 5 -900 Down\nblock 100 140 10 +900 Up\nchannel 2 B\nchannel 1 A")
+  )
+  expect text == """
+    block  100   140   10  +900  Up
+      channel  1  A
+      channel  2  B
+    block  1000  1040  5   -900  Down
+
+    """
+}
+
+fn without_spacing(text: Str) -> List<Text> {
+  text.lines().map(line => line.words().list().join(" "))
+}
+
+test "writing a plan back changes only its spacing" {
+  expect without_spacing(to_text(reading.parse(commented))) == without_spacing(commented)
+}
+
+test "comments stay with their blocks and channels, and the header stays on top" {
+  var plan = reading.parse(commented)
+  [up, alone, _] = plan.in_order() else panic("expected three blocks")
+  _ = plan.split(up, 20)
+  plan.move(alone, -100)
+  expect without_spacing(to_text(plan)).join("|")
+    == "# The header|||# About Alone|block 40 60 10 - Alone # 2|# About Up|block 100 120 10 +900 Up|"
+      + "channel 1 First|block 120 140 10 +900 Up (2)|# About Last|channel 2 Last|"
+      + "block 1000 1020 10 -900 Down|block 1020 1040 10 -900 Down (2)|# The footer"
+}
+
+test "a merged block keeps the comments of both" {
+  var plan = reading.parse("# a\nblock 0 1 1 - A\n# b\nblock 1 2 1 - B")
+  plan.merge(plan.in_order()[0], plan.in_order()[1])
+  expect to_text(plan) == "# a\n# b\nblock  0  2  1  -  A\n"
+}
+
+test "a plan has no text while blocks overlap" {
+  plan = reading.parse(
+    "block 10 20 1 - A\nblock 30 31 1 - B\nblock {each("19 21", "0 11", "12 13", "10 20")} 1 - C"
+  )
+  expect to_text(plan) fails Overlapping {}
+}
+
+test "any block reads back as it was written" (span: Span, label: Label, channel: Label) {
+  var plan = Plan.new()
+  labeled = Map.of_pairs([(span.channel_count() - 1, LabeledChannel { label: channel })])
+  plan.add_unpaired(Block { span, label, labeled })
+  expect reading.parse(to_text(plan)).blocks.values == plan.blocks.values
+}
