@@ -22,6 +22,8 @@ pub type Editor {
   pub readonly notice: Notice = :nothing,
   past: List<Version> = [],
   future: List<Version> = [],
+  // How long `past` is when the plan is the one in the file, or none if undo can't get back there.
+  saved_depth: Size? = 0,
 }
 
 // There's always a selected block, since no edit can empty a plan.
@@ -80,6 +82,7 @@ pub fn Editor.go_to_overlap(edit self) {
 
 // Makes an edited plan the current one, and selects a place in it.
 fn Editor.commit(edit self, take plan: Plan, id: BlockId, offset: Hertz, change: Str) {
+  if @saved_depth is some(depth) and depth > @past.size { @saved_depth = none }
   @past.push(@version(change))
   @future.clear()
   @show(Frozen.of(plan))
@@ -113,6 +116,13 @@ pub fn Editor.redo(edit self) {
 fn Editor.restore(edit self, version: Version) {
   @show(version.plan)
   (@row, @channel) = (version.row, version.channel)
+}
+
+pub fn Editor.has_unsaved_changes(self) -> Bool { @saved_depth != @past.size }
+
+pub fn Editor.mark_saved(edit self) {
+  @saved_depth = @past.size
+  @notice = :done("Written.")
 }
 
 pub fn Editor.clear_notice(edit self) { @notice = :nothing }

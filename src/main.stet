@@ -7,9 +7,14 @@ import screen_io { ScreenIo }
 import system
 import terminal
 import extra/term_ui as ui
+import ./app { App }
 import ./editor { Editor }
+import ./plan_file
 import ./reading
-import ./view { App }
+import ./view
+
+// The claims on `save` say what may be written, and this says that there's no other way to write.
+claim never uses files except [files.read, plan_file.PlanFile.save]
 
 // Edits the band plan in FILE.
 data Options { file: cli.File }
@@ -34,16 +39,19 @@ fn run_on_screen(edit app: App) -> ui.Ending {
 
 fn main() -> u8 {
   options = cli.read<Options>("bandplan") catch e { return cli.report(e) }
-  text = io.read_text(options.file.path()) catch e { return io.report(1, "bandplan: {e}") }
-  plan = reading.parse(text) catch e {
-    return io.report(1, "bandplan: line {e.number}: {system.unquoted_line(e.problem.message)}")
+  (file, plan) = plan_file.open(options.file.path()) catch e {
+    return io.report(1, match e {
+      io.Error(error) => "bandplan: {error}"
+      reading.BadLine(bad) =>
+        "bandplan: line {bad.number}: {system.unquoted_line(bad.problem.message)}"
+    })
   }
 
   if plan.blocks.size() == 0 {
     return io.report(1, "bandplan: the file has no blocks to edit")
   }
 
-  var app = App.new(Editor.new(plan))
+  var app = App { editor: Editor.new(plan), file }
   ending = run_on_screen(edit app) catch e {
     return io.report(1, "bandplan: can't use the terminal: {e}")
   }

@@ -1,6 +1,7 @@
 // What the screen shows, and what each key does.
 import extra/term_ui as ui
 import extra/tui { Style }
+import ./app { App }
 import ./editor { Editor }
 import ./layout { Row }
 import ./ruler
@@ -15,29 +16,9 @@ table Column | title: Str  | align: ui.Align {
   fit        | "Gap above" | :right
 }
 
-type Dialog = rename | move
-
-pub type App { pub editor: Editor, dialog: Dialog? = none, typed: Text = "", zoom: Int = 0 }
-
-pub fn App.new(take editor: Editor) -> App { App { editor } }
-
-fn App.open(edit self, dialog: Dialog, typed: Str = "") {
-  (@dialog, @typed) = (dialog, typed)
-  @editor.clear_notice()
-}
-
-// Steps that wouldn't change the picture aren't counted, so that the opposite key works at once.
-fn App.change_zoom(edit self, step: Int) {
-  shown = ruler.window(@editor, @zoom)
-  var zoom = @zoom + step
-
-  // The zoom may have been set on a block that had further to go.
-  while zoom * step <= 0 and ruler.window(@editor, zoom) == shown { zoom += step }
-  if ruler.window(@editor, zoom) != shown { @zoom = zoom }
-}
-
 // This runs again after every key, so the app is changed only inside a handler.
 pub fn show(edit app: App) {
+  title_bar(app)
   rulers(edit app)
   ui.separator()
   block_table(edit app.editor)
@@ -52,7 +33,22 @@ pub fn show(edit app: App) {
     none => {}
     some(:rename) => rename_dialog(edit app)
     some(:move) => move_dialog(edit app)
+    some(:overwrite) => overwrite_dialog(edit app)
+    some(:quit) => quit_dialog(edit app)
   }
+}
+
+fn title_bar(app: App) {
+  layout = app.editor.layout
+  ui.row(gap: 2, () => {
+    ui.label(app.file.name(), style: Style { bold: true }, width: :fill)
+    if app.editor.has_unsaved_changes() { ui.label("modified", style: Style { bold: true }) }
+    ui.label(layout.rows.size.with_noun("block", "blocks"))
+    ui.label(layout.gaps.size.with_noun("gap", "gaps"), style: Style { color: :yellow })
+    if not layout.overlaps.is_empty() {
+      ui.label(layout.overlaps.size.with_noun("overlap", "overlaps"), style: Style { color: :red })
+    }
+  })
 }
 
 fn rulers(edit app: App) {
@@ -79,7 +75,18 @@ fn command_keys(edit app: App) {
   if ui.is_pressed(:char('U')) { app.editor.redo() }
   if ui.is_pressed(:char('p')) { app.editor.go_to_partner() }
   if ui.is_pressed(:char('o')) { app.editor.go_to_overlap() }
-  if ui.is_pressed(:char('q'), help: "quit") { ui.quit() }
+  if ui.is_pressed(:char('w'), help: "write") { _ = app.write() }
+  if ui.is_pressed(:char('q'), help: "quit") {
+    if app.editor.has_unsaved_changes() { app.open(:quit) } else { ui.quit() }
+  }
+
+  // Ctrl-C would throw the changes away, even from a dialog, so it has to be pressed twice.
+  ui.intercept_keys(event => {
+    asks =
+      event is :key(:char('c'), :ctrl) and app.editor.has_unsaved_changes() and app.dialog != :quit
+    if asks { app.open(:quit) }
+    asks
+  })
 }
 
 fn channel_keys(edit editor: Editor) {
@@ -170,6 +177,23 @@ fn move_dialog(edit app: App) {
       }
     }
 
+    cancel_key(edit app)
+  })
+}
+
+fn overwrite_dialog(edit app: App) {
+  ui.dialog("overwrite", "The file has changed", () => {
+    ui.text("Something else has changed or removed the file. Writing this plan will undo that.")
+    if ui.is_pressed(:char('y'), help: "write anyway") { _ = app.write(overwrites: true) }
+    cancel_key(edit app)
+  })
+}
+
+fn quit_dialog(edit app: App) {
+  ui.dialog("quit", "Quit", () => {
+    ui.text("The plan has changes that aren't written.")
+    if ui.is_pressed(:char('w'), help: "write and quit") and app.write() { ui.quit() }
+    if ui.is_pressed(:char('d'), help: "discard") { ui.quit() }
     cancel_key(edit app)
   })
 }

@@ -1,5 +1,8 @@
 // A Session runs the view with no terminal.
-import ./reading
+import system { FakeDisk }
+import ./plan_file
+
+with Fs, Disk = FakeDisk.new()
 
 const up = "\x1b[A"
 const down = "\x1b[B"
@@ -19,8 +22,10 @@ const sample = """
 type Screen { app: App, session: ui.Session, text: Text = "", highlighted: Text = "" }
 
 fn open(plan_text: Str) -> Screen {
+  Fs.files["plan.txt"] = copy plan_text.bytes
+  (file, plan) = plan_file.open("plan.txt")
   var screen = Screen {
-    app: App.new(Editor.new(reading.parse(plan_text))),
+    app: App { editor: Editor.new(plan), file },
     session: ui.Session.new((80, 24)),
   }
 
@@ -179,4 +184,67 @@ test "+ and - zoom the close-up, and each undoes the other at once" {
   expect screen.shows("╵400")
   screen.press("+")
   expect not screen.shows("╵400")
+}
+
+fn saved() -> Text { Fs.files["plan.txt"].utf8_lossy() }
+
+test "only w changes the file" {
+  run_as_written()
+  var screen = open(sample)
+  screen.press("{right}s")
+  expect saved() == sample and screen.shows("modified 5 blocks 2 gaps")
+  screen.press("w")
+  expect saved().contains("block  160625000  160700000  25000  -4600000  Coast (2)\n")
+  expect screen.shows("Written.") and not screen.shows("modified")
+  screen.press("uw")
+  expect screen.shows("Written.") and not saved().contains("(2)")
+}
+
+test "the plan is modified whenever it isn't the one that was written" {
+  run_as_written()
+  var screen = open(sample)
+  screen.press(">wu")
+  expect screen.shows("modified")
+  screen.press("U")
+  expect not screen.shows("modified")
+  screen.press("u<")
+  expect screen.shows("modified")
+}
+
+test "a plan with an overlap isn't written, even on the way out" {
+  run_as_written()
+  var screen = open(sample)
+  screen.press("v+285.45M\r{each("w", "qw")}")
+  expect screen.shows("Not written: PMR446 overlaps another block.") and screen.shows("1 overlap")
+  expect saved() == sample and not screen.session.has_quit()
+}
+
+test "someone else's change is overwritten only after y" {
+  run_as_written()
+  var screen = open(sample)
+  Fs.files["plan.txt"] = copy "theirs".bytes
+  screen.press(">w{escape}")
+  screen.press("w")
+  expect screen.shows("The file has changed") and saved() == "theirs"
+  screen.press("y")
+  expect saved().contains("156025000")
+}
+
+test "a full disk leaves the file and the changes as they were" {
+  run_as_written()
+  var screen = open(sample)
+  Fs.free_bytes = 0
+  screen.press(">qw")
+  expect screen.shows("Not written") and screen.shows("modified")
+  expect saved() == sample and not screen.session.has_quit()
+}
+
+test "quitting with changes asks first, by q or by Ctrl-C" {
+  run_as_written()
+  var screen = open(sample)
+  screen.press(">{each("q", "\x03", "r\x03")}")
+  expect screen.shows("changes that aren't written") and not screen.session.has_quit()
+  key = each("d", "w")
+  screen.press(key)
+  expect screen.session.has_quit() and (saved() == sample) == (key == "d")
 }

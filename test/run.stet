@@ -31,9 +31,13 @@ fn main() {
   terminal = Exec.stream(child, :input) else panic("it has no terminal")
   var screen = tui.Pane.new(80, 24, 0)
   wait_for(terminal, edit screen, "PMR446")
+  terminal.add(">w".bytes)
+  wait_for(terminal, edit screen, "Written.")
   terminal.add("q".bytes)
 
   // Read to the end, since it can't end while the terminal's buffer is full.
   while tasks.limit_waits(10s, () => terminal.next()) is not none {}
   if not exec.wait_for_end(child) is :exited(0) { panic("it didn't end cleanly") }
+  saved = io.read_text("plan.txt")
+  if saved != "block  446012500  446212500  12500  -  PMR446\n" { panic("it wrote {saved}") }
 }

@@ -1,0 +1,51 @@
+// The state of the interface: the editor, its file, and the dialog that's open.
+import io
+import ./editor { Editor }
+import ./plan_file { PlanFile }
+import ./ruler
+import ./writing
+
+pub type Dialog = rename | move | overwrite | quit
+
+pub data App {
+  editor: Editor,
+  file: PlanFile,
+  dialog: Dialog? = none,
+  typed: Text = "",
+  zoom: Int = 0,
+}
+
+pub fn App.open(edit self, dialog: Dialog, typed: Str = "") {
+  (@dialog, @typed) = (dialog, typed)
+  @editor.clear_notice()
+}
+
+// Steps that wouldn't change the picture aren't counted, so that the opposite key works at once.
+pub fn App.change_zoom(edit self, step: Int) {
+  shown = ruler.window(@editor, @zoom)
+  var zoom = @zoom + step
+
+  // The zoom may have been set on a block that had further to go.
+  while zoom * step <= 0 and ruler.window(@editor, zoom) == shown { zoom += step }
+  if ruler.window(@editor, zoom) != shown { @zoom = zoom }
+}
+
+// Returns true if the plan was written. If not, the screen says why or asks what to do.
+pub fn App.write(edit self, overwrites: Bool = false) -> Bool {
+  @dialog = none
+  @file.save(@editor.plan.value, overwrites) catch e {
+    match e {
+      writing.Overlapping(_) => {
+        if @editor.layout.rows[@editor.row].overlaps is none { @editor.go_to_overlap() }
+        @editor.refuse("Not written: {@editor.selected().label} overlaps another block.")
+      }
+      io.Error(error) if error.reason is :changed => @open(:overwrite)
+      io.Error(error) => @editor.refuse("Not written: {error}")
+    }
+
+    return false
+  }
+
+  @editor.mark_saved()
+  true
+}

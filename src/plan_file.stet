@@ -1,0 +1,35 @@
+// The file that a plan is read from and written back to.
+import file_changes { Snapshot }
+import io
+import ./plan { Plan }
+import ./reading
+import ./writing
+
+// `seen` is what the file held when it was last read or written.
+pub type PlanFile { path: Path, seen: Frozen<Snapshot> }
+
+pub fn open(path: Path) -> (PlanFile, Plan) {
+  seen = file_changes.snapshot(path)
+  some(bytes) = seen.bytes else fail io.error(path, :missing)
+  plan = reading.parse(bytes.utf8() else fail io.error(path, :not_utf8))
+  (PlanFile { path, seen: Frozen.of(seen) }, plan)
+}
+
+pub fn PlanFile.name(self) -> Text { "{@path.display()}" }
+
+// Fails with `changed` if someone else has changed the file, unless it `overwrites`.
+pub fn PlanFile.save(edit self, plan: Plan, overwrites: Bool) {
+  // Nothing is written but the text of a plan in which no two blocks overlap.
+  claim before Snapshot.replace_if_unchanged(_, _, bytes) {
+    writing.no_overlaps(plan.blocks.values)
+      and last writing.to_text(plan) returned text
+      and bytes == text.bytes
+  }
+
+  claim never uses files except [files.read, Snapshot.replace_if_unchanged]
+
+  text = writing.to_text(plan)
+  if overwrites { @seen = Frozen.of(file_changes.snapshot(@path)) }
+  @seen.replace_if_unchanged(@path, text)
+  @seen = Frozen.of(Snapshot { bytes: text.into_bytes() })
+}
