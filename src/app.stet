@@ -1,11 +1,12 @@
 // The state of the interface: the editor, its file, and the dialog that's open.
 import io
 import ./editor { Editor }
+import ./finder { Match }
 import ./plan_file { PlanFile }
 import ./ruler
 import ./writing
 
-pub type Dialog = rename | move | overwrite | quit
+pub type Dialog = find | rename | move | overwrite | quit
 
 pub data App {
   editor: Editor,
@@ -13,11 +14,24 @@ pub data App {
   dialog: Dialog? = none,
   typed: Text = "",
   zoom: Int = 0,
+  matches: Frozen<List<Match>> = Frozen.of([]),
+  selected_match: Size = 0,
 }
 
 pub fn App.open(edit self, dialog: Dialog, typed: Str = "") {
   (@dialog, @typed) = (dialog, typed)
   @editor.clear_notice()
+}
+
+pub fn App.search(edit self) {
+  @matches = Frozen.of(finder.search(@editor, @typed))
+  @selected_match = 0
+}
+
+pub fn App.go_to_match(edit self) {
+  found = @matches.value.get(@selected_match) else return
+  @editor.go_to(found.place.row, found.place.channel)
+  @dialog = none
 }
 
 // Steps that wouldn't change the picture aren't counted, so that the opposite key works at once.

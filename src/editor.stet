@@ -63,6 +63,12 @@ fn Editor.select(edit self, id: BlockId, offset: Hertz) {
   @notice = :nothing
 }
 
+pub fn Editor.go_to(edit self, row: Size, channel: Int) {
+  require row < @row_count() and 0 <= channel < @block_at(row).span.channel_count()
+
+  (@row, @channel, @notice) = (row, channel, :nothing)
+}
+
 // Moves by some channels, and stops at the block's edges.
 pub fn Editor.step_channel(edit self, steps: Int) {
   @channel += steps.clamp(-@channel, @selected().span.channel_count() - 1 - @channel)

@@ -1,8 +1,10 @@
 // What the screen shows, and what each key does.
+import extra/fuzzy
 import extra/term_ui as ui
-import extra/tui { Style }
+import extra/tui { Run, Style }
 import ./app { App }
 import ./editor { Editor }
+import ./finder { Match }
 import ./layout { Row }
 import ./ruler
 import ./units
@@ -31,6 +33,7 @@ pub fn show(edit app: App) {
 
   match app.dialog {
     none => {}
+    some(:find) => find_dialog(edit app)
     some(:rename) => rename_dialog(edit app)
     some(:move) => move_dialog(edit app)
     some(:overwrite) => overwrite_dialog(edit app)
@@ -65,6 +68,11 @@ fn rulers(edit app: App) {
 }
 
 fn command_keys(edit app: App) {
+  if ui.is_pressed(:char('/'), help: "find") {
+    app.open(:find)
+    app.search()
+  }
+
   if ui.is_pressed(:char('s'), help: "split") { app.editor.split() }
   if ui.is_pressed(:char('m'), help: "merge") { app.editor.merge() }
   if ui.is_pressed(:char('r'), help: "rename") { app.open(:rename, app.editor.selected().label) }
@@ -158,6 +166,50 @@ fn notice_line(editor: Editor) {
     :done(message) => ui.text(message, style: Style { color: :green })
     :refused(message) => ui.text(message, style: Style { color: :red, bold: true })
   }
+}
+
+fn find_dialog(edit app: App) {
+  ui.dialog("find", "Find a block or a channel", width: :percent(80), height: :percent(60), () => {
+    before = copy app.typed
+    if ui.text_input(
+      "query",
+      edit app.typed,
+      placeholder: "letters of a label, then any channel number",
+    ) {
+      app.go_to_match()
+    }
+
+    if app.typed != before { app.search() }
+
+    ui.separator()
+    matches = app.matches.value
+    if matches.is_empty() { ui.label("Nothing matches.") }
+    app.selected_match = ui.list(
+      "matches",
+      matches.size,
+      app.selected_match,
+      takes_focus: false,
+      at => { match_line(app, matches[at]) },
+    )
+    cancel_key(edit app)
+  })
+}
+
+// Shows the letters that matched, and the frequency, since labels needn't be unique.
+fn match_line(app: App, found: Match) {
+  offsets = fuzzy.query(app.typed).match_offsets(found.name)
+  var runs = List<Run>(), offset = 0
+  for char in found.name.chars {
+    style = if offsets.has(offset) { Style { color: :cyan, bold: true } } else { Style {} }
+    runs.push(Run { text: "{char}", style })
+    offset += char.utf8_size()
+  }
+
+  low = app.editor.block_at(found.place.row).span.channel(found.place.channel).low
+  ui.row(gap: 2, () => {
+    ui.styled_text(runs, wraps: false, width: :fill)
+    ui.label("{units.megahertz(low)} MHz")
+  })
 }
 
 fn rename_dialog(edit app: App) {

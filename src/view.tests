@@ -248,3 +248,19 @@ test "quitting with changes asks first, by q or by Ctrl-C" {
   screen.press(key)
   expect screen.session.has_quit() and (saved() == sample) == (key == "d")
 }
+
+test "/ jumps to a channel, where the block can be split" {
+  var screen = open(sample)
+  screen.press("{down}{down}/prtop")
+  expect screen.shows("Ship / ch 3 Port operations 156.05 MHz")
+  screen.press("\rs")
+  expect screen.shows("Split Ship and its partner at 156.05 MHz.")
+}
+
+test "the arrows choose among the matches, and Enter does nothing if there are none" {
+  var screen = open(sample)
+  screen.press("/zz\r")
+  expect screen.shows("Nothing matches.")
+  screen.press("{clear_line}{down}{down}\r")
+  expect screen.highlighted.contains("Coast") and not screen.shows("Find a block")
+}
