@@ -1,10 +1,9 @@
 // What the screen shows, and what each key does.
-import extra/fuzzy
 import extra/term_ui as ui
-import extra/tui { Run, Style }
+import extra/tui { Style }
 import ./app { App }
+import ./dialogs
 import ./editor { Editor }
-import ./finder { Match }
 import ./layout { Row }
 import ./ruler
 import ./units
@@ -30,15 +29,7 @@ pub fn show(edit app: App) {
   channel_keys(edit app.editor)
   command_keys(edit app)
   ui.key_help()
-
-  match app.dialog {
-    none => {}
-    some(:find) => find_dialog(edit app)
-    some(:rename) => rename_dialog(edit app)
-    some(:move) => move_dialog(edit app)
-    some(:overwrite) => overwrite_dialog(edit app)
-    some(:quit) => quit_dialog(edit app)
-  }
+  dialogs.show(edit app)
 }
 
 fn title_bar(app: App) {
@@ -166,91 +157,4 @@ fn notice_line(editor: Editor) {
     :done(message) => ui.text(message, style: Style { color: :green })
     :refused(message) => ui.text(message, style: Style { color: :red, bold: true })
   }
-}
-
-fn find_dialog(edit app: App) {
-  ui.dialog("find", "Find a block or a channel", width: :percent(80), height: :percent(60), () => {
-    before = copy app.typed
-    if ui.text_input(
-      "query",
-      edit app.typed,
-      placeholder: "letters of a label, then any channel number",
-    ) {
-      app.go_to_match()
-    }
-
-    if app.typed != before { app.search() }
-
-    ui.separator()
-    matches = app.matches.value
-    if matches.is_empty() { ui.label("Nothing matches.") }
-    app.selected_match = ui.list(
-      "matches",
-      matches.size,
-      app.selected_match,
-      takes_focus: false,
-      at => { match_line(app, matches[at]) },
-    )
-    cancel_key(edit app)
-  })
-}
-
-// Shows the letters that matched, and the frequency, since labels needn't be unique.
-fn match_line(app: App, found: Match) {
-  offsets = fuzzy.query(app.typed).match_offsets(found.name)
-  var runs = List<Run>(), offset = 0
-  for char in found.name.chars {
-    style = if offsets.has(offset) { Style { color: :cyan, bold: true } } else { Style {} }
-    runs.push(Run { text: "{char}", style })
-    offset += char.utf8_size()
-  }
-
-  low = app.editor.block_at(found.place.row).span.channel(found.place.channel).low
-  ui.row(gap: 2, () => {
-    ui.styled_text(runs, wraps: false, width: :fill)
-    ui.label("{units.megahertz(low)} MHz")
-  })
-}
-
-fn rename_dialog(edit app: App) {
-  ui.dialog("rename", "Rename {app.editor.selected().label}", () => {
-    if ui.text_input("label", edit app.typed) and app.editor.rename(app.typed) { app.dialog = none }
-    cancel_key(edit app)
-  })
-}
-
-fn move_dialog(edit app: App) {
-  ui.dialog("move", "Move {app.editor.subject()}", () => {
-    ui.label("By how much? The raster is {units.with_unit(app.editor.selected().span.raster)}.")
-    if ui.text_input("distance", edit app.typed, placeholder: "+200 kHz, -1.5M") {
-      match units.parse_distance(app.typed.trim()) {
-        some(distance) => if app.editor.move(distance) { app.dialog = none }
-        none => app.editor.refuse("Type a whole number of hertz, such as +200 kHz or -1.5M.")
-      }
-    }
-
-    cancel_key(edit app)
-  })
-}
-
-fn overwrite_dialog(edit app: App) {
-  ui.dialog("overwrite", "The file has changed", () => {
-    ui.text("Something else has changed or removed the file. Writing this plan will undo that.")
-    if ui.is_pressed(:char('y'), help: "write anyway") { _ = app.write(overwrites: true) }
-    cancel_key(edit app)
-  })
-}
-
-fn quit_dialog(edit app: App) {
-  ui.dialog("quit", "Quit", () => {
-    ui.text("The plan has changes that aren't written.")
-    if ui.is_pressed(:char('w'), help: "write and quit") and app.write() { ui.quit() }
-    if ui.is_pressed(:char('d'), help: "discard") { ui.quit() }
-    cancel_key(edit app)
-  })
-}
-
-fn cancel_key(edit app: App) {
-  if ui.is_pressed(:escape, help: "cancel") { app.dialog = none }
-  ui.key_help()
 }
