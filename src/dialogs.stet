@@ -14,6 +14,7 @@ pub fn show(edit app: App) {
     some(:move) => move_dialog(edit app)
     some(:overwrite) => overwrite_dialog(edit app)
     some(:quit) => quit_dialog(edit app)
+    some(:help) => help_dialog(edit app)
   }
 }
 
@@ -96,6 +97,37 @@ fn quit_dialog(edit app: App) {
     if ui.is_pressed(:char('w'), help: "write and quit") and app.write() { ui.quit() }
     if ui.is_pressed(:char('d'), help: "discard") { ui.quit() }
     cancel_key(edit app)
+  })
+}
+
+const help_rows: List<(Text, Text)> = [
+  ("↑ ↓", "choose a block"),
+  ("← →", "choose a channel, ten at a time with Shift"),
+  ("/", "find a block or a channel"),
+  ("p  o", "go to the partner, or to the next overlap"),
+  ("s", "split at ▲, the channel's lower edge"),
+  ("m", "merge with the next block up in frequency"),
+  ("r", "rename"),
+  ("v  < >", "move by a distance, or by one channel"),
+  ("u  U", "undo, redo"),
+  ("+ -", "zoom the lower ruler"),
+  ("w  q", "write the file, quit"),
+  ("", ""),
+  ("█  ·  X", "a block, a gap, an overlap"),
+  ("─  ═", "the selected block, its partner"),
+]
+
+fn help_dialog(edit app: App) {
+  ui.dialog("help", "Help", width: :fixed(58), () => {
+    for (keys, meaning) in help_rows {
+      ui.row(() => {
+        ui.label(keys, style: Style { bold: true }, width: :fixed(9))
+        ui.label(meaning)
+      })
+    }
+
+    if ui.is_pressed(:escape, help: "close") or ui.is_pressed(:char('?')) { app.dialog = none }
+    ui.key_help()
   })
 }
 

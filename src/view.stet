@@ -75,6 +75,7 @@ fn command_keys(edit app: App) {
   if ui.is_pressed(:char('p')) { app.editor.go_to_partner() }
   if ui.is_pressed(:char('o')) { app.editor.go_to_overlap() }
   if ui.is_pressed(:char('w'), help: "write") { _ = app.write() }
+  if ui.is_pressed(:char('?'), help: "help") { app.open(:help) }
   if ui.is_pressed(:char('q'), help: "quit") {
     if app.editor.has_unsaved_changes() { app.open(:quit) } else { ui.quit() }
   }

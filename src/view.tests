@@ -264,3 +264,12 @@ test "the arrows choose among the matches, and Enter does nothing if there are n
   screen.press("{clear_line}{down}{down}\r")
   expect screen.highlighted.contains("Coast") and not screen.shows("Find a block")
 }
+
+test "? lists the keys, which do nothing until it's closed" {
+  var screen = open(sample)
+  expect screen.shows("w write ? help q quit")
+  screen.press("?>")
+  expect screen.shows("u U undo, redo") and not screen.shows("modified")
+  screen.press(escape)
+  expect not screen.shows("undo, redo")
+}
