@@ -273,3 +273,45 @@ test "? lists the keys, which do nothing until it's closed" {
   screen.press(escape)
   expect not screen.shows("undo, redo")
 }
+
+type Columns = Int where 0 <= it <= 100
+type Rows = Int where 0 <= it <= 30
+
+test "no keys panic on a screen of any size, or save an overlap" (
+  choices: List<u8>,
+  columns: Columns,
+  rows: Rows,
+) {
+  run_as_written()
+  keys = [
+    up,
+    down,
+    left,
+    right,
+    escape,
+    "\r",
+    "s",
+    "m",
+    "r",
+    "v",
+    "<",
+    ">",
+    "u",
+    "U",
+    "p",
+    "o",
+    "w",
+    "q",
+    "y",
+    "/",
+    "?",
+    "+",
+    "-",
+    "2",
+    "é",
+  ]
+  var screen = open(sample)
+  screen.session.resize((columns, rows))
+  for choice in choices { screen.press(keys[choice % keys.size]) }
+  expect Editor.new(plan_file.open("plan.txt").1).layout.overlaps.is_empty()
+}
