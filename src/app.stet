@@ -47,7 +47,7 @@ pub fn App.change_zoom(edit self, step: Int) {
 // Returns true if the plan was written. If not, the screen says why or asks what to do.
 pub fn App.write(edit self, overwrites: Bool = false) -> Bool {
   @dialog = none
-  @file.save(@editor.plan.value, overwrites) catch e {
+  @file.save(@editor.plan(), overwrites) catch e {
     match e {
       writing.Overlapping(_) => {
         if @editor.layout.rows[@editor.row].overlaps is none { @editor.go_to_overlap() }

@@ -1,6 +1,7 @@
 // The plan that's being edited, and where the engineer is in it. This knows nothing of the screen.
 import unicode
 import ./block { Block, Label }
+import ./history { Change, Edit, History }
 import ./layout { Layout }
 import ./plan { BlockId, Plan }
 import ./span { Hertz, Span }
@@ -9,39 +10,34 @@ import ./units
 // What came of the engineer's last command.
 pub type Notice = nothing | done(Text) | refused(Text)
 
-// The plan and the selection on the far side of a change, and the words for that change.
-type Version { plan: Frozen<Plan>, row: Size, channel: Int, change: Text }
-
 // The editor is copied at every key, so whatever grows with the plan is Frozen.
 pub type Editor {
-  pub readonly plan: Frozen<Plan>,
+  history: History,
   pub readonly layout: Frozen<Layout>,
   pub readonly row: Size = 0,
   // The index of the selected channel in the selected block.
   pub readonly channel: Int = 0,
   pub readonly notice: Notice = :nothing,
-  past: List<Version> = [],
-  future: List<Version> = [],
-  // How long `past` is when the plan is the one in the file, or none if undo can't get back there.
-  saved_depth: Size? = 0,
 }
 
 // There's always a selected block, since no edit can empty a plan.
 pub fn Editor.new(take plan: Plan) -> Editor {
   require plan.blocks.size() > 0
 
-  Editor { layout: Frozen.of(Layout.of(plan)), plan: Frozen.of(plan) }
+  Editor { layout: Frozen.of(Layout.of(plan)), history: History.new(plan) }
 }
+
+pub fn Editor.plan(self) -> read Plan { @history.plan.value }
 
 pub fn Editor.row_count(self) -> Size { @layout.rows.size }
 
-pub fn Editor.block_at(self, row: Size) -> read Block { @plan.block(@layout.rows[row].id) }
+pub fn Editor.block_at(self, row: Size) -> read Block { @plan().block(@layout.rows[row].id) }
 
 pub fn Editor.selected(self) -> read Block { @block_at(@row) }
 
 fn Editor.selected_id(self) -> BlockId { @layout.rows[@row].id }
 
-pub fn Editor.partner(self) -> read Block? { @plan.block(try @plan.partner_of(@selected_id())) }
+pub fn Editor.partner(self) -> read Block? { @plan().block(try @plan().partner_of(@selected_id())) }
 
 pub fn Editor.select_row(edit self, row: Size) {
   if row == @row { return }
@@ -76,7 +72,7 @@ pub fn Editor.step_channel(edit self, steps: Int) {
 }
 
 pub fn Editor.go_to_partner(edit self) {
-  match @plan.partner_of(@selected_id()) {
+  match @plan().partner_of(@selected_id()) {
     some(partner) => @select(partner, @channel_offset())
     none => @refuse("{@selected().label} has no duplex partner.")
   }
@@ -86,48 +82,35 @@ pub fn Editor.go_to_overlap(edit self) {
   @select_row(@layout.next_overlap(@row) else return @refuse("No blocks overlap."))
 }
 
-// Makes an edited plan the current one, and selects a place in it.
-fn Editor.commit(edit self, take plan: Plan, id: BlockId, offset: Hertz, change: Str) {
-  if @saved_depth is some(depth) and depth > @past.size { @saved_depth = none }
-  @past.push(@version(change))
-  @future.clear()
-  @show(Frozen.of(plan))
+// Makes an edit, or fails with the reason that it's refused.
+fn Editor.make(edit self, take action: Edit, description: Str) {
+  offset = if action is :split(_, _) { 0 } else { @channel_offset() }
+  id = @history.make(Change { action, description, row: @row, channel: @channel })
+  @lay_out()
   @select(id, offset)
-  @notice = :done(change)
+  @notice = :done(description)
 }
 
-fn Editor.version(self, change: Str) -> Version {
-  Version { plan: @plan, row: @row, channel: @channel, change }
-}
-
-fn Editor.show(edit self, take plan: Frozen<Plan>) {
-  @layout = Frozen.of(Layout.of(plan.value))
-  @plan = plan
-}
+fn Editor.lay_out(edit self) { @layout = Frozen.of(Layout.of(@plan())) }
 
 pub fn Editor.undo(edit self) {
-  version = @past.pop() else return @refuse("There's nothing to undo.")
-  @future.push(@version(version.change))
-  @restore(version)
-  @notice = :done("Undone: {version.change}")
+  change = @history.undo() else return @refuse("There's nothing to undo.")
+  @lay_out()
+  @go_to(change.row, change.channel)
+  @notice = :done("Undone: {change.description}")
 }
 
 pub fn Editor.redo(edit self) {
-  version = @future.pop() else return @refuse("There's nothing to redo.")
-  @past.push(@version(version.change))
-  @restore(version)
-  @notice = :done("Redone: {version.change}")
+  (change, id) = @history.redo() else return @refuse("There's nothing to redo.")
+  @lay_out()
+  @select(id, 0)
+  @notice = :done("Redone: {change.description}")
 }
 
-fn Editor.restore(edit self, version: Version) {
-  @show(version.plan)
-  (@row, @channel) = (version.row, version.channel)
-}
-
-pub fn Editor.has_unsaved_changes(self) -> Bool { @saved_depth != @past.size }
+pub fn Editor.has_unsaved_changes(self) -> Bool { @history.has_unsaved_changes() }
 
 pub fn Editor.mark_saved(edit self) {
-  @saved_depth = @past.size
+  @history.mark_saved()
   @notice = :done("Written.")
 }
 
@@ -141,32 +124,30 @@ pub fn Editor.split(edit self) {
     return @refuse("Choose the channel that's to begin the upper half, with → or /.")
   }
 
-  var plan = copy @plan.value
-  upper = plan.split(@selected_id(), @channel_offset()) catch refusal {
-    return @refuse("Can't split {@selected().label}: {refusal.reason}.")
+  description = "Split {@subject()} at {units.megahertz(@selected_channel().low)} MHz."
+  @make(:split(@selected_id(), @channel_offset()), description) catch refusal {
+    @refuse("Can't split {@selected().label}: {refusal.reason}.")
   }
-
-  @commit(plan, upper, 0, "Split {@subject()} at {units.megahertz(@selected_channel().low)} MHz.")
 }
 
 // Merges the selected block with the one above it. Where blocks overlap, several may begin at its
 // upper edge, and the first that suits it is taken.
 pub fn Editor.merge(edit self) {
-  (id, block) = (@selected_id(), @selected())
+  (id, block) = (@selected_id(), copy @selected())
   later = @layout.rows[@row + 1..]
   touching = later.filter(other => other.span.low == block.span.high)
-  candidates = if touching.is_empty() { later.first_items(1) } else { touching[..] }
+  candidates = if touching.is_empty() { copy later.first_items(1) } else { touching }
+  partners = if block.duplex is none { "" } else { ", and their partners" }
 
-  var plan = copy @plan.value, problem = "There's no block above {block.label}."
+  var problem = "There's no block above {block.label}."
   for upper in candidates {
-    names = "{block.label} with {@plan.block(upper.id).label}"
-    plan.merge(id, upper.id) catch refusal {
+    names = "{block.label} with {@plan().block(upper.id).label}"
+    @make(:merge(id, upper.id), "Merged {names}{partners}.") catch refusal {
       problem = "Can't merge {names}: {refusal.reason}."
       continue
     }
 
-    partners = if block.duplex is none { "" } else { ", and their partners" }
-    return @commit(plan, id, @channel_offset(), "Merged {names}{partners}.")
+    return
   }
 
   @refuse(problem)
@@ -182,9 +163,10 @@ pub fn Editor.rename(edit self, typed: Str) -> Bool {
   old_label = @selected().label
   if label == old_label { return true }
 
-  var plan = copy @plan.value
-  plan.rename(@selected_id(), label)
-  @commit(plan, @selected_id(), @channel_offset(), "Renamed {old_label} to {label}.")
+  @make(:rename(@selected_id(), label), "Renamed {old_label} to {label}.") catch _ {
+    panic("a block can be given any Label")
+  }
+
   true
 }
 
@@ -192,18 +174,12 @@ pub fn Editor.rename(edit self, typed: Str) -> Bool {
 pub fn Editor.move(edit self, distance: Int) -> Bool {
   if distance == 0 { return true }
 
-  var plan = copy @plan.value
-  plan.move(@selected_id(), distance) catch refusal {
+  description = "Moved {@subject()} by {units.with_sign(distance)}."
+  @make(:move(@selected_id(), distance), description) catch refusal {
     @refuse("Can't move {@selected().label}: {refusal.reason}.")
     return false
   }
 
-  @commit(
-    plan,
-    @selected_id(),
-    @channel_offset(),
-    "Moved {@subject()} by {units.with_sign(distance)}.",
-  )
   true
 }
 

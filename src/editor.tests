@@ -146,7 +146,7 @@ fn take_edit(edit editor: Editor, model: Model, step: Step) -> List<Model> {
 
 test "the editor agrees with the model, and what it saves reads back" (steps: List<Step>) {
   var editor = Editor.new(reading.parse(start))
-  var versions: List<Model> = [model_of(editor.plan.value)], now = 0
+  var versions: List<Model> = [model_of(editor.plan())], now = 0
   for step in steps {
     match step {
       :choose(choice) => editor.select_row(choice % editor.row_count())
@@ -162,7 +162,7 @@ test "the editor agrees with the model, and what it saves reads back" (steps: Li
         allowed = take_edit(edit editor, versions[now], step)
           .map(model => model.sorted_by(block => block.label[..]))
         if not allowed.is_empty() {
-          outcome = model_of(editor.plan.value)
+          outcome = model_of(editor.plan())
           expect allowed.has(outcome)
           now += 1
           versions.truncate(now)
@@ -172,11 +172,11 @@ test "the editor agrees with the model, and what it saves reads back" (steps: Li
     }
 
     model = versions[now]
-    expect model_of(editor.plan.value) == model and editor.has_unsaved_changes() == (now > 0)
+    expect model_of(editor.plan()) == model and editor.has_unsaved_changes() == (now > 0)
     if model.any(a => model.any(b => a != b and a.low < b.high and b.low < a.high)) {
-      expect writing.to_text(editor.plan.value) fails writing.Overlapping {}
+      expect writing.to_text(editor.plan()) fails writing.Overlapping {}
     } else {
-      expect model_of(reading.parse(writing.to_text(editor.plan.value))) == model
+      expect model_of(reading.parse(writing.to_text(editor.plan()))) == model
     }
   }
 }
