@@ -1,6 +1,4 @@
 // Types into the built program, PROGRAM, on a terminal of its own, and checks what it draws.
-//
-// Keep this to starting, a key or two and quitting. Test whole screens with a ui.Session.
 import exec
 import io
 import net
@@ -11,12 +9,14 @@ import extra/tui
 // Plays the program's output on `screen`, which is a terminal emulator, until that shows `text`.
 fn wait_for(terminal: net.Conn, edit screen: tui.Pane, text: Str) {
   while not screen.frame(0).text().contains(text) {
-    output = tasks.limit_waits(10s, () => terminal.next()) catch _ { none }
+    output = tasks.limit_waits(60s, () => terminal.next()) catch _ { none }
     _ = screen.push(output else panic("it didn't show {text}, but {screen.frame(0).text()}"))
   }
 }
 
-fn main() {
+// Opens the plan, types each group of keys and waits for its text, and then quits. Returns the
+// file.
+fn edit_plan(plan: Str, steps: [(Str, Str)]) -> Text {
   program = settings.program("PROGRAM") else panic("PROGRAM isn't set")
   options = exec.Start {
     input: :terminal,
@@ -26,18 +26,53 @@ fn main() {
     input_permit: exec.any_input(),
   }
 
-  io.save("plan.txt", "block 446000000 446200000 12500 - PMR446\n")
+  io.save("plan.txt", plan)
   :started(child) = exec.start("{program} plan.txt", options) else panic("it didn't start")
   terminal = Exec.stream(child, :input) else panic("it has no terminal")
   var screen = tui.Pane.new(80, 24, 0)
-  wait_for(terminal, edit screen, "PMR446")
-  terminal.add(">w".bytes)
-  wait_for(terminal, edit screen, "Written.")
+  for (keys, expected) in steps {
+    terminal.add(keys.bytes)
+    wait_for(terminal, edit screen, expected)
+  }
+
   terminal.add("q".bytes)
 
   // Read to the end, since it can't end while the terminal's buffer is full.
-  while tasks.limit_waits(10s, () => terminal.next()) is not none {}
+  while tasks.limit_waits(60s, () => terminal.next()) is not none {}
   if not exec.wait_for_end(child) is :exited(0) { panic("it didn't end cleanly") }
-  saved = io.read_text("plan.txt")
+  io.read_text("plan.txt")
+}
+
+fn check_small_plan() {
+  saved =
+    edit_plan("block 446000000 446200000 12500 - PMR446\n", [("", "PMR446"), (">w", "Written.")])
   if saved != "block  446012500  446212500  12500  -  PMR446\n" { panic("it wrote {saved}") }
+}
+
+// This is more than a national plan has. The build that scripts get checks the whole IdMap at each
+// block that's added, so a much larger plan would be slow to open here, and only here.
+fn check_large_plan() {
+  var plan = ""
+  for pair in 0..10_000 {
+    (up, down) = (pair * 100_000, pair * 100_000 + 10_000_000_000)
+    plan.add("block {up} {up + 100_000} 12500 +10000000000 Up {pair}\nchannel 3 Call{pair}\n")
+    plan.add("block {down} {down + 100_000} 12500 -10000000000 Down {pair}\n")
+  }
+
+  saved = edit_plan(plan, [
+    ("", "20,000 blocks"),
+    ("/Call9998\rs", "Split Up 9998 and its partner at 999.825 MHz."),
+    (">w", "Not written"),
+    ("um", "Merged Up 9998 (2) with Up 9999"),
+    ("r!\rw", "Written."),
+  ])
+  if saved.lines().size != 30_000 { panic("it wrote {saved.lines().size} lines") }
+  if not saved.contains("10999825000  11000000000  12500  -10000000000  Down 9998 (2)\n") {
+    panic("it didn't write the merged partner")
+  }
+}
+
+fn main() {
+  check_small_plan()
+  check_large_plan()
 }
