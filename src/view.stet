@@ -8,21 +8,29 @@ import ./layout { Row }
 import ./ruler
 import ./units
 
-table Column | title: Str  | align: ui.Align {
-  label      | "Block"     | :left
-  low        | "From MHz"  | :right
-  high       | "To MHz"    | :right
-  channels   | "Channels"  | :right
-  duplex     | "Duplex"    | :right
-  fit        | "Gap above" | :right
+// A column is left out of a screen that's narrower than its `min_screen_width`.
+table Column | title: Str  | align: ui.Align | min_screen_width: Size {
+  label      | "Block"     | :left           | 0
+  low        | "From MHz"  | :right          | 0
+  high       | "To MHz"    | :right          | 0
+  channels   | "Channels"  | :right          | 76
+  duplex     | "Duplex"    | :right          | 60
+  fit        | "Gap above" | :right          | 0
 }
+
+// With fewer rows than this for the rulers and the list, the close-up would crowd out the list.
+const min_rows_for_close_up = 12
 
 // This runs again after every key, so the app is changed only inside a handler.
 pub fn show(edit app: App) {
   title_bar(app)
-  rulers(edit app)
-  ui.separator()
-  block_table(edit app.editor)
+  ui.with_size((width, height) => {
+    overview(app.editor)
+    if height >= min_rows_for_close_up { close_up(edit app) }
+    ui.separator()
+    block_table(edit app.editor, width)
+  })
+
   ui.separator()
   selection_details(app.editor)
   notice_line(app.editor)
@@ -45,11 +53,14 @@ fn title_bar(app: App) {
   })
 }
 
-fn rulers(edit app: App) {
+fn overview(editor: Editor) {
   ui.canvas(
     height: :fixed(ruler.overview_rows),
-    (edit frame) => ruler.draw_overview(edit frame, app.editor),
+    (edit frame) => ruler.draw_overview(edit frame, editor),
   )
+}
+
+fn close_up(edit app: App) {
   ui.canvas(
     height: :fixed(ruler.close_up_rows),
     (edit frame) => ruler.draw_close_up(edit frame, app.editor, app.zoom),
@@ -96,15 +107,16 @@ fn channel_keys(edit editor: Editor) {
   if ui.is_pressed(:right, mods: :shift) { editor.step_channel(10) }
 }
 
-fn block_table(edit editor: Editor) {
-  headings = Column.all.map(column => ui.TableColumn {
+fn block_table(edit editor: Editor, screen_width: Size) {
+  columns = Column.all.filter(column => screen_width >= column.min_screen_width)
+  headings = columns.map(column => ui.TableColumn {
     title: column.title,
     width: if column is :label { :fill } else { :fit },
     align: column.align,
   })
 
   selected = ui.table_list("blocks", headings, editor.row_count(), editor.row, (row, index) => {
-    column = Column.all[index]
+    column = columns[index]
     ui.label(
       cell_text(editor, row, column),
       style: cell_style(editor.layout.rows[row], column),

@@ -326,3 +326,10 @@ test "undo and redo follow blocks that were made after others were merged away" 
   expect screen.app.editor.plan().blocks.values == edited
   expect screen.shows("Ship (2)! 156.075 156.125")
 }
+
+test "a small screen still lists the blocks by their labels" {
+  var screen = open(sample)
+  screen.session.resize((50, 14))
+  screen.press(down)
+  expect screen.shows("Coast 160.6 160.7 285.3 MHz") and screen.highlighted.contains("Coast")
+}
