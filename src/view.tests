@@ -333,3 +333,11 @@ test "a small screen still lists the blocks by their labels" {
   screen.press(down)
   expect screen.shows("Coast 160.6 160.7 285.3 MHz") and screen.highlighted.contains("Coast")
 }
+
+test "zooming out works at once on a block that has less room to zoom in" {
+  var screen = open(sample)
+  screen.press("{down}{down}{"+".repeat(10)}{up}")
+  before = copy screen.text
+  screen.press("-")
+  expect screen.text != before
+}
