@@ -13,3 +13,18 @@
 5. An edit changes only the blocks that I picked and their partners, and one that's refused changes nothing.
 6. I can undo every change, and get back exactly the plan that I had.
 7. The file changes only when I write it, and then it holds the whole plan that I see, with its labels and comments.
+
+## Other rules
+- A plan may overlap when it's opened and while it's edited, so that it can be mended, and so that blocks can pass each other. Only writing is refused.
+- A file with any other mistake, or with no blocks, isn't opened. The program says why, and exits with 1.
+- After a split, the lower half keeps the label and the comments, and the upper half gets the first free number, as in "Ship (2)". A merged block has the lower one's label, and the comments of both.
+- A split or a merge renumbers channels, but their labels stay on their frequencies. A move takes them along.
+- Labels needn't be unique. They can't be blank or have control characters. Renaming a block doesn't rename its partner.
+- If several overlapping blocks begin at a block's upper edge, `m` takes the narrowest that can merge with it.
+- Pairs that lie on the very same frequencies are matched in the order of the file.
+- A typed distance with no unit is in hertz. No block can move below 0 Hz.
+- Writing sorts the blocks by frequency and lines up the columns, with LF line endings. A comment stays with the line below it, but those above a blank line at the top of the file stay at the top.
+- If something else has changed or removed the file, `w` asks before it writes.
+- With changes that aren't written, `q` and Ctrl-C ask first. A second Ctrl-C, a signal or a closed terminal discards them.
+- Undo still works after a write, back to the plan that was opened.
+- A small screen leaves out the lower ruler, and the Channels and Duplex columns.

@@ -5,8 +5,8 @@
 block  862000000  863000000  25000   -          Wideband data
 block  863000000  865000000  100000  -          Wireless audio
 block  865000000  868000000  200000  -          RFID
-  channel  4   Interrogator A
-  channel  7   Interrogator B
+  channel  4  Interrogator A
+  channel  7  Interrogator B
 block  868000000  870000000  25000   -          Short-range devices
   channel  49  Social alarms
 # The railway's own network.
