@@ -1,0 +1,85 @@
+// Checks the editor and its file against the plain model in model.tests.
+import system { FakeDisk }
+import ./model { Expected, Model, Sketches, Step, single_spaced }
+import ./plan_file
+import ./reading
+
+with Fs, Disk = FakeDisk.new()
+
+fn take_step(edit app: App, step: Step, label_prefix: Str) {
+  edit editor = app.editor
+  match step {
+    :choose(choice) => editor.select_row(choice % editor.row_count())
+    :split(choice) => {
+      editor.go_to(editor.row, choice % editor.selected().span.channel_count())
+      editor.split()
+    }
+    :merge => editor.merge()
+    :move(distance) => _ = editor.move(distance)
+    :rename => _ = editor.rename("{label_prefix}{editor.selected().label}")
+    :undo => editor.undo()
+    :redo => editor.redo()
+    :write => _ = app.write()
+  }
+}
+
+// Takes the steps, and then undoes them all.
+fn check_steps(start: Model, steps: [Step]) {
+  run_as_written()
+  Fs.files["plan.txt"] = start.text().into_bytes()
+  (file, plan) = plan_file.open("plan.txt")
+  var app = App { editor: Editor.new(plan), file }, expected = Expected.new(start)
+  expect Model.of(plan) == start
+  for step in steps + List.filled(steps.size, Step.undo) {
+    label = copy app.editor.selected().label
+    take_step(edit app, step, expected.label_prefix())
+    outcome = Model.of(app.editor.plan())
+    expected.follow(step, label, outcome)
+    expect outcome == expected.plan()
+    expect app.editor.has_unsaved_changes() == expected.is_modified()
+    expect single_spaced(Fs.files["plan.txt"].utf8_lossy()) == expected.file()
+    if outcome.has_overlap() {
+      expect writing.to_text(app.editor.plan()) fails writing.Overlapping {}
+    } else {
+      expect Model.of(reading.parse(writing.to_text(app.editor.plan()))) == outcome
+    }
+  }
+
+  expect app.editor.plan().blocks.values == plan.blocks.values
+}
+
+test "any plan is edited and written as the model is" (sketches: Sketches, steps: List<Step>) {
+  check_steps(Model.sketched(sketches), steps)
+}
+
+// Two pairs that can merge, a pair whose rasters differ, and blocks with no partner.
+const crowded = """
+  # The header
+
+  block 3 11 2 +40 A
+  # About one
+  channel 2 one
+  # About B
+  block 11 15 2 +40 B
+  # About two
+  channel 2 two
+  block 15 19 2 +40 C
+  block 19 25 2 - D
+  block 27 30 1 - E
+  block 43 51 2 -40 a
+  channel 4 three
+  # About b
+  block 51 55 2 -40 b
+  block 55 59 1 -40 c
+  # The footer
+  """
+
+test "a crowded plan is edited and written as the model is" (steps: List<Step>) {
+  check_steps(Model.of(reading.parse(crowded)), steps)
+}
+
+test "undo keeps each kind of edit that came before, and the comments" {
+  edits: List<Step> = [:split(1), :merge, :move(-2), :rename, :write]
+  (first, second) = (edits[each(0..5)], edits[each(0..5)])
+  check_steps(Model.of(reading.parse(crowded)), [first, second, :undo, :write, :redo, :write])
+}
