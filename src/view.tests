@@ -1,5 +1,6 @@
 // A Session runs the view with no terminal.
 import system { FakeDisk }
+import ./model { Expected, Model, Sketches, Step, single_spaced }
 import ./plan_file
 
 with Fs, Disk = FakeDisk.new()
@@ -8,6 +9,7 @@ const up = "\x1b[A"
 const down = "\x1b[B"
 const right = "\x1b[C"
 const left = "\x1b[D"
+const home = "\x1b[H"
 const escape = "\x1b"
 const clear_line = "\x15"
 const shift_right = "\x1b[1;2C"
@@ -340,4 +342,47 @@ test "zooming out works at once on a block that has less room to zoom in" {
   before = copy screen.text
   screen.press("-")
   expect screen.text != before
+}
+
+// Returns the label in the list's highlighted row, which is a word and perhaps a number.
+fn Screen.chosen_label(self) -> Text {
+  words = @highlighted.words().list()
+  if words[1].starts_with("(") { "{words[0]} {words[1]}" } else { words[0] }
+}
+
+fn Screen.take_step(edit self, step: Step, label_prefix: Str) {
+  count = @app.editor.selected().span.channel_count()
+  @press(match step {
+    :choose(choice) => "{home}{down.repeat(choice % @app.editor.row_count())}"
+    :split(choice) => "{left.repeat(@app.editor.channel)}{right.repeat(choice % count)}s"
+    :merge => "m"
+    :move(distance) => "v{distance}\r"
+    :rename => "r{home}{label_prefix}\r"
+    :undo => "u"
+    :redo => "U"
+    :write => "w"
+  })
+
+  // A move that's refused leaves its dialog open.
+  if @app.dialog == :move { @press(escape) }
+}
+
+type FewSteps = List<Step> where it.size <= 12
+
+test "keys edit the highlighted block, and write the plan, as the model does" (
+  sketches: Sketches,
+  steps: FewSteps,
+) {
+  run_as_written()
+  var expected = Expected.new(Model.sketched(sketches)), screen = open(expected.file())
+  screen.session.resize((110, 20))
+  screen.press("")
+  for step in steps + [Step.write] {
+    label = screen.chosen_label()
+    screen.take_step(step, expected.label_prefix())
+    outcome = Model.of(screen.app.editor.plan())
+    expected.follow(step, label, outcome)
+    expect outcome == expected.plan() and single_spaced(saved()) == expected.file()
+    expect screen.shows("modified") == expected.is_modified()
+  }
 }
