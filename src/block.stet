@@ -13,10 +13,19 @@ fn is_label(text: Str) -> Bool {
 // How far above a block its duplex partner is, in hertz. It's negative if the partner is below.
 pub type Offset = Int where it != 0 and it >= -Int.max_value()
 
-// The comments and blank lines above an entry in the file, each with its line ending.
-pub type Comments = Text
+// A comment or a blank line, without its line ending. No such line can be taken for a block.
+pub type Comment = Text where is_comment(it)
 
-pub data LabeledChannel { label: Label, comments: Comments = "" }
+fn is_comment(text: Str) -> Bool {
+  (text.is_blank() or text.trim_start().starts_with("#"))
+    and text == text.trim_end()
+    and not text.has('\n')
+}
+
+// The lines above an entry in the file.
+pub type Comments = List<Comment>
+
+pub data LabeledChannel { label: Label, comments: Comments = [] }
 
 pub data Block {
   label: Label,
@@ -24,7 +33,7 @@ pub data Block {
   duplex: Offset? = none,
   // The channels that have labels, by their indexes in this block.
   labeled: Map<Int, LabeledChannel> = Map(),
-  comments: Comments = "",
+  comments: Comments = [],
 }
 
 // Why an edit can't be made.
@@ -110,4 +119,9 @@ fn without_number(label: Str) -> Str {
 test "a label is one line, with no space around it" {
   expect Label.of("Søfart #2") is not none
   expect Label.of(each("", " a", "a ", "a\nb", "a\x1b[2J")) is none
+}
+
+test "a comment is one line, which is blank or begins with #" {
+  expect Comment.of(each("", "\u{a0}", "#", " \t# block 0 1 1 - A")) is not none
+  expect Comment.of(each("block 0 1 1 - A", "# a\nblock 0 1 1 - A", "\n", "# a\r")) is none
 }

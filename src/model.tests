@@ -1,5 +1,6 @@
 // A plain model of a plan and its edits, for other tests to compare with. It's written from SPEC.md
 // and NOTES.md, and shares no code with the program. Its blocks are known by their labels.
+import ./block { Comment }
 import ./plan { Plan }
 
 data ModelChannel { low: Int, label: Text, comments: List<Text> }
@@ -42,7 +43,7 @@ pub fn Model.of(plan: Plan) -> Model {
   Model { header: lines_of(plan.header), blocks: by_label(blocks), footer: lines_of(plan.footer) }
 }
 
-fn lines_of(comments: Str) -> List<Text> { comments.lines().map(line => "{line}") }
+fn lines_of(comments: [Comment]) -> List<Text> { comments.map(line => "{line}") }
 
 fn by_label(blocks: Blocks) -> Blocks { blocks.sorted_by(block => block.label[..]) }
 

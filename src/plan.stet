@@ -10,8 +10,8 @@ pub type Plan {
   // Each pair is in here both ways round, so that no edit has to know which side it's on.
   partners: Pairs<Block, Block> = Pairs.new(),
   // The comments at the top and the bottom of the file.
-  pub header: Comments = "",
-  pub footer: Comments = "",
+  pub header: Comments = [],
+  pub footer: Comments = [],
 }
   claim @partners.joins(@blocks, @blocks)
   // A block that has a duplex offset has a partner, which is that far away and just as wide.

@@ -1,5 +1,5 @@
 // Reads a plan from its text, which README.md describes.
-import ./block { Block, Comments, Label, LabeledChannel, Offset }
+import ./block { Block, Comment, Comments, Label, LabeledChannel, Offset }
 import ./plan { Plan }
 import ./span { Hertz, Raster, Span }
 
@@ -112,16 +112,16 @@ fn pair_up(take entries: List<Entry>) -> Plan {
 // Comments belong to the entry below them. But at the top of the file, those that a blank line
 // parts from the first block are its header.
 pub fn parse(text: Str) -> Plan {
-  var entries = List<Entry>(), header = "", comments = ""
+  var entries = List<Entry>(), header = Comments(), comments = Comments()
   for index, line in text.trim_prefix("\u{feff}").lines() {
-    if line.is_blank() or line.trim_start().starts_with("#") {
-      comments.add("{line.trim_end()}\n")
-      if line.is_blank() and entries.is_empty() { header.add(replace(edit comments, "")) }
+    if Comment.of(line.trim_end()) is some(comment) {
+      comments.push(comment)
+      if line.is_blank() and entries.is_empty() { header.append(replace(edit comments, [])) }
       continue
     }
 
     number = index + 1
-    add_line(edit entries, number, line.trim(), replace(edit comments, "")) catch problem {
+    add_line(edit entries, number, line.trim(), replace(edit comments, [])) catch problem {
       fail BadLine { number, problem }
     }
   }

@@ -1,5 +1,5 @@
 // Writes a plan as the text that reading.stet reads.
-import ./block { Block }
+import ./block { Block, Comment }
 import ./plan { Plan }
 
 pub data Overlapping {}
@@ -41,16 +41,23 @@ fn render(plan: Plan) -> Text {
     for at, field in number_fields(block) { widths[at] = max(widths[at], field.size) }
   }
 
-  var text = copy plan.header
+  var text = ""
+  add_comments(edit text, plan.header)
   for id in plan.in_order() {
     block = plan.block(id)
-    text.add("{block.comments}block")
+    add_comments(edit text, block.comments)
+    text.add("block")
     for at, field in number_fields(block) { text.add("  {field.pad_end(widths[at])}") }
     text.add("  {block.label}\n")
     add_channels(edit text, block)
   }
 
-  text + plan.footer
+  add_comments(edit text, plan.footer)
+  text
+}
+
+fn add_comments(edit text: Text, comments: [Comment]) {
+  for comment in comments { text.add("{comment}\n") }
 }
 
 fn number_fields(block: Block) -> [Text; 4] {
@@ -68,6 +75,7 @@ fn add_channels(edit text: Text, block: Block) {
   width = "{last + 1}".size
   for index in indexes {
     channel = block.labeled[index]
-    text.add("{channel.comments}  channel  {"{index + 1}".pad_end(width)}  {channel.label}\n")
+    add_comments(edit text, channel.comments)
+    text.add("  channel  {"{index + 1}".pad_end(width)}  {channel.label}\n")
   }
 }

@@ -69,3 +69,26 @@ test "any block reads back as it was written" (span: Span, label: Label, channel
   plan.add_unpaired(Block { span, label, labeled })
   expect reading.parse(to_text(plan)).blocks.values == plan.blocks.values
 }
+
+test "any comment is written back where it was read" (typed: List<Text>) {
+  lines = typed.flat_map(text => text.split('\n').map(part => "#{part}".trim_end() + "\n")).join("")
+  text = "{lines}\n{lines}block  0  1  1  -  A\n{lines}  channel  1  B\n{lines}"
+  expect to_text(reading.parse(text)) == text
+}
+
+test "any pair reads back as it was written" (span: Span, distance: Int, labels: (Label, Label)) {
+  other = span.shifted(distance) else return
+  if distance.abs() < span.width() { return }
+
+  var plan = Plan.new()
+  (block, partner) = (
+    Block { span, label: labels.0, duplex: distance },
+    Block { span: other, label: labels.1, duplex: -distance },
+  )
+
+  plan.add_pair(block, partner)
+  back = reading.parse(to_text(plan))
+  [lower, upper] = back.in_order() else panic("expected two blocks")
+  expect [back.block(lower), back.block(upper)] == [block, partner].sorted_by(b => b.span.low)
+  expect back.partner_of(lower) == upper
+}
