@@ -1,5 +1,7 @@
 // One block of a band plan.
-import ./span { Span }
+part proofs/block
+
+import ./span { Span, covers }
 
 pub type Label = Text where is_label(it)
 
@@ -27,13 +29,38 @@ pub type Comments = List<Comment>
 
 pub data LabeledChannel { label: Label, comments: Comments = [] }
 
-pub data Block {
-  label: Label,
-  span: Span,
-  duplex: Offset? = none,
+pub type Block {
+  pub label: Label,
+  pub readonly span: Span,
+  pub readonly duplex: Offset?,
   // The channels that have labels, by their indexes in this block.
-  labeled: Map<Int, LabeledChannel> = Map(),
-  comments: Comments = [],
+  pub readonly labeled: Map<Int, LabeledChannel> = Map(),
+  pub comments: Comments = [],
+}
+  claim every index, _ in @labeled { 0 <= index < @span.channel_count() }
+
+pub fn Block.new(take label: Label, span: Span, duplex: Offset? = none) -> Block {
+  Block { label, span, duplex }
+}
+
+pub fn Block.label_channel(edit self, index: Int, take channel: LabeledChannel) {
+  proved require 0 <= index < @span.channel_count()
+
+  @labeled[index] = channel
+}
+
+// The label and comments of the channel that begins at this frequency, if there is one.
+pub spec fn Block.labeled_at(self, hertz: Int) -> LabeledChannel? {
+  offset = hertz - @span.low
+  if not (covers(@span, hertz) and offset % @span.raster == 0) { return none }
+  @labeled.get(offset / @span.raster)
+}
+
+// True if `whole` has just the labeled channels of the two parts, each on the same frequency.
+pub spec fn has_channels_of(whole: Block, lower: Block, upper: Block) -> Bool {
+  every hertz: Int {
+    whole.labeled_at(hertz) == (lower.labeled_at(hertz) else upper.labeled_at(hertz))
+  }
 }
 
 // Why an edit can't be made.
@@ -51,9 +78,11 @@ pub table Refusal           | reason: Str {
 
 // Returns the two halves. Each channel's label stays on its frequency.
 pub fn Block.split(self, offset: Int, upper_label: Label) -> (Block, Block)? {
+  claim if result is some(halves) { has_channels_of(self, halves.0, halves.1) }
+
   (lower, upper) = try @span.split(offset)
   count = lower.channel_count()
-  (
+  halves = (
     Block { ..self, span: lower, labeled: renumbered(@labeled, 0, count, 0) },
     Block {
       label: upper_label,
@@ -62,18 +91,46 @@ pub fn Block.split(self, offset: Int, upper_label: Label) -> (Block, Block)? {
       labeled: renumbered(@labeled, count, @span.channel_count(), -count),
     },
   )
+
+  proof numbering_keeps_frequencies(self, halves.0, halves.1)
+  halves
 }
 
 // Returns one block in place of this one and the one above it. It has this one's label.
 pub fn Block.merge(self, upper: Block) -> Block {
+  claim if succeeds { has_channels_of(result, self, upper) }
+
   if @span.high != upper.span.low { fail Refusal.not_touching }
   if @span.raster != upper.span.raster { fail Refusal.different_rasters }
   if (@duplex is none) != (upper.duplex is none) { fail Refusal.only_one_paired }
   if @duplex != upper.duplex { fail Refusal.different_offsets }
 
   var labeled = copy @labeled
-  for index, channel in upper.labeled { labeled[@span.channel_count() + index] = channel }
-  Block { ..self, span: @span.join(upper.span), labeled, comments: @comments + upper.comments }
+  count = @span.channel_count()
+  for index, channel in upper.labeled {
+    invariant every at: Int {
+      labeled.get(at)
+        == if at < count {
+          @labeled.get(at)
+        } else if _rest.has(at - count) {
+          none
+        } else {
+          upper.labeled.get(at - count)
+        }
+    }
+
+    labeled[count + index] = channel
+  }
+
+  whole = Block {
+    ..self,
+    span: @span.join(upper.span),
+    labeled,
+    comments: @comments + upper.comments,
+  }
+
+  proof numbering_keeps_frequencies(whole, self, upper)
+  whole
 }
 
 pub fn Block.moved(self, distance: Int) -> Block {
@@ -88,8 +145,22 @@ fn renumbered(
   end: Int,
   shift: Int,
 ) -> Map<Int, LabeledChannel> {
+  claim every index: Int {
+    result.get(index)
+      == if first <= index - shift < end { labeled.get(index - shift) } else { none }
+  }
+
   var kept = Map<Int, LabeledChannel>()
   for index, channel in labeled {
+    invariant every at: Int {
+      kept.get(at)
+        == if first <= at - shift < end and not _rest.has(at - shift) {
+          labeled.get(at - shift)
+        } else {
+          none
+        }
+    }
+
     if first <= index < end { kept[index + shift] = channel }
   }
 

@@ -1,6 +1,6 @@
 // A band plan: its blocks, and the edits that can be made to them.
 import idmap { Id, IdMap, Pairs }
-import ./block { Block, Comments, Label, Refusal, numbered_label }
+import ./block { Block, Comments, Label, Refusal, has_channels_of, numbered_label }
 import ./span { Span, covers }
 
 pub type BlockId = Id<Block>
@@ -10,10 +10,12 @@ pub type Plan {
   // Each pair is in here both ways round, so that no edit has to know which side it's on.
   partners: Pairs<Block, Block> = Pairs.new(),
   // The comments at the top and the bottom of the file.
-  pub header: Comments = [],
-  pub footer: Comments = [],
+  pub readonly header: Comments = [],
+  pub readonly footer: Comments = [],
 }
   claim @partners.joins(@blocks, @blocks)
+  // No method changes the comments at the top or the bottom.
+  claim every method { @header == old @header and @footer == old @footer }
   // A block that has a duplex offset has a partner, which is that far away and just as wide.
   claim every id: BlockId {
     if @blocks.has(id) {
@@ -34,7 +36,9 @@ spec fn is_duplex_pair(block: Block, partner: Block) -> Bool {
     and partner.span.high - partner.span.low == block.span.high - block.span.low
 }
 
-pub fn Plan.new() -> Plan { Plan {} }
+pub fn Plan.new(take header: Comments = [], take footer: Comments = []) -> Plan {
+  Plan { header, footer }
+}
 
 pub fn Plan.block(self, id: BlockId) -> read Block {
   require @blocks.has(id)
@@ -128,6 +132,10 @@ spec fn Plan.has_split(self, before: Plan, lower: BlockId, upper: BlockId, offse
     and b.span.raster == whole.span.raster
     and a.duplex == whole.duplex
     and b.duplex == whole.duplex
+    and a.label == whole.label
+    and a.comments == whole.comments
+    and b.comments.is_empty()
+    and has_channels_of(whole, a, b)
 }
 
 // Merges a block with the one above it, and their partners likewise. The lower ones keep their ids.
@@ -191,6 +199,9 @@ spec fn Plan.has_merged(self, before: Plan, lower: BlockId, upper: BlockId) -> B
   not @blocks.has(upper)
     and whole.span.raster == a.span.raster
     and whole.duplex == a.duplex
+    and whole.label == a.label
+    and whole.comments == a.comments + b.comments
+    and has_channels_of(whole, a, b)
     and every hertz: Int {
       covers(whole.span, hertz) == (covers(a.span, hertz) or covers(b.span, hertz))
     }
@@ -230,17 +241,30 @@ spec fn Plan.has_moved(self, before: Plan, id: BlockId, distance: Int) -> Bool {
   now.span.low == was.span.low + distance
     and now.span.high == was.span.high + distance
     and now.span.raster == was.span.raster
-    and identical(now, Block { ..was, span: now.span })
+    and now.label == was.label
+    and have_same_details(now, was)
 }
 
 pub fn Plan.rename(edit self, id: BlockId, label: Label) {
   require @blocks.has(id)
   spec before = old self
-  claim @blocks.has(id) and identical(@block(id), Block { ..before.block(id), label })
+  claim @has_renamed(before, id, label)
   claim @blocks.size() == before.blocks.size()
   claim every other: BlockId { other == id or @keeps(before, other) }
 
   @blocks.at(id).label = label
+}
+
+spec fn Plan.has_renamed(self, before: Plan, id: BlockId, label: Label) -> Bool {
+  if not (before.blocks.has(id) and @blocks.has(id)) { return false }
+
+  (was, now) = (before.blocks.at(id), @blocks.at(id))
+  now.label == label and now.span == was.span and have_same_details(now, was)
+}
+
+// True if two blocks are the same but for their labels and spans.
+spec fn have_same_details(a: Block, b: Block) -> Bool {
+  a.duplex == b.duplex and identical(a.labeled, b.labeled) and a.comments == b.comments
 }
 
 // Edits that change a span are made of the steps below, which take a block and its partner

@@ -53,7 +53,8 @@ fn Fields.block(edit self) -> Block {
   low = @frequency()
   high = @frequency()
   span = Span.of(low, high, @raster()) else fail Problem.bad_span
-  Block { span, duplex: @duplex(), label: @label() }
+  duplex = @duplex()
+  Block(@label(), span, duplex)
 }
 
 // A block, and the number of the line that it's on.
@@ -62,7 +63,11 @@ type Entry { line: Size, block: Block }
 fn add_line(edit entries: List<Entry>, number: Size, line: Str, take comments: Comments) {
   var fields = Fields { rest: line }
   match fields.word() {
-    "block" => entries.push(Entry { line: number, block: Block { ..fields.block(), comments } })
+    "block" => {
+      var block = fields.block()
+      block.comments = comments
+      entries.push(Entry { line: number, block })
+    }
     "channel" => {
       edit entry = entries.last() else fail Problem.no_block
       add_channel(edit entry.block, edit fields, comments)
@@ -75,14 +80,12 @@ fn add_channel(edit block: Block, edit fields: Fields, take comments: Comments) 
   number = fields.word().parse_digits(10) else fail Problem.bad_channel
   if not 1 <= number <= block.span.channel_count() { fail Problem.bad_channel }
   if block.labeled.has(number - 1) { fail Problem.labeled_twice }
-  block.labeled[number - 1] = LabeledChannel { label: fields.label(), comments }
+  block.label_channel(number - 1, LabeledChannel { label: fields.label(), comments })
 }
 
 // Pairs each block that has a duplex offset with the block that points back at it. If several do,
 // they're paired in the order of the file.
-fn pair_up(take entries: List<Entry>) -> Plan {
-  var plan = Plan.new()
-
+fn pair_up(edit plan: Plan, take entries: List<Entry>) {
   // The blocks whose partners haven't come yet, by lower edge, width and offset.
   var waiting = Map<(Int, Int, Int), Deque<Entry>>()
   for entry in take entries {
@@ -105,8 +108,6 @@ fn pair_up(take entries: List<Entry>) -> Plan {
   if waiting.filter_map((_, queue) => queue.first()?.line).min() is some(number) {
     fail BadLine { number, problem: :no_partner }
   }
-
-  plan
 }
 
 // Comments belong to the entry below them. But at the top of the file, those that a blank line
@@ -126,7 +127,7 @@ pub fn parse(text: Str) -> Plan {
     }
   }
 
-  var plan = pair_up(entries)
-  (plan.header, plan.footer) = (header, comments)
+  var plan = Plan.new(header, footer: comments)
+  pair_up(edit plan, entries)
   plan
 }

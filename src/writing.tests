@@ -65,8 +65,9 @@ test "a plan has no text while blocks overlap" {
 
 test "any block reads back as it was written" (span: Span, label: Label, channel: Label) {
   var plan = Plan.new()
-  labeled = Map.of_pairs([(span.channel_count() - 1, LabeledChannel { label: channel })])
-  plan.add_unpaired(Block { span, label, labeled })
+  var block = Block(label, span)
+  block.label_channel(span.channel_count() - 1, LabeledChannel { label: channel })
+  plan.add_unpaired(block)
   expect reading.parse(to_text(plan)).blocks.values == plan.blocks.values
 }
 
@@ -81,11 +82,7 @@ test "any pair reads back as it was written" (span: Span, distance: Int, labels:
   if distance.abs() < span.width() { return }
 
   var plan = Plan.new()
-  (block, partner) = (
-    Block { span, label: labels.0, duplex: distance },
-    Block { span: other, label: labels.1, duplex: -distance },
-  )
-
+  (block, partner) = (Block(labels.0, span, distance), Block(labels.1, other, -distance))
   plan.add_pair(block, partner)
   back = reading.parse(to_text(plan))
   [lower, upper] = back.in_order() else panic("expected two blocks")
