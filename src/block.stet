@@ -58,6 +58,7 @@ pub spec fn Block.labeled_at(self, hertz: Int) -> LabeledChannel? {
 
 // True if `whole` has just the labeled channels of the two parts, each on the same frequency.
 pub spec fn has_channels_of(whole: Block, lower: Block, upper: Block) -> Bool {
+  opaque
   every hertz: Int {
     whole.labeled_at(hertz) == (lower.labeled_at(hertz) else upper.labeled_at(hertz))
   }
@@ -78,7 +79,16 @@ pub table Refusal           | reason: Str {
 
 // Returns the two halves. Each channel's label stays on its frequency.
 pub fn Block.split(self, offset: Int, upper_label: Label) -> (Block, Block)? {
-  claim if result is some(halves) { has_channels_of(self, halves.0, halves.1) }
+  claim (result is none) == (@span.split(offset) is none)
+  claim if result is some((a, b)) {
+    has_channels_of(self, a, b)
+      and @span.split(offset) == (a.span, b.span)
+      and a.duplex == @duplex
+      and b.duplex == @duplex
+      and a.label == @label
+      and a.comments == @comments
+      and b.comments.is_empty()
+  }
 
   (lower, upper) = try @span.split(offset)
   count = lower.channel_count()
@@ -98,7 +108,19 @@ pub fn Block.split(self, offset: Int, upper_label: Label) -> (Block, Block)? {
 
 // Returns one block in place of this one and the one above it. It has this one's label.
 pub fn Block.merge(self, upper: Block) -> Block {
+  claim succeeds
+    == (@span.high == upper.span.low
+      and @span.raster == upper.span.raster
+      and @duplex == upper.duplex)
   claim if succeeds { has_channels_of(result, self, upper) }
+  claim if succeeds {
+    result.span.low == @span.low
+      and result.span.high == upper.span.high
+      and result.span.raster == @span.raster
+      and result.duplex == @duplex
+      and result.label == @label
+      and result.comments == @comments + upper.comments
+  }
 
   if @span.high != upper.span.low { fail Refusal.not_touching }
   if @span.raster != upper.span.raster { fail Refusal.different_rasters }

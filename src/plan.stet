@@ -77,24 +77,9 @@ pub fn Plan.add_pair(edit self, take block: Block, take partner: Block) {
 // ids and the labels. Returns the id of the block's upper half.
 pub fn Plan.split(edit self, id: BlockId, offset: Int) -> BlockId {
   require @blocks.has(id)
-  spec before = old self
-  spec partner = before.partner_of(id)
-  claim succeeds
-    == (is_boundary(before.span(id), offset)
-      and (if partner is some(other) { is_boundary(before.span(other), offset) }))
-  claim if fails { identical(self, before) }
-  claim if succeeds { @has_split(before, id, result, offset) }
-  claim if succeeds and partner is some(other) {
-    @partner_of(id) == other
-      and @partner_of(result) is some(upper)
-      and @has_split(before, other, upper, offset)
-  }
-
-  claim if succeeds {
-    @blocks.size() == before.blocks.size() + before.group_size(id)
-  }
-
-  claim every other: BlockId { other == id or other == partner or @keeps(before, other) }
+  claim succeeds == (old self).can_split(id, offset)
+  claim if fails { identical(self, old self) }
+  claim if succeeds { @is_split_of(old self, id, offset, result) }
 
   (lower, upper) = @halves(id, offset) else fail Refusal.not_a_boundary
   some(partner_id) = @partner_of(id) else {
@@ -112,6 +97,24 @@ fn Plan.halves(self, id: BlockId, offset: Int) -> (Block, Block)? {
   require @blocks.has(id)
 
   @block(id).split(offset, numbered_label(@block(id).label, @blocks.values))
+}
+
+pub spec fn Plan.can_split(self, id: BlockId, offset: Int) -> Bool {
+  @blocks.has(id)
+    and is_boundary(@span(id), offset)
+    and (if @partner_of(id) is some(other) { is_boundary(@span(other), offset) })
+}
+
+// True if this is `before` with one block and its partner split, and nothing else changed.
+pub spec fn Plan.is_split_of(self, before: Plan, id: BlockId, offset: Int, upper: BlockId) -> Bool {
+  partner = before.partner_of(id)
+  @has_split(before, id, upper, offset)
+    and @partner_of(id) == partner
+    and (if partner is some(a) {
+      @partner_of(upper) is some(b) and @has_split(before, a, b, offset)
+    })
+    and @blocks.size() == before.blocks.size() + before.group_size(id)
+    and every other: BlockId { other == id or other == partner or @keeps(before, other) }
 }
 
 spec fn is_boundary(span: Span, offset: Int) -> Bool {
@@ -141,35 +144,15 @@ spec fn Plan.has_split(self, before: Plan, lower: BlockId, upper: BlockId, offse
 // Merges a block with the one above it, and their partners likewise. The lower ones keep their ids.
 pub fn Plan.merge(edit self, lower: BlockId, upper: BlockId) {
   require @blocks.has(lower) and @blocks.has(upper)
-  spec before = old self
-  spec lower_partner = before.partner_of(lower)
-  spec upper_partner = before.partner_of(upper)
-  claim succeeds
-    == (before.line_up(lower, upper)
-      and before.block(lower).duplex == before.block(upper).duplex
-      and (if lower_partner is some(a) and upper_partner is some(b) { before.line_up(a, b) }))
-  claim if fails { identical(self, before) }
-  claim if succeeds {
-    @has_merged(before, lower, upper) and @partner_of(lower) == lower_partner
-  }
-
-  claim if succeeds and lower_partner is some(a) {
-    upper_partner is some(b) and @has_merged(before, a, b)
-  }
-
-  claim if succeeds {
-    @blocks.size() == before.blocks.size() - before.group_size(upper)
-  }
-
-  claim every other: BlockId {
-    other == lower
-      or other == upper
-      or other == lower_partner
-      or other == upper_partner
-      or @keeps(before, other)
-  }
+  claim succeeds == (old self).can_merge(lower, upper)
+  claim if fails { identical(self, old self) }
+  claim if succeeds { @is_merge_of(old self, lower, upper) }
 
   merged = @block(lower).merge(@block(upper))
+  prove @block(lower).duplex == @block(upper).duplex
+  prove (@partner_of(lower) is none) == (@block(lower).duplex is none)
+  prove (@partner_of(upper) is none) == (@block(upper).duplex is none)
+  prove (@partner_of(lower) is none) == (@partner_of(upper) is none)
   var merged_partner: Block? = none
   if @partner_of(lower) is some(a) and @partner_of(upper) is some(b) {
     // The partners are as far from these blocks as each other, so they touch too.
@@ -179,6 +162,28 @@ pub fn Plan.merge(edit self, lower: BlockId, upper: BlockId) {
 
   @overwrite(lower, merged, merged_partner)
   @remove(upper)
+}
+
+pub spec fn Plan.can_merge(self, lower: BlockId, upper: BlockId) -> Bool {
+  @line_up(lower, upper)
+    and @block(lower).duplex == @block(upper).duplex
+    and (if @partner_of(lower) is some(a) and @partner_of(upper) is some(b) { @line_up(a, b) })
+}
+
+// True if this is `before` with two blocks and their partners merged, and nothing else changed.
+pub spec fn Plan.is_merge_of(self, before: Plan, lower: BlockId, upper: BlockId) -> Bool {
+  (lower_partner, upper_partner) = (before.partner_of(lower), before.partner_of(upper))
+  @has_merged(before, lower, upper)
+    and @partner_of(lower) == lower_partner
+    and (if lower_partner is some(a) { upper_partner is some(b) and @has_merged(before, a, b) })
+    and @blocks.size() == before.blocks.size() - before.group_size(upper)
+    and every other: BlockId {
+      other == lower
+        or other == upper
+        or other == lower_partner
+        or other == upper_partner
+        or @keeps(before, other)
+    }
 }
 
 // True if the two blocks touch and share a raster.
@@ -211,16 +216,9 @@ spec fn Plan.has_merged(self, before: Plan, lower: BlockId, upper: BlockId) -> B
 // can change places, but such a plan can't be saved.
 pub fn Plan.move(edit self, id: BlockId, distance: Int) {
   require @blocks.has(id)
-  spec before = old self
-  spec partner = before.partner_of(id)
-  claim succeeds
-    == (can_move(before.span(id), distance)
-      and (if partner is some(other) { can_move(before.span(other), distance) }))
-  claim if fails { identical(self, before) }
-  claim if succeeds { @has_moved(before, id, distance) }
-  claim if succeeds and partner is some(other) { @has_moved(before, other, distance) }
-  claim @blocks.size() == before.blocks.size() and @partner_of(id) == partner
-  claim every other: BlockId { other == id or other == partner or @keeps(before, other) }
+  claim succeeds == (old self).can_move(id, distance)
+  claim if fails { identical(self, old self) }
+  claim if succeeds { @is_move_of(old self, id, distance) }
 
   moved = @block(id).moved(distance)
   var moved_partner: Block? = none
@@ -228,7 +226,23 @@ pub fn Plan.move(edit self, id: BlockId, distance: Int) {
   @overwrite(id, moved, moved_partner)
 }
 
-spec fn can_move(span: Span, distance: Int) -> Bool {
+pub spec fn Plan.can_move(self, id: BlockId, distance: Int) -> Bool {
+  @blocks.has(id)
+    and can_shift(@span(id), distance)
+    and (if @partner_of(id) is some(other) { can_shift(@span(other), distance) })
+}
+
+// True if this is `before` with one block and its partner moved, and nothing else changed.
+pub spec fn Plan.is_move_of(self, before: Plan, id: BlockId, distance: Int) -> Bool {
+  partner = before.partner_of(id)
+  @has_moved(before, id, distance)
+    and @partner_of(id) == partner
+    and (if partner is some(other) { @has_moved(before, other, distance) })
+    and @blocks.size() == before.blocks.size()
+    and every other: BlockId { other == id or other == partner or @keeps(before, other) }
+}
+
+spec fn can_shift(span: Span, distance: Int) -> Bool {
   distance % span.raster == 0
     and span.low + distance >= 0
     and span.high + distance <= Int.max_value()
@@ -247,19 +261,22 @@ spec fn Plan.has_moved(self, before: Plan, id: BlockId, distance: Int) -> Bool {
 
 pub fn Plan.rename(edit self, id: BlockId, label: Label) {
   require @blocks.has(id)
-  spec before = old self
-  claim @has_renamed(before, id, label)
-  claim @blocks.size() == before.blocks.size()
-  claim every other: BlockId { other == id or @keeps(before, other) }
+  claim @is_rename_of(old self, id, label)
 
   @blocks.at(id).label = label
 }
 
-spec fn Plan.has_renamed(self, before: Plan, id: BlockId, label: Label) -> Bool {
+// True if this is `before` with one block renamed, and nothing else changed.
+pub spec fn Plan.is_rename_of(self, before: Plan, id: BlockId, label: Label) -> Bool {
   if not (before.blocks.has(id) and @blocks.has(id)) { return false }
 
   (was, now) = (before.blocks.at(id), @blocks.at(id))
-  now.label == label and now.span == was.span and have_same_details(now, was)
+  now.label == label
+    and now.span == was.span
+    and have_same_details(now, was)
+    and @partner_of(id) == before.partner_of(id)
+    and @blocks.size() == before.blocks.size()
+    and every other: BlockId { other == id or @keeps(before, other) }
 }
 
 // True if two blocks are the same but for their labels and spans.
