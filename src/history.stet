@@ -19,16 +19,75 @@ pub type History {
   future: List<Frozen<Change>> = [],
   // How long `past` is when the plan is the one in the file, or none if undo can't get back there.
   saved_depth: Size? = 0,
+  // Each plan that undo and redo can reach, from the original on, just as it was when it was made.
+  pub readonly versions: ProofOnly<List<Plan>>,
+  // The plan that was last written, or else the one that was opened.
+  pub readonly saved: ProofOnly<Plan>,
+}
+  claim @versions.size == @past.size + 1 + @future.size
+  claim identical(@versions[0], @original.value) and identical(@versions[@past.size], @plan.value)
+  // Making a change again leads from one version to the next.
+  claim every at in 0..@past.size { leads_to(@versions[at], @past[at].action, @versions[at + 1]) }
+  claim every at in @past.size..@versions.size - 1 {
+    leads_to(@versions[at], @future[@versions.size - 2 - at].action, @versions[at + 1])
+  }
+
+  claim if @saved_depth is some(depth) {
+    depth < @versions.size and identical(@versions[depth], @saved)
+  }
+
+// Which of the versions the plan is.
+pub spec fn History.position(self) -> Int { @past.size }
+
+pub spec fn allows(plan: Plan, action: Edit) -> Bool {
+  match action {
+    :split(id, offset) => plan.can_split(id, offset)
+    :merge(lower, upper) => plan.can_merge(lower, upper)
+    :move(id, distance) => plan.can_move(id, distance)
+    :rename(id, _) => plan.blocks.has(id)
+  }
+}
+
+// True if `after` is `before` with this edit and no other, and `selected` is the block to select.
+pub spec fn is_edit_of(after: Plan, before: Plan, action: Edit, selected: BlockId) -> Bool {
+  after.header == before.header and after.footer == before.footer and match action {
+    :split(id, offset) => after.is_split_of(before, id, offset, selected)
+    :merge(lower, upper) => after.is_merge_of(before, lower, upper) and selected == lower
+    :move(id, distance) => after.is_move_of(before, id, distance) and selected == id
+    :rename(id, label) => after.is_rename_of(before, id, label) and selected == id
+  }
+}
+
+spec fn leads_to(before: Plan, action: Edit, after: Plan) -> Bool {
+  edited(before, action) is some(plan) and identical(plan, after)
+}
+
+// Only claims call this, since they can't call a function that edits its argument.
+fn edited(plan: Plan, action: Edit) -> Plan? {
+  var after = copy plan
+  _ = apply(edit after, action) catch _ { return none }
+  after
 }
 
 pub fn History.new(take plan: Plan) -> History {
+  claim identical(result.plan.value, old plan) and identical(result.saved, old plan)
+  claim result.versions.size == 1
+
   original = Frozen.of(plan)
-  History { plan: original, original }
+  History {
+    plan: original,
+    original,
+    versions: proof_only([original.value]),
+    saved: proof_only(original.value),
+  }
 }
 
 // Returns the block to select afterwards. A copy of a plan gives out the same ids as the plan
 // would, so the ids in later edits are still right when this one is made again.
 fn apply(edit plan: Plan, action: Edit) -> BlockId {
+  claim succeeds == allows(old plan, action)
+  claim if succeeds { is_edit_of(plan, old plan, action, result) }
+
   match action {
     :split(id, offset) => plan.split(id, offset)
     :merge(lower, upper) => {
@@ -47,24 +106,60 @@ fn apply(edit plan: Plan, action: Edit) -> BlockId {
 }
 
 fn apply_again(edit plan: Plan, action: Edit) -> BlockId {
+  proved require edited(plan, action) is not none
+  claim leads_to(old plan, action, plan)
+
   apply(edit plan, action) catch _ { panic("this edit has been made to the same plan before") }
 }
 
 // Returns the block to select. If the change is refused, nothing happens.
 pub fn History.make(edit self, take change: Change) -> BlockId {
+  claim succeeds == allows(old @plan.value, old change.action)
+  claim if fails { identical(self, old self) }
+  claim if succeeds {
+    is_edit_of(@plan.value, old @plan.value, old change.action, result)
+  }
+
+  claim if succeeds { @has_added_version(old self) }
+
   var plan = copy @plan.value
   id = apply(edit plan, change.action)
   if @saved_depth is some(depth) and depth > @past.size { @saved_depth = none }
+  @versions = proof_only(@versions[..@past.size + 1] + [plan])
   @plan = Frozen.of(plan)
   @past.push(Frozen.of(change))
   @future.clear()
   id
 }
 
+// True if the plan is a new version, which undo would take back to the plan of `before`.
+pub spec fn History.has_added_version(self, before: History) -> Bool {
+  @position() == before.position() + 1
+    and identical(@versions, before.versions[..before.position() + 1] + [@plan.value])
+    and identical(@saved, before.saved)
+}
+
+// True if the plan is just the one that was `steps` versions on from that of `before`, or else the
+// same one if there's no such version. No version has been lost.
+pub spec fn History.has_stepped(self, before: History, steps: Int) -> Bool {
+  @position() == (before.position() + steps).clamp(0, before.versions.size - 1)
+    and identical(@plan.value, before.versions[@position()])
+    and identical(@versions, before.versions)
+    and identical(@saved, before.saved)
+}
+
 pub fn History.undo(edit self) -> Change? {
+  claim @has_stepped(old self, -1)
+  claim if result is none { identical(self, old self) }
+
   undone = try @past.pop()
   var plan = copy @original.value
-  for change in @past { _ = apply_again(edit plan, change.action) }
+  for at, change in @past {
+    invariant identical(plan, @versions[at])
+
+    _ = apply_again(edit plan, change.action)
+  }
+
   @plan = Frozen.of(plan)
   @future.push(undone)
   undone.value
@@ -72,6 +167,9 @@ pub fn History.undo(edit self) -> Change? {
 
 // Returns the change, and the block to select.
 pub fn History.redo(edit self) -> (Change, BlockId)? {
+  claim @has_stepped(old self, 1)
+  claim if result is none { identical(self, old self) }
+
   change = try @future.pop()
   var plan = copy @plan.value
   id = apply_again(edit plan, change.action)
@@ -80,6 +178,16 @@ pub fn History.redo(edit self) -> (Change, BlockId)? {
   (change.value, id)
 }
 
-pub fn History.has_unsaved_changes(self) -> Bool { @saved_depth != @past.size }
+pub fn History.has_unsaved_changes(self) -> Bool {
+  claim result or identical(@plan.value, @saved)
 
-pub fn History.mark_saved(edit self) { @saved_depth = @past.size }
+  @saved_depth != @past.size
+}
+
+pub fn History.mark_saved(edit self) {
+  claim identical(@saved, @plan.value) and not @has_unsaved_changes()
+  claim identical(@versions, old @versions) and @position() == (old self).position()
+
+  @saved_depth = @past.size
+  @saved = proof_only(@plan.value)
+}
