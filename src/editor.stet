@@ -1,7 +1,7 @@
 // The plan that's being edited, and where the engineer is in it. This knows nothing of the screen.
 import unicode
 import ./block { Block, Label }
-import ./history { Change, Edit, History }
+import ./history { Change, Edit, History, allows, is_edit_of }
 import ./layout { Layout }
 import ./plan { BlockId, Plan }
 import ./span { Hertz, Span }
@@ -12,17 +12,24 @@ pub type Notice = nothing | done(Text) | refused(Text)
 
 // The editor is copied at every key, so whatever grows with the plan is Frozen.
 pub type Editor {
-  history: History,
+  pub readonly history: History,
   pub readonly layout: Frozen<Layout>,
   pub readonly row: Size = 0,
   // The index of the selected channel in the selected block.
   pub readonly channel: Int = 0,
   pub readonly notice: Notice = :nothing,
 }
+  // The rows on the screen are never those of an earlier plan.
+  claim @layout.value == Layout.of(@history.plan.value)
+  // Nothing else changes the plan, or what can be undone.
+  claim every method except [make, undo, redo, split, merge, rename, move, mark_saved] {
+    identical(@history, old @history)
+  }
 
 // There's always a selected block, since no edit can empty a plan.
 pub fn Editor.new(take plan: Plan) -> Editor {
   require plan.blocks.size() > 0
+  claim identical(result.plan(), old plan) and identical(result.history.saved, old plan)
 
   Editor { layout: Frozen.of(Layout.of(plan)), history: History.new(plan) }
 }
@@ -53,6 +60,8 @@ fn Editor.channel_offset(self) -> Hertz { @selected_channel().low - @selected().
 
 // Selects a block, and its channel that's `offset` above its lower edge.
 fn Editor.select(edit self, id: BlockId, offset: Hertz) {
+  claim @row < @row_count() and @selected_id() == id
+
   @row =
     @layout.rows.find_where(row => row.id == id) else panic("every block of the plan has a row")
   @channel = offset / @selected().span.raster
@@ -82,34 +91,64 @@ pub fn Editor.go_to_overlap(edit self) {
   @select_row(@layout.next_overlap(@row) else return @refuse("No blocks overlap."))
 }
 
+// True if this is `before` with just this edit, which is one step for undo.
+spec fn Editor.has_made(self, before: Editor, action: Edit) -> Bool {
+  is_edit_of(@plan(), before.plan(), action, @selected_id())
+    and @history.has_added_version(before.history)
+}
+
+// True if this edit was made, or else it isn't allowed, and the plan and its history are as they
+// were.
+spec fn Editor.has_tried(self, before: Editor, action: Edit) -> Bool {
+  if allows(before.plan(), action) {
+    @has_made(before, action)
+  } else {
+    identical(@history, before.history)
+  }
+}
+
 // Makes an edit, or fails with the reason that it's refused.
 fn Editor.make(edit self, take action: Edit, description: Str) {
+  claim succeeds == allows((old self).plan(), old action)
+  claim if fails { identical(self, old self) }
+  claim if succeeds { @has_made(old self, old action) }
+
   offset = if action is :split(_, _) { 0 } else { @channel_offset() }
   id = @history.make(Change { action, description, row: @row, channel: @channel })
-  @lay_out()
+  @layout = Frozen.of(Layout.of(@history.plan.value))
   @select(id, offset)
   @notice = :done(description)
 }
 
-fn Editor.lay_out(edit self) { @layout = Frozen.of(Layout.of(@plan())) }
-
 pub fn Editor.undo(edit self) {
+  claim @history.has_stepped(old @history, -1)
+
   change = @history.undo() else return @refuse("There's nothing to undo.")
-  @lay_out()
+  @layout = Frozen.of(Layout.of(@history.plan.value))
   @go_to(change.row, change.channel)
   @notice = :done("Undone: {change.description}")
 }
 
 pub fn Editor.redo(edit self) {
+  claim @history.has_stepped(old @history, 1)
+
   (change, id) = @history.redo() else return @refuse("There's nothing to redo.")
-  @lay_out()
+  @layout = Frozen.of(Layout.of(@history.plan.value))
   @select(id, 0)
   @notice = :done("Redone: {change.description}")
 }
 
-pub fn Editor.has_unsaved_changes(self) -> Bool { @history.has_unsaved_changes() }
+pub fn Editor.has_unsaved_changes(self) -> Bool {
+  claim result or identical(@plan(), @history.saved)
+
+  @history.has_unsaved_changes()
+}
 
 pub fn Editor.mark_saved(edit self) {
+  claim identical(@plan(), (old self).plan()) and identical(@history.saved, @plan())
+  claim identical(@history.versions, old @history.versions)
+  claim @history.position() == (old @history).position()
+
   @history.mark_saved()
   @notice = :done("Written.")
 }
@@ -120,6 +159,13 @@ pub fn Editor.refuse(edit self, reason: Str) { @notice = :refused(reason) }
 
 // Splits the selected block at the lower edge of the selected channel.
 pub fn Editor.split(edit self) {
+  spec before = old self
+  claim if before.channel == 0 {
+    identical(@history, before.history)
+  } else {
+    @has_tried(before, :split(before.selected_id(), before.channel * before.selected().span.raster))
+  }
+
   if @channel == 0 {
     return @refuse("Choose the channel that's to begin the upper half, with → or /.")
   }
@@ -133,6 +179,11 @@ pub fn Editor.split(edit self) {
 // Merges the selected block with the one above it. Where blocks overlap, several may begin at its
 // upper edge, and the first that suits it is taken.
 pub fn Editor.merge(edit self) {
+  spec before = old self
+  spec lower = before.selected_id()
+  claim identical(@history, before.history)
+    or any upper: BlockId { @has_made(before, :merge(lower, upper)) }
+
   (id, block) = (@selected_id(), copy @selected())
   later = @layout.rows[@row + 1..]
   touching = later.filter(other => other.span.low == block.span.high)
@@ -141,6 +192,8 @@ pub fn Editor.merge(edit self) {
 
   var problem = "There's no block above {block.label}."
   for upper in candidates {
+    invariant identical(self, before)
+
     names = "{block.label} with {@plan().block(upper.id).label}"
     @make(:merge(id, upper.id), "Merged {names}{partners}.") catch refusal {
       problem = "Can't merge {names}: {refusal.reason}."
@@ -155,6 +208,15 @@ pub fn Editor.merge(edit self) {
 
 // Returns false if the label is refused.
 pub fn Editor.rename(edit self, typed: Str) -> Bool {
+  spec before = old self
+  spec wanted = Label.of(unicode.trim(typed))
+  claim result == (wanted is not none)
+  claim if wanted is some(label) and label != before.selected().label {
+    @has_made(before, :rename(before.selected_id(), label))
+  } else {
+    identical(@history, before.history)
+  }
+
   label = Label.of(unicode.trim(typed)) else {
     @refuse("A label can't be blank, or have control characters.")
     return false
@@ -172,6 +234,13 @@ pub fn Editor.rename(edit self, typed: Str) -> Bool {
 
 // Returns false if the move is refused.
 pub fn Editor.move(edit self, distance: Int) -> Bool {
+  spec before = old self
+  claim if distance == 0 {
+    identical(@history, before.history)
+  } else {
+    @has_tried(before, :move(before.selected_id(), distance))
+  }
+
   if distance == 0 { return true }
 
   description = "Moved {@subject()} by {units.with_sign(distance)}."
