@@ -184,6 +184,11 @@ pub fn Editor.merge(edit self) {
   claim identical(@history, before.history)
     or any upper: BlockId { @has_made(before, :merge(lower, upper)) }
 
+  // It's refused only if the block can merge with no other.
+  claim every upper: BlockId {
+    if before.plan().can_merge(lower, upper) { @history.has_added_version(before.history) }
+  }
+
   (id, block) = (@selected_id(), copy @selected())
   later = @layout.rows[@row + 1..]
   touching = later.filter(other => other.span.low == block.span.high)
@@ -191,8 +196,9 @@ pub fn Editor.merge(edit self) {
   partners = if block.duplex is none { "" } else { ", and their partners" }
 
   var problem = "There's no block above {block.label}."
-  for upper in candidates {
+  for at, upper in candidates {
     invariant identical(self, before)
+    invariant every tried in candidates[..at] { not before.plan().can_merge(lower, tried.id) }
 
     names = "{block.label} with {@plan().block(upper.id).label}"
     @make(:merge(id, upper.id), "Merged {names}{partners}.") catch refusal {

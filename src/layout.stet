@@ -20,6 +20,8 @@ pub data Layout { rows: List<Row>, gaps: List<Range>, overlaps: List<Range>, ext
 
 pub fn Layout.of(plan: Plan) -> Layout {
   require plan.blocks.size() > 0
+  claim plan.is_order(result.rows.map(row => row.id))
+  claim every row in result.rows { row.span == plan.span(row.id) }
 
   var rows = plan.in_order().map(id => Row { id, span: plan.span(id) })
   var gaps = List<Range>(), overlaps = List<Range>()

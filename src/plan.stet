@@ -56,7 +56,20 @@ pub fn Plan.partner_of(self, id: BlockId) -> BlockId? { @partners.right_of(id) }
 
 // Returns the blocks' ids from the lowest frequency to the highest.
 pub fn Plan.in_order(self) -> List<BlockId> {
+  claim @is_order(result)
+
   @blocks.ids().sorted_by(id => (@span(id).low, @span(id).high))
+}
+
+// True if these are the ids of all the blocks, each once, from the lowest frequency up.
+pub spec fn Plan.is_order(self, ids: [BlockId]) -> Bool {
+  (every id in ids { @blocks.has(id) })
+    and (every id: BlockId {
+      if @blocks.has(id) { ids.has(id) }
+    })
+    and every j in 0..ids.size {
+      every i in 0..j { ids[i] != ids[j] and @span(ids[i]).low <= @span(ids[j]).low }
+    }
 }
 
 pub fn Plan.add_unpaired(edit self, take block: Block) {
