@@ -73,15 +73,13 @@ pub spec fn Plan.is_order(self, ids: [BlockId]) -> Bool {
 }
 
 pub fn Plan.add_unpaired(edit self, take block: Block) {
-  require block.duplex is none
+  proved require block.duplex is none
 
   _ = @insert(block, none)
 }
 
 pub fn Plan.add_pair(edit self, take block: Block, take partner: Block) {
-  require block.duplex == partner.span.low - block.span.low
-  require partner.duplex == block.span.low - partner.span.low
-  require block.span.width() == partner.span.width()
+  proved require is_duplex_pair(block, partner)
 
   _ = @insert(block, partner)
 }

@@ -89,6 +89,10 @@ fn pair_up(edit plan: Plan, take entries: List<Entry>) {
   // The blocks whose partners haven't come yet, by lower edge, width and offset.
   var waiting = Map<(Int, Int, Int), Deque<Entry>>()
   for entry in take entries {
+    invariant every key, queue in waiting {
+      every other in queue { waits_under(other.block, key) }
+    }
+
     some(offset) = entry.block.duplex else {
       plan.add_unpaired(entry.block)
       continue
@@ -108,6 +112,10 @@ fn pair_up(edit plan: Plan, take entries: List<Entry>) {
   if waiting.filter_map((_, queue) => queue.first()?.line).min() is some(number) {
     fail BadLine { number, problem: :no_partner }
   }
+}
+
+spec fn waits_under(block: Block, key: (Int, Int, Int)) -> Bool {
+  block.span.low == key.0 and block.span.width() == key.1 and block.duplex == key.2
 }
 
 // Comments belong to the entry below them. But at the top of the file, those that a blank line
