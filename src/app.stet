@@ -46,6 +46,19 @@ pub fn App.change_zoom(edit self, step: Int) {
 
 // Returns true if the plan was written. If not, the screen says why or asks what to do.
 pub fn App.write(edit self, overwrites: Bool = false) -> Bool {
+  claim before PlanFile.save(_, plan, forced) {
+    identical(plan, (old self).editor.plan()) and forced == overwrites
+  }
+
+  // The plan counts as saved just if it was, and stays as it is either way.
+  claim result == PlanFile.save returned _
+  claim identical(@editor.plan(), (old self).editor.plan())
+  claim if result {
+    identical(@editor.history.saved, @editor.plan())
+  } else {
+    identical(@editor.history, old @editor.history)
+  }
+
   @dialog = none
   @file.save(@editor.plan(), overwrites) catch e {
     match e {

@@ -15,6 +15,8 @@ import ./view
 
 // The claims on `save` say what may be written, and this says that there's no other way to write.
 claim never uses files except [files.read, plan_file.PlanFile.save]
+claim never uses plan_file.PlanFile.save except [App.write]
+claim never uses Editor.mark_saved except [App.write]
 
 // Edits the band plan in FILE.
 data Options { file: cli.File }

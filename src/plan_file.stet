@@ -20,12 +20,14 @@ pub fn PlanFile.name(self) -> Text { "{@path.display()}" }
 // Fails with `changed` if someone else has changed the file, unless it `overwrites`.
 pub fn PlanFile.save(edit self, plan: Plan, overwrites: Bool) {
   // Nothing is written but the text of a plan in which no two blocks overlap.
-  claim before Snapshot.replace_if_unchanged(_, _, bytes) {
-    writing.no_overlaps(plan.blocks.values)
+  claim before Snapshot.replace_if_unchanged(_, path, bytes) {
+    path == old @path
+      and writing.no_overlaps(plan.blocks.values)
       and last writing.to_text(plan) returned text
       and bytes == text.bytes
   }
 
+  claim if succeeds { Snapshot.replace_if_unchanged returned _ }
   claim never uses files except [files.read, Snapshot.replace_if_unchanged]
 
   text = writing.to_text(plan)

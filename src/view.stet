@@ -23,6 +23,26 @@ const min_rows_for_close_up = 12
 
 // This runs again after every key, so the app is changed only inside a handler.
 pub fn show(edit app: App) {
+  // The file is written only at w, and someone else's change is overwritten only at y.
+  claim before App.write(_, overwrites) {
+    last ui.is_pressed(key, _, _) returned true
+      and key == if overwrites { :char('y') } else { :char('w') }
+  }
+
+  // It quits only if there was nothing to write, after a write, or at d.
+  claim before ui.quit() {
+    last Editor.has_unsaved_changes(_) returned false
+      or last App.write(_, _) returned true
+      or last ui.is_pressed(:char('d'), _, _) returned true
+  }
+
+  // Each of these keys is the only way to its command.
+  claim before Editor.split(_) { last ui.is_pressed(:char('s'), _, _) returned true }
+  claim before Editor.merge(_) { last ui.is_pressed(:char('m'), _, _) returned true }
+  claim before Editor.undo(_) { last ui.is_pressed(:char('u'), _, _) returned true }
+  claim before Editor.redo(_) { last ui.is_pressed(:char('U'), _, _) returned true }
+  claim never uses Editor.new
+
   title_bar(app)
   ui.with_size((width, height) => {
     overview(app.editor)
