@@ -1,6 +1,9 @@
 // Writes a plan as the text that reading.stet reads.
-import ./block { Block, Comment }
+part proofs/writing
+
+import ./block { Block, Comment, Label }
 import ./plan { Plan }
+import ./plan_text { after_word, is_duplex, line_for, read_line, unindented, word }
 
 pub data Overlapping {}
 
@@ -46,9 +49,7 @@ fn render(plan: Plan) -> Text {
   for id in plan.in_order() {
     block = plan.block(id)
     add_comments(edit text, block.comments)
-    text.add("block")
-    for at, field in number_fields(block) { text.add("  {field.pad_end(widths[at])}") }
-    text.add("  {block.label}\n")
+    add_line(edit text, block_line(block, widths))
     add_channels(edit text, block)
   }
 
@@ -57,16 +58,44 @@ fn render(plan: Plan) -> Text {
 }
 
 fn add_comments(edit text: Text, comments: [Comment]) {
-  for comment in comments { text.add("{comment}\n") }
+  for comment in comments {
+    proof comment_is_no_entry(comment)
+    add_line(edit text, comment)
+  }
+}
+
+fn add_line(edit text: Text, line: Str) {
+  proved require is_one_line(line.bytes)
+
+  text.add("{line}\n")
+}
+
+fn block_line(block: Block, widths: [Int; 4]) -> Text {
+  claim is_one_line(result.bytes) and read_line(result.bytes) == line_for(block)
+
+  [low, high, raster, duplex] = number_fields(block)
+  proof block_line_reads_back(block, duplex.bytes, widths)
+  "block  {low.pad_end(widths[0])}  {high.pad_end(widths[1])}  {raster.pad_end(widths[2])}  "
+    + "{duplex.pad_end(widths[3])}  {block.label}"
 }
 
 fn number_fields(block: Block) -> [Text; 4] {
-  duplex = match block.duplex {
-    none => "-"
-    some(offset) => if offset > 0 { "+{offset}" } else { "{offset}" }
-  }
+  ["{block.span.low}", "{block.span.high}", "{block.span.raster}", duplex_field(block.duplex)]
+}
 
-  ["{block.span.low}", "{block.span.high}", "{block.span.raster}", duplex]
+fn duplex_field(duplex: Int?) -> Text {
+  claim is_word(result.bytes) and is_duplex(result.bytes) and parsed_int(result.bytes) == duplex
+
+  offset = duplex else return "-"
+  proof number_reads_back_as_word(offset)
+  if offset >= 0 { "+{offset}" } else { "{offset}" }
+}
+
+fn channel_line(number: Int, width: Int, label: Label) -> Text {
+  claim is_one_line(result.bytes) and read_line(result.bytes) == :channel(number, label.bytes)
+
+  proof channel_line_reads_back(number, width, label)
+  "  channel  {"{number}".pad_end(width)}  {label}"
 }
 
 fn add_channels(edit text: Text, block: Block) {
@@ -76,6 +105,6 @@ fn add_channels(edit text: Text, block: Block) {
   for index in indexes {
     channel = block.labeled[index]
     add_comments(edit text, channel.comments)
-    text.add("  channel  {"{index + 1}".pad_end(width)}  {channel.label}\n")
+    add_line(edit text, channel_line(index + 1, width, channel.label))
   }
 }

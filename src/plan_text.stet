@@ -1,0 +1,51 @@
+// What the text of a plan's file says, as README.md describes it. Only claims use this, and it
+// shares no code with writing.stet.
+import ./block { Block }
+
+pub spec type Line =
+  | block(low: Int, high: Int, raster: Int, duplex: Int?, label: [u8])
+  | channel(number: Int, label: [u8])
+  | malformed
+  // Any line that doesn't begin with one of the words above.
+  | other(text: [u8])
+
+pub spec fn read_line(text: [u8]) -> Line {
+  opaque
+  fields = unindented(text)
+  if word(fields) == "block" { return read_block(after_word(fields)) }
+  if word(fields) == "channel" { return read_channel(after_word(fields)) }
+  :other(text)
+}
+
+spec fn read_block(from_low: [u8]) -> Line {
+  from_high = after_word(from_low)
+  from_raster = after_word(from_high)
+  from_duplex = after_word(from_raster)
+  low = parsed_int(word(from_low)) else return :malformed
+  high = parsed_int(word(from_high)) else return :malformed
+  raster = parsed_int(word(from_raster)) else return :malformed
+  if not is_duplex(word(from_duplex)) { return :malformed }
+  :block(low, high, raster, parsed_int(word(from_duplex)), after_word(from_duplex))
+}
+
+pub spec fn is_duplex(field: [u8]) -> Bool {
+  field == "-" or (parsed_int(field) is not none and (field[0] == '+' or field[0] == '-'))
+}
+
+spec fn read_channel(from_number: [u8]) -> Line {
+  number = parsed_int(word(from_number)) else return :malformed
+  :channel(number, after_word(from_number))
+}
+
+pub const spaces = ascii_set(" \t")
+
+pub spec fn unindented(text: [u8]) -> [u8] { text[text.skip(0, spaces)..] }
+
+pub spec fn word(text: [u8]) -> [u8] { text[..text.find_in(spaces) else text.size] }
+
+pub spec fn after_word(text: [u8]) -> [u8] { unindented(text[word(text).size..]) }
+
+// What a block's own line has to say.
+pub spec fn line_for(block: Block) -> Line {
+  :block(block.span.low, block.span.high, block.span.raster, block.duplex, block.label.bytes)
+}

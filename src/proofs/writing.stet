@@ -1,0 +1,94 @@
+// Lemmas for writing.stet.
+part of writing
+
+// True if this is one line, and stays the same when its line ending is added and taken off again.
+spec fn is_one_line(text: [u8]) -> Bool {
+  (every byte in text { byte != '\n' }) and (text.size == 0 or text[text.size - 1] != '\r')
+}
+
+spec fn is_word(text: [u8]) -> Bool {
+  text.size > 0 and every byte in text { byte > ' ' }
+}
+
+// True if this can be the rest of a line, after a word and some spaces.
+spec fn is_rest(text: [u8]) -> Bool { text.size > 0 and text[0] >= '!' and is_one_line(text) }
+
+spec fn in_column(field: [u8], width: Int, rest: [u8]) -> [u8] {
+  field.pad_end(width, ' ') + "  " + rest
+}
+
+proof fn column_reads_back(field: [u8], width: Int, rest: [u8]) {
+  require is_word(field) and is_rest(rest)
+
+  spec text = in_column(field, width, rest)
+  claim word(text) == field and after_word(text) == rest and is_rest(text)
+}
+
+proof fn ascii_byte_is_a_char(text: [u8], at: Int) {
+  require is_utf8(text) and 0 <= at < text.size and text[at] < 128
+  claim utf8_chars(text).has(Int(text[at]))
+
+  utf8_chars_cut(text, at)
+}
+
+proof fn label_is_rest(label: Label) {
+  claim is_rest(label.bytes)
+
+  prove every at in 0..label.size { label[at] >= ' ' } by {
+    if label[at] < ' ' { ascii_byte_is_a_char(label.bytes, at) }
+  }
+}
+
+proof fn number_reads_back_as_word(number: Int) {
+  claim is_word(signed_decimal(number)) and parsed_int(signed_decimal(number)) == number
+
+  int_reads_back(number, 0)
+}
+
+proof fn comment_is_no_entry(comment: Comment) {
+  claim is_one_line(comment.bytes) and read_line(comment.bytes) == :other(comment.bytes)
+
+  at = comment.bytes.skip(0, plan_text.spaces)
+  if at < comment.size and comment[at] < 128 { ascii_byte_is_a_char(comment.bytes, at) }
+  prove at == comment.size or (comment[at] != 'b' and comment[at] != 'c')
+}
+
+proof fn block_line_reads_back(block: Block, duplex: [u8], widths: [Int; 4]) {
+  require is_word(duplex) and is_duplex(duplex) and parsed_int(duplex) == block.duplex
+
+  spec from_duplex = in_column(duplex, widths[3], block.label.bytes)
+  spec from_raster = in_column(signed_decimal(block.span.raster), widths[2], from_duplex)
+  spec from_high = in_column(signed_decimal(block.span.high), widths[1], from_raster)
+  spec from_low = in_column(signed_decimal(block.span.low), widths[0], from_high)
+  spec line = in_column("block", 0, from_low)
+  claim is_one_line(line) and read_line(line) == line_for(block)
+
+  label_is_rest(block.label)
+  column_reads_back(duplex, widths[3], block.label.bytes)
+  number_column_reads_back(block.span.raster, widths[2], from_duplex)
+  number_column_reads_back(block.span.high, widths[1], from_raster)
+  number_column_reads_back(block.span.low, widths[0], from_high)
+  column_reads_back("block", 0, from_low)
+  prove unindented(line) == line
+}
+
+proof fn channel_line_reads_back(number: Int, width: Int, label: Label) {
+  spec from_number = in_column(signed_decimal(number), width, label.bytes)
+  spec fields = in_column("channel", 0, from_number)
+  claim is_one_line("  " + fields) and read_line("  " + fields) == :channel(number, label.bytes)
+
+  label_is_rest(label)
+  number_column_reads_back(number, width, label.bytes)
+  column_reads_back("channel", 0, from_number)
+  prove unindented("  " + fields) == fields
+}
+
+proof fn number_column_reads_back(number: Int, width: Int, rest: [u8]) {
+  require is_rest(rest)
+
+  spec text = in_column(signed_decimal(number), width, rest)
+  claim parsed_int(word(text)) == number and after_word(text) == rest and is_rest(text)
+
+  number_reads_back_as_word(number)
+  column_reads_back(signed_decimal(number), width, rest)
+}
