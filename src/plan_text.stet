@@ -1,6 +1,7 @@
 // What the text of a plan's file says, as README.md describes it. Only claims use this, and it
 // shares no code with writing.stet.
-import ./block { Block }
+import ./block { Block, Comment }
+import ./plan { Plan }
 
 pub spec type Line =
   | block(low: Int, high: Int, raster: Int, duplex: Int?, label: [u8])
@@ -8,6 +9,19 @@ pub spec type Line =
   | malformed
   // Any line that doesn't begin with one of the words above.
   | other(text: [u8])
+
+pub spec fn read_lines(text: [u8]) -> [Line] { text.line_list().map(line => read_line(line)) }
+
+// True if each block in these lines ends before any later one begins.
+pub spec fn are_apart(lines: [Line]) -> Bool {
+  every j in 0..lines.size {
+    every i in 0..j {
+      if lines[i] is :block(_, high, _, _, _) and lines[j] is :block(low, _, _, _, _) {
+        high <= low
+      }
+    }
+  }
+}
 
 pub spec fn read_line(text: [u8]) -> Line {
   opaque
@@ -45,7 +59,31 @@ pub spec fn word(text: [u8]) -> [u8] { text[..text.find_in(spaces) else text.siz
 
 pub spec fn after_word(text: [u8]) -> [u8] { unindented(text[word(text).size..]) }
 
-// What a block's own line has to say.
+// What the file of a plan has to say: all of the plan, and nothing else.
+pub spec fn plan_lines(plan: Plan) -> [Line] {
+  comment_lines(plan.header)
+    + plan.in_order().flat_map(id => block_lines(plan.block(id)))
+    + comment_lines(plan.footer)
+}
+
+pub spec fn block_lines(block: Block) -> [Line] {
+  comment_lines(block.comments)
+    + [line_for(block)]
+    + channel_lines(block, block.labeled.keys().sorted())
+}
+
+pub spec fn channel_lines(block: Block, indexes: [Int]) -> [Line] {
+  indexes.flat_map(index => match block.labeled.get(index) {
+    some(channel) =>
+      comment_lines(channel.comments) + [Line.channel(index + 1, channel.label.bytes)]
+    none => []
+  })
+}
+
+pub spec fn comment_lines(comments: [Comment]) -> [Line] {
+  comments.map(comment => Line.other(comment.bytes))
+}
+
 pub spec fn line_for(block: Block) -> Line {
   :block(block.span.low, block.span.high, block.span.raster, block.duplex, block.label.bytes)
 }

@@ -3,13 +3,17 @@ part proofs/writing
 
 import ./block { Block, Comment, Label }
 import ./plan { Plan }
-import ./plan_text { after_word, is_duplex, line_for, read_line, unindented, word }
+import ./plan_text {
+  Line, after_word, are_apart, block_lines, channel_lines, comment_lines, is_duplex, line_for,
+  plan_lines, read_line, read_lines, unindented, word,
+}
 
 pub data Overlapping {}
 
 // Returns the text of the plan's file. A plan in which blocks overlap has none.
 pub fn to_text(plan: Plan) -> Text {
   claim succeeds == no_overlaps(plan.blocks.values)
+  claim if succeeds { read_lines(result.bytes) == plan_lines(plan) }
 
   if has_overlap(plan.blocks.values) { fail Overlapping {} }
   render(plan)
@@ -39,6 +43,8 @@ fn has_overlap(blocks: [Block]) -> Bool {
 }
 
 fn render(plan: Plan) -> Text {
+  claim read_lines(result.bytes) == plan_lines(plan)
+
   var widths = [0; 4]
   for block in plan.blocks.values {
     for at, field in number_fields(block) { widths[at] = max(widths[at], field.size) }
@@ -46,27 +52,45 @@ fn render(plan: Plan) -> Text {
 
   var text = ""
   add_comments(edit text, plan.header)
-  for id in plan.in_order() {
-    block = plan.block(id)
-    add_comments(edit text, block.comments)
-    add_line(edit text, block_line(block, widths))
-    add_channels(edit text, block)
+  ids = plan.in_order()
+  for at, id in ids {
+    invariant is_whole(text.bytes)
+    invariant read_lines(text.bytes)
+      == comment_lines(plan.header) + ids[..at].flat_map(done => block_lines(plan.block(done)))
+
+    add_block(edit text, plan.block(id), widths)
   }
 
   add_comments(edit text, plan.footer)
   text
 }
 
+fn add_block(edit text: Text, block: Block, widths: [Int; 4]) {
+  proved require is_whole(text.bytes)
+  claim has_added(text.bytes, (old text).bytes, block_lines(block))
+
+  add_comments(edit text, block.comments)
+  add_line(edit text, block_line(block, widths))
+  add_channels(edit text, block)
+}
+
 fn add_comments(edit text: Text, comments: [Comment]) {
-  for comment in comments {
+  proved require is_whole(text.bytes)
+  claim has_added(text.bytes, (old text).bytes, comment_lines(comments))
+
+  for at, comment in comments {
+    invariant has_added(text.bytes, (old text).bytes, comment_lines(comments[..at]))
+
     proof comment_is_no_entry(comment)
     add_line(edit text, comment)
   }
 }
 
 fn add_line(edit text: Text, line: Str) {
-  proved require is_one_line(line.bytes)
+  proved require is_whole(text.bytes) and is_one_line(line.bytes)
+  claim has_added(text.bytes, (old text).bytes, [read_line(line.bytes)])
 
+  proof one_more_line(text.bytes, line.bytes)
   text.add("{line}\n")
 }
 
@@ -99,10 +123,15 @@ fn channel_line(number: Int, width: Int, label: Label) -> Text {
 }
 
 fn add_channels(edit text: Text, block: Block) {
+  proved require is_whole(text.bytes)
+  claim has_added(text.bytes, (old text).bytes, channel_lines(block, block.labeled.keys().sorted()))
+
   indexes = block.labeled.keys().sorted()
   last = indexes.last() else return
   width = "{last + 1}".size
-  for index in indexes {
+  for at, index in indexes {
+    invariant has_added(text.bytes, (old text).bytes, channel_lines(block, indexes[..at]))
+
     channel = block.labeled[index]
     add_comments(edit text, channel.comments)
     add_line(edit text, channel_line(index + 1, width, channel.label))

@@ -6,6 +6,29 @@ spec fn is_one_line(text: [u8]) -> Bool {
   (every byte in text { byte != '\n' }) and (text.size == 0 or text[text.size - 1] != '\r')
 }
 
+// True if the text doesn't stop partway through a line.
+spec fn is_whole(text: [u8]) -> Bool { text.size == 0 or text[text.size - 1] == '\n' }
+
+spec fn has_added(text: [u8], before: [u8], lines: [Line]) -> Bool {
+  is_whole(text) and read_lines(text) == read_lines(before) + lines
+}
+
+proof fn one_more_line(text: [u8], line: [u8]) {
+  require is_whole(text) and is_one_line(line)
+  decreases text.size
+  claim (text + line + "\n").line_list() == text.line_list() + [line]
+
+  longer = text + line + "\n"
+  if text.size > 0 {
+    end = text.find_or_end('\n')
+    prove longer.find_or_end('\n') == end
+    prove longer[end + 1..] == text[end + 1..] + line + "\n"
+    one_more_line(text[end + 1..], line)
+  } else {
+    prove longer.find_or_end('\n') == line.size
+  }
+}
+
 spec fn is_word(text: [u8]) -> Bool {
   text.size > 0 and every byte in text { byte > ' ' }
 }
