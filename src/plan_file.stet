@@ -2,6 +2,7 @@
 import file_changes { Snapshot }
 import io
 import ./plan { Plan }
+import ./plan_text { are_apart, plan_lines, read_lines }
 import ./reading
 import ./writing
 
@@ -25,6 +26,11 @@ pub fn PlanFile.save(edit self, plan: Plan, overwrites: Bool) {
       and writing.no_overlaps(plan.blocks.values)
       and last writing.to_text(plan) returned text
       and bytes == text.bytes
+  }
+
+  // The bytes that are written say just what the plan does, and no two blocks in them overlap.
+  claim before Snapshot.replace_if_unchanged(_, _, bytes) {
+    read_lines(bytes) == plan_lines(plan) and are_apart(read_lines(bytes))
   }
 
   claim if succeeds { Snapshot.replace_if_unchanged returned _ }

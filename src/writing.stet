@@ -2,7 +2,7 @@
 part proofs/writing
 
 import ./block { Block, Comment, Label }
-import ./plan { Plan }
+import ./plan { BlockId, Plan }
 import ./plan_text {
   Line, after_word, are_apart, block_lines, channel_lines, comment_lines, is_duplex, line_for,
   plan_lines, read_line, read_lines, unindented, word,
@@ -14,8 +14,10 @@ pub data Overlapping {}
 pub fn to_text(plan: Plan) -> Text {
   claim succeeds == no_overlaps(plan.blocks.values)
   claim if succeeds { read_lines(result.bytes) == plan_lines(plan) }
+  claim if succeeds { are_apart(read_lines(result.bytes)) }
 
   if has_overlap(plan.blocks.values) { fail Overlapping {} }
+  proof plan_lines_are_apart(plan)
   render(plan)
 }
 

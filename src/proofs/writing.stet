@@ -115,3 +115,64 @@ proof fn number_column_reads_back(number: Int, width: Int, rest: [u8]) {
   number_reads_back_as_word(number)
   column_reads_back(signed_decimal(number), width, rest)
 }
+
+// True if every block in these lines lies from `low` up to `high`.
+spec fn lie_within(lines: [Line], low: Int, high: Int) -> Bool {
+  every line in lines {
+    if line is :block(from, to, _, _, _) { low <= from and to <= high }
+  }
+}
+
+spec fn have_no_block(lines: [Line]) -> Bool {
+  every line in lines { line is not :block(_, _, _, _, _) }
+}
+
+proof fn block_has_one_line(block: Block) {
+  claim are_apart(block_lines(block))
+    and lie_within(block_lines(block), block.span.low, block.span.high)
+
+  prove have_no_block(comment_lines(block.comments))
+
+  channels_have_no_block(block, block.labeled.keys().sorted())
+}
+
+proof fn channels_have_no_block(block: Block, indexes: [Int]) {
+  claim have_no_block(channel_lines(block, indexes))
+}
+
+proof fn stay_apart(lower: [Line], upper: [Line], edge: Int, top: Int) {
+  require are_apart(lower) and lie_within(lower, 0, edge) and 0 <= edge <= top
+  require are_apart(upper) and lie_within(upper, edge, top)
+  claim are_apart(lower + upper) and lie_within(lower + upper, 0, top)
+}
+
+proof fn first_blocks_are_apart(plan: Plan, ids: [BlockId], count: Int) {
+  require plan.is_order(ids) and no_overlaps(plan.blocks.values) and 0 <= count <= ids.size
+  decreases count
+
+  spec lines = ids[..count].flat_map(id => block_lines(plan.block(id)))
+  claim are_apart(lines)
+  claim if count > 0 { lie_within(lines, 0, plan.span(ids[count - 1]).high) }
+
+  if count > 0 {
+    block = plan.block(ids[count - 1])
+    earlier = ids[..count - 1].flat_map(id => block_lines(plan.block(id)))
+    first_blocks_are_apart(plan, ids, count - 1)
+    block_has_one_line(block)
+    prove lines == earlier + block_lines(block)
+    if count > 1 {
+      prove plan.blocks.position_of(ids[count - 2]) != plan.blocks.position_of(ids[count - 1])
+      prove plan.span(ids[count - 2]).high <= block.span.low
+    }
+
+    stay_apart(earlier, block_lines(block), block.span.low, block.span.high)
+  }
+}
+
+proof fn plan_lines_are_apart(plan: Plan) {
+  require no_overlaps(plan.blocks.values)
+  claim are_apart(plan_lines(plan))
+
+  first_blocks_are_apart(plan, plan.in_order(), plan.in_order().size)
+  prove have_no_block(comment_lines(plan.header)) and have_no_block(comment_lines(plan.footer))
+}
