@@ -2,6 +2,7 @@
 import system { FakeDisk }
 import ./model { Expected, Model, Sketches, Step, single_spaced }
 import ./plan_file
+import ./span { Span }
 
 with Fs, Disk = FakeDisk.new()
 
@@ -385,4 +386,19 @@ test "keys edit the highlighted block, and write the plan, as the model does" (
     expect outcome == expected.plan() and single_spaced(saved()) == expected.file()
     expect screen.shows("modified") == expected.is_modified()
   }
+}
+
+test "a block anywhere in the spectrum can be edited, written and undone" (
+  span: Span,
+  distance: Int,
+) {
+  run_as_written()
+  original = "block  {span.low}  {span.high}  {span.raster}  -  A\n"
+  var screen = open(original)
+  for keys in ["{right}s", "v{distance}\r", escape, ">", "+", "<", "{home}m", "w"] {
+    screen.press(keys)
+  }
+
+  screen.press("{"u".repeat(5)}w")
+  expect saved() == original
 }
