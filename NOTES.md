@@ -25,6 +25,7 @@
 - A typed distance with no unit is in hertz. No block can move below 0 Hz.
 - Writing sorts the blocks by frequency and lines up the columns, with LF line endings. A comment stays with the line below it, but those above a blank line at the top of the file stay at the top.
 - If something else has changed or removed the file, `w` asks before it writes.
+- A write that the disk fails may still have replaced the file. After one that had changes to write, the plan counts as modified, even if they're undone, until a write succeeds.
 - With changes that aren't written, `q` and Ctrl-C ask first. A second Ctrl-C, a signal or a closed terminal discards them.
 - Undo still works after a write, back to the plan that was opened.
 - A small screen leaves out the lower ruler, and the Channels and Duplex columns.

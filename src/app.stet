@@ -56,7 +56,8 @@ pub fn App.write(edit self, overwrites: Bool = false) -> Bool {
   claim if result {
     identical(@editor.history.saved, @editor.plan())
   } else {
-    identical(@editor.history, old @editor.history)
+    @editor.history.has_stepped(old @editor.history, 0)
+      and @editor.has_unsaved_changes() == (old self).editor.has_unsaved_changes()
   }
 
   @dialog = none
@@ -67,7 +68,7 @@ pub fn App.write(edit self, overwrites: Bool = false) -> Bool {
         @editor.refuse("Not written: {@editor.selected().label} overlaps another block.")
       }
       io.Error(error) if error.reason is :changed => @open(:overwrite)
-      io.Error(error) => @editor.refuse("Not written: {error}")
+      io.Error(error) => @editor.mark_write_failed("{error}")
     }
 
     return false

@@ -1,4 +1,5 @@
 // Checks the editor and its file against the plain model in model.tests.
+import sim
 import system { FakeDisk }
 import ./model { Expected, Model, Sketches, Step, single_spaced }
 import ./plan_file
@@ -82,4 +83,31 @@ test "undo keeps each kind of edit that came before, and the comments" {
   edits: List<Step> = [:split(1), :merge, :move(-2), :rename, :write]
   (first, second) = (edits[each(0..5)], edits[each(0..5)])
   check_steps(Model.of(reading.parse(crowded)), [first, second, :undo, :write, :redo, :write])
+}
+
+fn open_moved() -> App {
+  Fs.files["plan.txt"] = copy "block  0  1  1  -  A\n".bytes
+  (file, plan) = plan_file.open("plan.txt")
+  var app = App { editor: Editor.new(plan), file }
+  _ = app.editor.move(1)
+  app
+}
+
+test "whatever fails in a write, a plan that isn't marked as modified is the one in the file" {
+  var app = open_moved()
+  _ = simulate(() => app.write())
+  for step in [Step.undo, :redo] {
+    take_step(edit app, step, "")
+    expect app.editor.has_unsaved_changes()
+      or Fs.files["plan.txt"] == writing.to_text(app.editor.plan())
+  }
+}
+
+test "undo doesn't count as saved after a write that failed once it had replaced the file" {
+  var app = open_moved()
+  faults = "lost_request(Disk.sync_yielding, 2), errors(Disk.sync, 1, failed(full))"
+  expect not simulate(replay: faults, () => app.write())
+  expect Fs.files["plan.txt"] == "block  1  2  1  -  A\n"
+  app.editor.undo()
+  expect app.editor.has_unsaved_changes()
 }

@@ -22,9 +22,17 @@ pub type Editor {
   // The rows on the screen are never those of an earlier plan.
   claim @layout.value == Layout.of(@history.plan.value)
   // Nothing else changes the plan, or what can be undone.
-  claim every method except [make, undo, redo, split, merge, rename, move, mark_saved] {
-    identical(@history, old @history)
-  }
+  claim every method except [
+    make,
+    undo,
+    redo,
+    split,
+    merge,
+    rename,
+    move,
+    mark_saved,
+    mark_write_failed,
+  ] { identical(@history, old @history) }
 
 // There's always a selected block, since no edit can empty a plan.
 pub fn Editor.new(take plan: Plan) -> Editor {
@@ -151,6 +159,14 @@ pub fn Editor.mark_saved(edit self) {
 
   @history.mark_saved()
   @notice = :done("Written.")
+}
+
+pub fn Editor.mark_write_failed(edit self, reason: Str) {
+  claim @history.has_stepped(old @history, 0)
+  claim @has_unsaved_changes() == (old self).has_unsaved_changes()
+
+  @history.mark_write_failed()
+  @refuse("Not written: {reason}")
 }
 
 pub fn Editor.clear_notice(edit self) { @notice = :nothing }

@@ -17,7 +17,7 @@ pub type History {
   original: Frozen<Plan>,
   past: List<Frozen<Change>> = [],
   future: List<Frozen<Change>> = [],
-  // How long `past` is when the plan is the one in the file, or none if undo can't get back there.
+  // How long `past` is when the plan is the one in the file, or none if undo may not get there.
   saved_depth: Size? = 0,
   // Each plan that undo and redo can reach, from the original on, just as it was when it was made.
   pub readonly versions: ProofOnly<List<Plan>>,
@@ -190,4 +190,12 @@ pub fn History.mark_saved(edit self) {
 
   @saved_depth = @past.size
   @saved = proof_only(@plan.value)
+}
+
+// A write that fails may still have replaced the file. Unless the file had this plan anyway, no
+// version is then known to be the one in it.
+pub fn History.mark_write_failed(edit self) {
+  claim @has_stepped(old self, 0) and @has_unsaved_changes() == (old self).has_unsaved_changes()
+
+  if @has_unsaved_changes() { @saved_depth = none }
 }
