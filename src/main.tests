@@ -63,3 +63,11 @@ test "a file with no blocks is reported" {
   Fs.files["plan.txt"] = copy "# To do\n".bytes
   expect main() == 1 and Log.lines == ["bandplan: the file has no blocks to edit"]
 }
+
+test "a second Ctrl-C discards the changes, and leaves the file alone" {
+  run_as_written()
+  Stdin.after(1s, ">\x03")
+  Stdin.after(2s, "\x03")
+  expect main() == 130 and Fs.files["plan.txt"] == sample
+  expect Stdout.out.contains("discard")
+}

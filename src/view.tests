@@ -402,3 +402,34 @@ test "a block anywhere in the spectrum can be edited, written and undone" (
   screen.press("{"u".repeat(5)}w")
   expect saved() == original
 }
+
+test "m takes the narrowest of the blocks that suit" {
+  var screen =
+    open("block 0 10 5 - A\nblock 10 25 5 - Wide\nblock 10 15 5 - Narrow\nblock 10 20 5 - B")
+  screen.press("m")
+  expect screen.shows("Merged A with Narrow.")
+}
+
+test "the chosen channel stays chosen after a move, a rename or a merge" {
+  var screen = open("block 0 20 5 - A\nblock 20 30 5 - B")
+  screen.press("{right}{right}{each(">", "r!\r", "m")}")
+  expect screen.shows("modified") and screen.app.editor.channel == 2
+}
+
+test "a label that's wider than the screen is written whole" {
+  run_as_written()
+  var screen = open("block 0 1 1 - A")
+  typed = " Søfart # 2".repeat(10)
+  screen.press("r{typed}\rw")
+  expect saved() == "block  0  1  1  -  A{typed}\n"
+}
+
+test "a file that was removed is written again only after y" {
+  run_as_written()
+  var screen = open(sample)
+  Fs.files.clear()
+  screen.press("w")
+  expect screen.shows("The file has changed") and Fs.files.is_empty()
+  screen.press("y")
+  expect screen.shows("Written.") and saved().contains("PMR446")
+}

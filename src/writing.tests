@@ -89,3 +89,22 @@ test "any pair reads back as it was written" (span: Span, distance: Int, labels:
   expect [back.block(lower), back.block(upper)] == [block, partner].sorted_by(b => b.span.low)
   expect back.partner_of(lower) == upper
 }
+
+type LineKind = blank | comment | block | channel
+
+test "a file that's in order loses no line, however its lines are mixed" (kinds: List<LineKind>) {
+  var text = "", has_block = false
+  for at, kind in kinds {
+    match kind {
+      :blank => text.add("\n")
+      :comment => text.add("# {at}\n")
+      :block => {
+        text.add("block {at * kinds.size} {(at + 1) * kinds.size} 1 - B{at}\n")
+        has_block = true
+      }
+      :channel => if has_block { text.add("channel {at + 1} C{at}\n") }
+    }
+  }
+
+  expect without_spacing(to_text(reading.parse(text))) == without_spacing(text)
+}
