@@ -160,10 +160,6 @@ pub fn Plan.merge(edit self, lower: BlockId, upper: BlockId) {
   claim if succeeds { @is_merge_of(old self, lower, upper) }
 
   merged = @block(lower).merge(@block(upper))
-  prove @block(lower).duplex == @block(upper).duplex
-  prove (@partner_of(lower) is none) == (@block(lower).duplex is none)
-  prove (@partner_of(upper) is none) == (@block(upper).duplex is none)
-  prove (@partner_of(lower) is none) == (@partner_of(upper) is none)
   var merged_partner: Block? = none
   if @partner_of(lower) is some(a) and @partner_of(upper) is some(b) {
     // The partners are as far from these blocks as each other, so they touch too.

@@ -56,7 +56,6 @@ fn render(plan: Plan) -> Text {
   add_comments(edit text, plan.header)
   ids = plan.in_order()
   for at, id in ids {
-    invariant is_whole(text.bytes)
     invariant read_lines(text.bytes)
       == comment_lines(plan.header) + ids[..at].flat_map(done => block_lines(plan.block(done)))
 
@@ -80,9 +79,7 @@ fn add_comments(edit text: Text, comments: [Comment]) {
   proved require is_whole(text.bytes)
   claim has_added(text.bytes, (old text).bytes, comment_lines(comments))
 
-  for at, comment in comments {
-    invariant has_added(text.bytes, (old text).bytes, comment_lines(comments[..at]))
-
+  for comment in comments {
     proof comment_is_no_entry(comment)
     add_line(edit text, comment)
   }
@@ -113,7 +110,6 @@ fn duplex_field(duplex: Int?) -> Text {
   claim is_word(result.bytes) and is_duplex(result.bytes) and parsed_int(result.bytes) == duplex
 
   offset = duplex else return "-"
-  proof number_reads_back_as_word(offset)
   if offset >= 0 { "+{offset}" } else { "{offset}" }
 }
 

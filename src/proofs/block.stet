@@ -18,8 +18,6 @@ proof fn numbering_keeps_frequencies(whole: Block, lower: Block, upper: Block) {
     whole.labeled_at(hertz) == (lower.labeled_at(hertz) else upper.labeled_at(hertz))
   } by {
     shifted_division(hertz - upper.span.low, count, lower.span.raster)
-    prove hertz - whole.span.low == hertz - upper.span.low + count * lower.span.raster
-    cases hertz < upper.span.low
   }
 }
 

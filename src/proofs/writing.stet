@@ -18,14 +18,9 @@ proof fn one_more_line(text: [u8], line: [u8]) {
   decreases text.size
   claim (text + line + "\n").line_list() == text.line_list() + [line]
 
-  longer = text + line + "\n"
   if text.size > 0 {
     end = text.find_or_end('\n')
-    prove longer.find_or_end('\n') == end
-    prove longer[end + 1..] == text[end + 1..] + line + "\n"
     one_more_line(text[end + 1..], line)
-  } else {
-    prove longer.find_or_end('\n') == line.size
   }
 }
 
@@ -62,18 +57,11 @@ proof fn label_is_rest(label: Label) {
   }
 }
 
-proof fn number_reads_back_as_word(number: Int) {
-  claim is_word(signed_decimal(number)) and parsed_int(signed_decimal(number)) == number
-
-  int_reads_back(number, 0)
-}
-
 proof fn comment_is_no_entry(comment: Comment) {
   claim is_one_line(comment.bytes) and read_line(comment.bytes) == :other(comment.bytes)
 
   at = comment.bytes.skip(0, plan_text.spaces)
   if at < comment.size and comment[at] < 128 { ascii_byte_is_a_char(comment.bytes, at) }
-  prove at == comment.size or (comment[at] != 'b' and comment[at] != 'c')
 }
 
 proof fn block_line_reads_back(block: Block, duplex: [u8], widths: [Int; 4]) {
@@ -86,13 +74,13 @@ proof fn block_line_reads_back(block: Block, duplex: [u8], widths: [Int; 4]) {
   spec line = in_column("block", 0, from_low)
   claim is_one_line(line) and read_line(line) == line_for(block)
 
+  // From the label back to the first word, each column reads as itself and leaves the rest.
   label_is_rest(block.label)
   column_reads_back(duplex, widths[3], block.label.bytes)
   number_column_reads_back(block.span.raster, widths[2], from_duplex)
   number_column_reads_back(block.span.high, widths[1], from_raster)
   number_column_reads_back(block.span.low, widths[0], from_high)
   column_reads_back("block", 0, from_low)
-  prove unindented(line) == line
 }
 
 proof fn channel_line_reads_back(number: Int, width: Int, label: Label) {
@@ -112,7 +100,6 @@ proof fn number_column_reads_back(number: Int, width: Int, rest: [u8]) {
   spec text = in_column(signed_decimal(number), width, rest)
   claim parsed_int(word(text)) == number and after_word(text) == rest and is_rest(text)
 
-  number_reads_back_as_word(number)
   column_reads_back(signed_decimal(number), width, rest)
 }
 
@@ -123,27 +110,9 @@ spec fn lie_within(lines: [Line], low: Int, high: Int) -> Bool {
   }
 }
 
-spec fn have_no_block(lines: [Line]) -> Bool {
-  every line in lines { line is not :block(_, _, _, _, _) }
-}
-
 proof fn block_has_one_line(block: Block) {
   claim are_apart(block_lines(block))
     and lie_within(block_lines(block), block.span.low, block.span.high)
-
-  prove have_no_block(comment_lines(block.comments))
-
-  channels_have_no_block(block, block.labeled.keys().sorted())
-}
-
-proof fn channels_have_no_block(block: Block, indexes: [Int]) {
-  claim have_no_block(channel_lines(block, indexes))
-}
-
-proof fn stay_apart(lower: [Line], upper: [Line], edge: Int, top: Int) {
-  require are_apart(lower) and lie_within(lower, 0, edge) and 0 <= edge <= top
-  require are_apart(upper) and lie_within(upper, edge, top)
-  claim are_apart(lower + upper) and lie_within(lower + upper, 0, top)
 }
 
 proof fn first_blocks_are_apart(plan: Plan, ids: [BlockId], count: Int) {
@@ -156,16 +125,8 @@ proof fn first_blocks_are_apart(plan: Plan, ids: [BlockId], count: Int) {
 
   if count > 0 {
     block = plan.block(ids[count - 1])
-    earlier = ids[..count - 1].flat_map(id => block_lines(plan.block(id)))
     first_blocks_are_apart(plan, ids, count - 1)
     block_has_one_line(block)
-    prove lines == earlier + block_lines(block)
-    if count > 1 {
-      prove plan.blocks.position_of(ids[count - 2]) != plan.blocks.position_of(ids[count - 1])
-      prove plan.span(ids[count - 2]).high <= block.span.low
-    }
-
-    stay_apart(earlier, block_lines(block), block.span.low, block.span.high)
   }
 }
 
@@ -174,5 +135,4 @@ proof fn plan_lines_are_apart(plan: Plan) {
   claim are_apart(plan_lines(plan))
 
   first_blocks_are_apart(plan, plan.in_order(), plan.in_order().size)
-  prove have_no_block(comment_lines(plan.header)) and have_no_block(comment_lines(plan.footer))
 }
