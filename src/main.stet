@@ -13,9 +13,11 @@ import ./plan_file
 import ./reading
 import ./view
 
-// The claims on `save` say what may be written, and this says that there's no other way to write.
+// The claims on `show`, `write` and `save` say when the file is written, and with what. These say
+// that there's no way round them.
 claim never uses files except [files.read, plan_file.PlanFile.save]
 claim never uses plan_file.PlanFile.save except [App.write]
+claim never uses App.write except [view.show]
 claim never uses Editor.mark_saved except [App.write]
 
 // Edits the band plan in FILE.
