@@ -37,16 +37,33 @@ On the rulers, `█` is a block, `·` a gap and `X` an overlap. `─` marks the 
 - A `channel` line labels a channel of the block above it. Channels are numbered from 1, at the block's lower edge.
 
 ## What's proved
+These are about commands that finish. One that panics is dropped, and the screen says so.
+
+**Edits**
 - A split gives two blocks whose edges are on the raster and whose widths add up to the original's, and splits the partner at the same offset. It's accepted exactly when it falls between two channels in both.
-- In every plan, a paired block has its partner, exactly the duplex offset away and just as wide.
+- In every plan, even one that's just been read, a paired block has its partner, exactly the duplex offset away and just as wide.
 - A merge is accepted exactly when the blocks touch and share a raster and a duplex offset, and their partners share a raster. The merged block covers exactly their union, and so does its partner.
-- A move shifts a block and its partner by just the distance asked for, and never off their rasters.
-- A split, merge, move or rename changes no other block, and one that's refused changes nothing.
-- The program writes a file only when no two blocks of the plan overlap.
+- A move shifts a block and its partner by just the distance asked for, and never off their rasters. Their labels and comments go with them.
+- A split or a merge leaves each channel's label and comments on its frequency. The lower half keeps the block's label and comments, and a merged block has the lower one's label and the comments of both.
+- A split, merge, move or rename acts on the selected block, and a split falls at the selected channel. It changes no other block, apart from the one that's merged in and their partners, and not the comments at the top or the bottom of the file. One that's refused changes nothing, and nor does choosing a block or a channel.
+- `m` is refused only if the selected block can merge with no other.
+
+**Undo**
+- Each edit is one step. Undo gives back exactly the plan from before it, all the way to the one that was opened, and redo gives back exactly the plan from after it.
+
+**Writing**
+- The file is written only at `w`, or at `y` to overwrite it, and what's written is the plan that's being edited.
+- The text that's written has every block, labeled channel and comment of that plan, and nothing else. No two blocks in that text overlap. What a text means is defined in src/plan_text.stet, and not by the program's own reader.
+- A plan counts as unmodified only if it's the one that was last written, or else opened. `q` quits only then, after a write, or at `d`.
 
 ## What's only tested
-- That the text which is written says what the plan does, and reading it back. That the file is whole after a crash or a full disk.
-- Undo and redo, and that labels and comments survive a split or a merge. Random edits are compared with a plain model.
-- That a key acts on the block and the channel that the screen shows. Finding, the rulers, and the gaps and overlaps that they show.
+- Reading: that the plan which is opened is all that the file says, and so that what's written reads back the same.
+- That the file is whole after a crash or a full disk, that someone else's change is noticed, and that a failed write leaves nothing wrongly marked as saved.
+- That each key does its job, with the label or the distance that was typed, and that the selected block is the highlighted one. Where the selection goes after a command, and Ctrl-C.
+- Which block `m` takes if several suit, the upper half's number after a split, and that "modified" goes away when undo or redo reaches the saved plan.
+- Finding, the rulers, and the gaps and overlaps that they show.
 
-That two blocks which are read from the file as a pair really match is checked as it runs.
+Random edits, undos and writes on random plans are compared with a plain model, src/model.tests, both through the editor and through its keys.
+
+## What's checked as it runs
+- That the selected block and channel exist, and that the label which a split makes up is a valid one.
