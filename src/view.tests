@@ -433,3 +433,15 @@ test "a file that was removed is written again only after y" {
   screen.press("y")
   expect screen.shows("Written.") and saved().contains("PMR446")
 }
+
+test "after a y that fails, w asks again before it overwrites someone else's change" {
+  run_as_written()
+  var screen = open(sample)
+  Fs.files["plan.txt"] = copy "theirs".bytes
+  Fs.free_bytes = 0
+  screen.press(">wy")
+  expect screen.shows("Not written")
+  Fs.free_bytes = 1_000_000
+  screen.press("w")
+  expect saved() == "theirs" and screen.shows("The file has changed")
+}
