@@ -10,6 +10,13 @@ import ./writing
 pub type PlanFile { path: Path, seen: Frozen<Snapshot> }
 
 pub fn open(path: Path) -> (PlanFile, Plan) {
+  // What counts as read is the very text that the plan came from.
+  claim if succeeds {
+    last reading.parse(text) returned plan
+      and identical(result.1, plan)
+      and result.0.seen.bytes == text.bytes
+  }
+
   seen = file_changes.snapshot(path)
   some(bytes) = seen.bytes else fail io.error(path, :missing)
   plan = reading.parse(bytes.utf8() else fail io.error(path, :not_utf8))
@@ -32,6 +39,15 @@ pub fn PlanFile.save(edit self, plan: Plan, overwrites: Bool) {
   claim before Snapshot.replace_if_unchanged(_, _, bytes) {
     read_lines(bytes) == plan_lines(plan) and are_apart(read_lines(bytes))
   }
+
+  // Unless it overwrites, it replaces only what it has read or written itself. Someone else's
+  // change never comes to count as that.
+  claim before Snapshot.replace_if_unchanged(replaced, _, _) {
+    overwrites or replaced == old @seen.value
+  }
+
+  claim @seen.value == old @seen.value
+    or (last writing.to_text(plan) returned text and @seen.bytes == text.bytes)
 
   claim if succeeds { Snapshot.replace_if_unchanged returned _ }
   claim never uses files except [files.read, Snapshot.replace_if_unchanged]

@@ -5,6 +5,7 @@ import ./app { App }
 import ./dialogs
 import ./editor { Editor }
 import ./layout { Row }
+import ./plan_file
 import ./ruler
 import ./units
 
@@ -42,6 +43,7 @@ pub fn show(edit app: App) {
   claim before Editor.undo(_) { last ui.is_pressed(:char('u'), _, _) returned true }
   claim before Editor.redo(_) { last ui.is_pressed(:char('U'), _, _) returned true }
   claim never uses Editor.new
+  claim never uses plan_file.open
 
   title_bar(app)
   ui.with_size((width, height) => {
