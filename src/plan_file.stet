@@ -42,8 +42,8 @@ pub fn PlanFile.save(edit self, plan: Plan, overwrites: Bool) {
 
   // Unless it overwrites, it replaces only what it has read or written itself. Someone else's
   // change never comes to count as that.
-  claim before Snapshot.replace_if_unchanged(replaced, _, _) {
-    overwrites or replaced == old @seen.value
+  claim before Snapshot.replace_if_unchanged(contents, _, _) {
+    overwrites or contents == old @seen.value
   }
 
   claim @seen.value == old @seen.value
@@ -53,7 +53,7 @@ pub fn PlanFile.save(edit self, plan: Plan, overwrites: Bool) {
   claim never uses files except [files.read, Snapshot.replace_if_unchanged]
 
   text = writing.to_text(plan)
-  if overwrites { @seen = Frozen.of(file_changes.snapshot(@path)) }
-  @seen.replace_if_unchanged(@path, text)
+  replaced = if overwrites { Frozen.of(file_changes.snapshot(@path)) } else { @seen }
+  replaced.replace_if_unchanged(@path, text)
   @seen = Frozen.of(Snapshot { bytes: text.into_bytes() })
 }
