@@ -103,11 +103,21 @@ test "whatever fails in a write, a plan that isn't marked as modified is the one
   }
 }
 
+const fault_after_replacing =
+  "lost_request(Disk.sync_yielding, 2), errors(Disk.sync, 1, failed(full))"
+
 test "undo doesn't count as saved after a write that failed once it had replaced the file" {
   var app = open_moved()
-  faults = "lost_request(Disk.sync_yielding, 2), errors(Disk.sync, 1, failed(full))"
-  expect not simulate(replay: faults, () => app.write())
+  expect not simulate(replay: fault_after_replacing, () => app.write())
   expect Fs.files["plan.txt"] == "block  1  2  1  -  A\n"
   app.editor.undo()
   expect app.editor.has_unsaved_changes()
+}
+
+test "a write that failed once it had replaced the file isn't taken for someone else's change" {
+  var app = open_moved()
+  expect not simulate(replay: fault_after_replacing, () => app.write())
+  expect Fs.files["plan.txt"] == "block  1  2  1  -  A\n"
+  _ = app.editor.move(1)
+  expect app.write() and Fs.files["plan.txt"] == "block  2  3  1  -  A\n"
 }
