@@ -121,3 +121,16 @@ test "a write that failed once it had replaced the file isn't taken for someone 
   _ = app.editor.move(1)
   expect app.write() and Fs.files["plan.txt"] == "block  2  3  1  -  A\n"
 }
+
+test "whatever fails in earlier writes, w works at once if nobody else has changed the file" {
+  var app = open_moved()
+  simulate(() => {
+    for _ in 0..2 {
+      _ = app.write()
+      expect app.dialog is none
+      _ = app.editor.move(1)
+    }
+  })
+
+  expect app.write() and Fs.files["plan.txt"] == "block  3  4  1  -  A\n"
+}
