@@ -24,7 +24,7 @@
 - Pairs that lie on the very same frequencies are matched in the order of the file.
 - A typed distance with no unit is in hertz. No block can move below 0 Hz.
 - Writing sorts the blocks by frequency and lines up the columns, with LF line endings. A comment stays with the line below it, but those above a blank line at the top of the file stay at the top.
-- If something else has changed or removed the file, `w` asks before it writes.
+- If something else has changed or removed the file, `w` asks before it writes. A `y` is for that one write, so if it fails, `w` asks again. The editor's own failed write never counts as such a change.
 - A write that the disk fails may still have replaced the file. After one that had changes to write, the plan counts as modified, even if they're undone, until a write succeeds.
 - With changes that aren't written, `q` and Ctrl-C ask first. A second Ctrl-C, a signal or a closed terminal discards them.
 - Undo still works after a write, back to the plan that was opened.

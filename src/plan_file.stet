@@ -6,21 +6,25 @@ import ./plan_text { are_apart, plan_lines, read_lines }
 import ./reading
 import ./writing
 
-// `seen` is what the file held when it was last read or written.
-pub type PlanFile { path: Path, seen: Frozen<Snapshot> }
+pub type PlanFile {
+  path: Path,
+  // What the file may hold if nobody else has changed it. That's what was last read or written, or
+  // the text of a write that failed, since it may still have replaced the file.
+  own: List<Frozen<Snapshot>>,
+}
 
 pub fn open(path: Path) -> (PlanFile, Plan) {
   // What counts as read is the very text that the plan came from.
   claim if succeeds {
     last reading.parse(text) returned plan
       and identical(result.1, plan)
-      and result.0.seen.bytes == text.bytes
+      and every contents in result.0.own { contents.bytes == text.bytes }
   }
 
   seen = file_changes.snapshot(path)
   some(bytes) = seen.bytes else fail io.error(path, :missing)
   plan = reading.parse(bytes.utf8() else fail io.error(path, :not_utf8))
-  (PlanFile { path, seen: Frozen.of(seen) }, plan)
+  (PlanFile { path, own: [Frozen.of(seen)] }, plan)
 }
 
 pub fn PlanFile.name(self) -> Text { "{@path.display()}" }
@@ -43,17 +47,27 @@ pub fn PlanFile.save(edit self, plan: Plan, overwrites: Bool) {
   // Unless it overwrites, it replaces only what it has read or written itself. Someone else's
   // change never comes to count as that.
   claim before Snapshot.replace_if_unchanged(contents, _, _) {
-    overwrites or contents == old @seen.value
+    overwrites or any known in old @own { known.value == contents }
   }
 
-  claim @seen.value == old @seen.value
-    or (last writing.to_text(plan) returned text and @seen.bytes == text.bytes)
+  claim every known in @own {
+    (old @own).has(known)
+      or (last writing.to_text(plan) returned text and known.bytes == text.bytes)
+  }
 
   claim if succeeds { Snapshot.replace_if_unchanged returned _ }
   claim never uses files except [files.read, Snapshot.replace_if_unchanged]
 
   text = writing.to_text(plan)
-  replaced = if overwrites { Frozen.of(file_changes.snapshot(@path)) } else { @seen }
-  replaced.replace_if_unchanged(@path, text)
-  @seen = Frozen.of(Snapshot { bytes: text.into_bytes() })
+  found = file_changes.snapshot(@path)
+  if @own.find_where(known => known.value == found) is some(at) {
+    @own = [@own[at]]
+  } else if not overwrites {
+    fail io.error(@path, :changed)
+  }
+
+  written = Frozen.of(Snapshot { bytes: copy text.bytes })
+  @own.push(written)
+  found.replace_if_unchanged(@path, text)
+  @own = [written]
 }

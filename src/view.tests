@@ -445,3 +445,13 @@ test "after a y that fails, w asks again before it overwrites someone else's cha
   screen.press("w")
   expect saved() == "theirs" and screen.shows("The file has changed")
 }
+
+test "w doesn't ask once someone else's change has been taken back" {
+  run_as_written()
+  var screen = open(sample)
+  Fs.files["plan.txt"] = copy "theirs".bytes
+  screen.press(">w{escape}")
+  Fs.files["plan.txt"] = copy sample.bytes
+  screen.press("w")
+  expect screen.shows("Written.") and saved().contains("156025000")
+}
