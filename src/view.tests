@@ -455,3 +455,9 @@ test "w doesn't ask once someone else's change has been taken back" {
   screen.press("w")
   expect screen.shows("Written.") and saved().contains("156025000")
 }
+
+test "/ with a channel's number goes to that channel, and not to one that has the same digit" {
+  var screen = open("block 0 190 10 - GSM-R uplink\nchannel 1 Train control\nchannel 19 Shunting")
+  screen.press("/gsm-r up 1\r")
+  expect screen.shows("1 of 19 Train control")
+}
