@@ -28,3 +28,19 @@ test "a number at the end finds any channel that a block has" {
   expect found("9000000000000") == ["Søfart / ch 9000000000000"]
   expect found("down {each("0", "101", "99999999999999999999")}").is_empty()
 }
+
+type Number = Int where 1 <= it <= 120
+type LabelSize = Int where 1 <= it <= 30
+
+test "the channel whose number is typed comes before the block's others, whatever their labels" (
+  labeled: Map<Number, LabelSize>,
+  unlabeled: Number,
+) {
+  label = each("Ship", "GSM 900 uplink", "Band 12")
+  lines = labeled.map((number, size) => "channel {number} {"x".repeat(size)}\n")
+  editor = Editor.new(reading.parse("block 0 120 1 - {label}\n{lines.join("")}"))
+  for number in labeled.keys() + [unlabeled] {
+    channels = search(editor, "{label} {number}").filter(each_match => each_match.name != label)
+    expect channels[0].place.channel == number - 1
+  }
+}
