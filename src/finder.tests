@@ -44,3 +44,14 @@ test "the channel whose number is typed comes before the block's others, whateve
     expect channels[0].place.channel == number - 1
   }
 }
+
+test "a number in a label still finds its block or its channel first" {
+  editor = Editor.new(reading.parse("""
+    block 0 9 1 - Band 8
+    channel 7 Track 2 north
+    channel 9 Track 21
+    block 9 20 1 - Band 3
+    """))
+  expect search(editor, "band 3")[0].name == "Band 3"
+  expect search(editor, "track 2").map(each_match => each_match.place.channel) == [6, 8]
+}
