@@ -32,6 +32,11 @@ test "a labeled channel has to be in its block, once" {
   expect problem_in("block 100 130 10 - A\nchannel 1 X\nchannel 1 Y") == (3, :labeled_twice)
 }
 
+test "a no-break space is no label" {
+  expect problem_in("block 100 130 10 - \u{a0}") == (1, :bad_label)
+  expect problem_in("block 100 130 10 - A\nchannel 1 \u{a0}") == (2, :bad_label)
+}
+
 fn partner_labels(plan: Plan) -> List<Text> {
   plan.in_order().map(id => if plan.partner_of(id) is some(partner) {
     copy plan.block(partner).label

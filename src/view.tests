@@ -461,3 +461,9 @@ test "/ with a channel's number goes to that channel, and not to one that has th
   screen.press("/gsm-r up 1\r")
   expect screen.shows("1 of 19 Train control")
 }
+
+test "a label of nothing but zero-width spaces is refused" {
+  var screen = open(sample)
+  screen.press("r{clear_line}\u{200b}\r")
+  expect screen.shows("A label can't be blank") and not screen.shows("modified")
+}
