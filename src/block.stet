@@ -5,6 +5,9 @@ import ./span { Span, covers }
 
 pub type Label = Text where is_label(it)
 
+// Whether it was read, typed or made up by a split, a label has something in it besides spaces.
+claim every label: Label { not label.is_blank() }
+
 // A label is the rest of a line in the file, so only these read back as they were written.
 fn is_label(text: Str) -> Bool {
   not text.is_empty()
