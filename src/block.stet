@@ -8,9 +8,9 @@ pub type Label = Text where is_label(it)
 // Whether it was read, typed or made up by a split, a label has something in it besides spaces.
 claim every label: Label { not label.is_blank() }
 
-// A label is the rest of a line in the file, so only these read back as they were written.
+// A label is the rest of a line in the file, so it has to read back as it was written.
 fn is_label(text: Str) -> Bool {
-  not text.is_empty()
+  not text.is_blank()
     and text == text.trim()
     and not text.char_list().any(c => c.is_unsafe_to_print())
 }
