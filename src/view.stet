@@ -30,6 +30,9 @@ pub fn show(edit app: App) {
       and key == if overwrites { :char('y') } else { :char('w') }
   }
 
+  // And y only does that in answer to the question.
+  claim before App.write(writer, overwrites) { not overwrites or writer.dialog == :overwrite }
+
   // It quits only if there was nothing to write, after a write, or at d.
   claim before ui.quit() {
     last Editor.has_unsaved_changes(_) returned false

@@ -1,10 +1,11 @@
 // A Session runs the view with no terminal.
+import file_details
 import system { FakeDisk }
 import ./model { Expected, Model, Sketches, Step, single_spaced }
 import ./plan_file
 import ./span { Span }
 
-with Fs, Disk = FakeDisk.new()
+with Fs, Disk, FileInfo, FileControl = FakeDisk.new()
 
 const up = "\x1b[A"
 const down = "\x1b[B"
@@ -466,4 +467,40 @@ test "a label of nothing but zero-width spaces is refused" {
   var screen = open(sample)
   screen.press("r{clear_line}\u{200b}\r")
   expect screen.shows("A label can't be blank") and not screen.shows("modified")
+}
+
+test "y and d do nothing unless they answer their own questions" {
+  run_as_written()
+  var screen = open(sample)
+  Fs.files["plan.txt"] = copy "theirs".bytes
+  screen.press(">")
+  screen.press(each("yd", "/yd", "ryd", "vyd", "?yd", "qy", "wd"))
+  expect saved() == "theirs" and not screen.session.has_quit()
+}
+
+test "Ctrl-C asks first from every dialog, and Escape goes back to the changes" {
+  run_as_written()
+  var screen = open(sample)
+  Fs.files["plan.txt"] = copy "theirs".bytes
+  screen.press(">{each("", "/", "r", "v", "?", "w")}\x03")
+  expect screen.shows("changes that aren't written") and not screen.session.has_quit()
+  screen.press(escape)
+  expect screen.app.dialog is none and screen.shows("modified") and not screen.session.has_quit()
+}
+
+test "w asks if someone has put back what the file held before it was written" {
+  run_as_written()
+  var screen = open(sample)
+  screen.press(">w")
+  Fs.files["plan.txt"] = copy sample.bytes
+  screen.press("w")
+  expect screen.shows("The file has changed") and saved() == sample
+}
+
+test "a file that's read-only isn't written, and w says why" {
+  run_as_written()
+  var screen = open(sample)
+  file_details.chmod("plan.txt", 0o444)
+  screen.press(">w")
+  expect screen.shows("Not written") and screen.shows("denied") and saved() == sample
 }
