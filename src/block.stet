@@ -221,3 +221,13 @@ test "a comment is one line, which is blank or begins with #" {
   expect Comment.of(each("", "\u{a0}", "#", " \t# block 0 1 1 - A")) is not none
   expect Comment.of(each("block 0 1 1 - A", "# a\nblock 0 1 1 - A", "\n", "# a\r")) is none
 }
+
+test "any label can be numbered, again and again" (label: Label) {
+  span = Span.of(0, 1, 1) else panic("that's one channel")
+  var blocks: List<Block> = [Block(label, span)]
+  for at in 0..3 {
+    numbered = numbered_label(blocks[at].label, blocks)
+    expect not blocks.any(block => block.label == numbered)
+    blocks.push(Block(numbered, span))
+  }
+}

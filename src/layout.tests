@@ -16,6 +16,10 @@ test "a block inside another hides no overlap, and makes no gap" {
   expect layout.next_overlap(0) == 1 and layout.next_overlap(2) == 0
 }
 
+test "a gap is listed beside the block that ends at it, and not one inside that" {
+  expect layout_of([(0, 8), (1, 1), (10, 2)]).rows.map(row => row.gap_above) == [2, 0, 0]
+}
+
 test "gaps and overlaps agree with a count of the blocks on each hertz" (
   first: (Edge, Width),
   more: List<(Edge, Width)>,

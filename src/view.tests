@@ -504,3 +504,22 @@ test "a file that's read-only isn't written, and w says why" {
   screen.press(">w")
   expect screen.shows("Not written") and screen.shows("denied") and saved() == sample
 }
+
+test "p goes to the channel that's the duplex offset away, even on another raster" {
+  var screen = open("block 0 40 10 +100 Up\nblock 100 140 5 -100 Down")
+  screen.press("{right}{right}p")
+  expect screen.shows("Channel 0.00012–0.000125 MHz 5 of 8")
+}
+
+const example: Str = embed "../example.plan"
+
+test "the example works as README.md says, and is written back with every word" {
+  run_as_written()
+  var screen = open(example)
+  screen.press("/shunt\rs")
+  expect screen.shows("Split GSM-R uplink and its partner at 879.7 MHz.")
+  screen.press("u/pgsm down 57\r")
+  expect screen.highlighted.contains("P-GSM downlink") and screen.shows("57 of 124")
+  screen.press("wq")
+  expect screen.session.has_quit() and single_spaced(saved()) == single_spaced(example)
+}
