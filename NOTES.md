@@ -4,6 +4,9 @@
 - **Where does a raster start?** SPEC.md doesn't say. Here it starts at the block's lower edge, since real channel edges often aren't multiples of the raster (GSM's are 890.1 MHz + n × 200 kHz). No edit takes a block off that grid, so a move has to be a whole number of channels.
 - **What if only one of two blocks is paired, or their offsets differ?** The merged block could have no partner of its width, so the merge is refused, even though the two touch and share a raster.
 - **Do partners have to share a raster?** SPEC.md only asks for the same width, so they needn't. A split or a move then has to suit both rasters, and a merge needs the two partners to share theirs.
+- **Is a number in brackets part of a block's name?** Here it's taken for one that a split added, so the upper half of "GSM (900)" is "GSM (2)". The alternative is "GSM (900) (2)", but then splitting "Ship (2)" gives "Ship (2) (2)".
+- **Does a typed number mean a channel, if it's also in the block's label?** Here the better fuzzy match wins, so `gsm 900 up 9` lists the block "GSM 900 uplink" above its channel 9. If the channel came first, `gsm 18` would go to a channel 18 and not to "GSM 1800".
+- **Who may read a file that was removed and then written again with `y`?** Here only its writer, since its permissions went with it. The alternative is to remember those it had when it was opened, which suits a plan that a team shares.
 
 ## Rules that must always hold
 1. A split gives two blocks whose edges are on the raster and whose widths add up to the original's, and the partner is split at the same offset.

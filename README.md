@@ -46,22 +46,23 @@ These are about commands that finish. One that panics is dropped, and the screen
 - A move shifts a block and its partner by just the distance asked for, and never off their rasters. Their labels and comments go with them.
 - A split or a merge leaves each channel's label and comments on its frequency. The lower half keeps the block's label and comments, and a merged block has the lower one's label and the comments of both.
 - A split, merge, move or rename acts on the selected block, and a split falls at the selected channel. It changes no other block, apart from the one that's merged in and their partners, and not the comments at the top or the bottom of the file. One that's refused changes nothing, and nor does choosing a block or a channel.
-- `m` is refused only if the selected block can merge with no other.
+- `m` is refused only if the selected block can merge with no block above it.
 
 **Undo**
 - Each edit is one step. Undo gives back exactly the plan from before it, all the way to the one that was opened, and redo gives back exactly the plan from after it.
 
 **Writing**
-- The file is written only at `w`, or at `y` to overwrite it, and what's written is the plan that's being edited.
+- The file is written only at `w`, or at `y` while the editor asks whether to overwrite it, and what's written is the plan that's being edited.
+- `w` replaces the file only if it holds the text that was opened, or one that the editor has written or tried to. That's checked just before the write, so a change that another program makes in that instant can still be lost.
 - The text that's written has every block, labeled channel and comment of that plan, and nothing else. No two blocks in that text overlap. What a text means is defined in src/plan_text.stet, and not by the program's own reader.
 - A plan counts as unmodified only if it's the one that was last written, or else opened. `q` quits only then, after a write, or at `d`.
 
 ## What's only tested
 - Reading: that the plan which is opened is all that the file says, and so that what's written reads back the same.
-- That the file is whole after a crash or a full disk, that someone else's change is noticed, and that a failed write leaves nothing wrongly marked as saved.
-- That each key does its job, with the label or the distance that was typed, and that the selected block is the highlighted one. Where the selection goes after a command, and Ctrl-C.
+- That the file is whole after a crash or a full disk, that `w` asks when someone else has changed the file and not otherwise, and that a failed write leaves nothing wrongly marked as saved.
+- That each key does its job, with the label or the distance that was typed, and that the selected block is the highlighted one. Where the selection goes after a command, Ctrl-C, and that `d` quits only from the question.
 - Which block `m` takes if several suit, the upper half's number after a split, and that "modified" goes away when undo or redo reaches the saved plan.
-- Finding, the rulers, and the gaps and overlaps that they show.
+- Finding and the order of its matches, the rulers, and the gaps and overlaps that they show.
 
 Random edits, undos and writes on random plans are compared with a plain model, src/model.tests, both through the editor and through its keys.
 

@@ -200,7 +200,7 @@ pub fn Editor.merge(edit self) {
   claim identical(@history, before.history)
     or any upper: BlockId { @has_made(before, :merge(lower, upper)) }
 
-  // It's refused only if the block can merge with no other.
+  // It's refused only if the block can merge with none above it.
   claim every upper: BlockId {
     if before.plan().can_merge(lower, upper) { @history.has_added_version(before.history) }
   }
