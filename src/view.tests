@@ -523,3 +523,38 @@ test "the example works as README.md says, and is written back with every word" 
   screen.press("wq")
   expect screen.session.has_quit() and single_spaced(saved()) == single_spaced(example)
 }
+
+const with_numbers = """
+  block 156012500 157437500 25000 - Marine VHF
+    channel 11 Ch 06 Intership
+  block 791000000 821000000 1000000 +41000000 Band 20 downlink
+  block 832000000 862000000 1000000 -41000000 Band 20 uplink
+  block 865000000 868000000 200000 - RFID
+  block 868000000 870000000 25000 - Region (1)
+  block 890100000 914900000 200000 +45000000 GSM 900 uplink
+  block 935100000 959900000 200000 -45000000 GSM 900 downlink
+  block 1710100000 1784900000 200000 +95000000 GSM 1800 uplink
+  block 1805100000 1879900000 200000 -95000000 GSM 1800 downlink
+  block 1880000000 1900000000 1000000 - DECT licence (2019)
+  """
+
+// Returns true if the file has this line, however it's spaced.
+fn has_saved(line: Str) -> Bool { single_spaced(saved()).lines().has(line) }
+
+test "a split keeps a number in brackets" {
+  run_as_written()
+  var screen = open(with_numbers)
+  screen.press("/dect 11\rsw")
+  expect has_saved("block 1880000000 1890000000 1000000 - DECT licence (2019)")
+  expect has_saved("block 1890000000 1900000000 1000000 - DECT licence (2019) (part 2)")
+}
+
+test "splitting an upper half replaces its part number with a free one" {
+  run_as_written()
+  var screen = open(with_numbers)
+  screen.press("/region 21\rs{up}r{clear_line}Alarms\r")
+  screen.press("{down}{shift_right}{shift_right}sw")
+  expect has_saved("block 868000000 868500000 25000 - Alarms")
+  expect has_saved("block 868500000 869000000 25000 - Region (1) (part 2)")
+  expect has_saved("block 869000000 870000000 25000 - Region (1) (part 3)")
+}
