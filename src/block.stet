@@ -89,6 +89,7 @@ pub fn Block.split(self, offset: Int, upper_label: Label) -> (Block, Block)? {
       and a.duplex == @duplex
       and b.duplex == @duplex
       and a.label == @label
+      and b.label == upper_label
       and a.comments == @comments
       and b.comments.is_empty()
   }
@@ -192,8 +193,25 @@ fn renumbered(
   kept
 }
 
+// True if `upper` begins with all of `label`, or with all but a " (part N)" at its end.
+pub spec fn keeps_label(label: [u8], upper: [u8]) -> Bool {
+  upper.starts_with(label) or any at in 0..label.size {
+    upper.starts_with(label[..at]) and is_part_ending(label[at..])
+  }
+}
+
+spec fn is_part_ending(text: [u8]) -> Bool {
+  (start, end) = (" (part ".size, text.size - 1)
+  start < end
+    and text[..start] == " (part ".bytes
+    and (every byte in text[start..end] { '0' <= byte <= '9' })
+    and text[end] == ')'
+}
+
 // Returns a label like this one that none of the blocks has: "Ship (2)", "Ship (3)" and so on.
 pub fn numbered_label(label: Label, blocks: [Block]) -> Label {
+  claim keeps_label(label, result)
+
   stem = without_number(label)
   taken = Set.of(blocks.filter_map(block => if block.label.starts_with(stem) {
     block.label[..]

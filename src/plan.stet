@@ -1,6 +1,6 @@
 // A band plan: its blocks, and the edits that can be made to them.
 import idmap { Id, IdMap, Pairs }
-import ./block { Block, Comments, Label, Refusal, has_channels_of, numbered_label }
+import ./block { Block, Comments, Label, Refusal, has_channels_of, keeps_label, numbered_label }
 import ./span { Span, covers }
 
 pub type BlockId = Id<Block>
@@ -147,6 +147,7 @@ spec fn Plan.has_split(self, before: Plan, lower: BlockId, upper: BlockId, offse
     and a.duplex == whole.duplex
     and b.duplex == whole.duplex
     and a.label == whole.label
+    and keeps_label(whole.label, b.label)
     and a.comments == whole.comments
     and b.comments.is_empty()
     and has_channels_of(whole, a, b)
