@@ -4,7 +4,6 @@
 - **Where does a raster start?** SPEC.md doesn't say. Here it starts at the block's lower edge, since real channel edges often aren't multiples of the raster (GSM's are 890.1 MHz + n × 200 kHz). No edit takes a block off that grid, so a move has to be a whole number of channels.
 - **What if only one of two blocks is paired, or their offsets differ?** The merged block could have no partner of its width, so the merge is refused, even though the two touch and share a raster.
 - **Do partners have to share a raster?** SPEC.md only asks for the same width, so they needn't. A split or a move then has to suit both rasters, and a merge needs the two partners to share theirs.
-- **Is a number in brackets part of a block's name?** Here it's taken for one that a split added, so the upper half of "GSM (900)" is "GSM (2)". The alternative is "GSM (900) (2)", but then splitting "Ship (2)" gives "Ship (2) (2)".
 - **Does a typed number mean a channel, if it's also in the block's label?** Here the better fuzzy match wins, so `gsm 900 up 9` lists the block "GSM 900 uplink" above its channel 9. If the channel came first, `gsm 18` would go to a channel 18 and not to "GSM 1800".
 - **Who may read a file that was removed and then written again with `y`?** Here only its writer, since its permissions went with it. The alternative is to remember those it had when it was opened, which suits a plan that a team shares.
 
@@ -16,11 +15,14 @@
 5. An edit changes only the blocks that I picked and their partners, and one that's refused changes nothing.
 6. I can undo every change, and get back exactly the plan that I had.
 7. The file changes only when I write it, and then it holds the whole plan that I see, with its labels and comments.
+8. A split never drops anything from a label but a " (part N)" at its end.
 
 ## Other rules
 - A plan may overlap when it's opened and while it's edited, so that it can be mended, and so that blocks can pass each other. Only writing is refused.
 - A file with any other mistake, or with no blocks, isn't opened. The program says why, and exits with 1.
-- After a split, the lower half keeps the label and the comments, and the upper half gets the first free number, as in "Ship (2)". A merged block has the lower one's label, and the comments of both.
+- After a split, the lower half keeps the label and the comments. The upper half gets the whole label and then " (part 2)", or the first number from 2 up that gives a label no block has. An ending " (part N)", where N is any digits, is replaced.
+- The partner's upper half is named in the same way from its own label. Both are checked against the labels from before the split, so partners that share a label give their upper halves the same one.
+- A merged block has the lower one's label, and the comments of both.
 - A split or a merge renumbers channels, but their labels stay on their frequencies. A move takes them along.
 - Labels needn't be unique. They can't be blank or have control characters. Renaming a block doesn't rename its partner.
 - If several overlapping blocks begin at a block's upper edge, `m` takes the narrowest that can merge with it.

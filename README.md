@@ -45,6 +45,7 @@ These are about commands that finish. One that panics is dropped, and the screen
 - A merge is accepted exactly when the blocks touch and share a raster and a duplex offset, and their partners share a raster. The merged block covers exactly their union, and so does its partner.
 - A move shifts a block and its partner by just the distance asked for, and never off their rasters. Their labels and comments go with them.
 - A split or a merge leaves each channel's label and comments on its frequency. The lower half keeps the block's label and comments, and a merged block has the lower one's label and the comments of both.
+- After a split, the label of each upper half begins with the whole label of its block, less at most a " (part N)" at the end.
 - A split, merge, move or rename acts on the selected block, and a split falls at the selected channel. It changes no other block, apart from the one that's merged in and their partners, and not the comments at the top or the bottom of the file. One that's refused changes nothing, and nor does choosing a block or a channel.
 - `m` is refused only if the selected block can merge with no block above it.
 
@@ -61,7 +62,7 @@ These are about commands that finish. One that panics is dropped, and the screen
 - Reading: that the plan which is opened is all that the file says, and so that what's written reads back the same.
 - That the file is whole after a crash or a full disk, that `w` asks when someone else has changed the file and not otherwise, and that a failed write leaves nothing wrongly marked as saved.
 - That each key does its job, with the label or the distance that was typed, and that the selected block is the highlighted one. Where the selection goes after a command, Ctrl-C, and that `d` quits only from the question.
-- Which block `m` takes if several suit, the upper half's number after a split, and that "modified" goes away when undo or redo reaches the saved plan.
+- Which block `m` takes if several suit, the " (part N)" that a split adds to a label, and that "modified" goes away when undo or redo reaches the saved plan.
 - Finding and the order of its matches, the rulers, and the gaps and overlaps that they show.
 
 Random edits, undos and writes on random plans are compared with a plain model, src/model.tests, both through the editor and through its keys.

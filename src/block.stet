@@ -208,11 +208,13 @@ spec fn is_part_ending(text: [u8]) -> Bool {
     and text[end] == ')'
 }
 
-// Returns a label like this one that none of the blocks has: "Ship (2)", "Ship (3)" and so on.
+// Returns a label like this one that none of the blocks has: "Ship (part 2)", "Ship (part 3)" and
+// so on.
 pub fn numbered_label(label: Label, blocks: [Block]) -> Label {
   claim keeps_label(label, result)
+  claim every block in blocks { block.label != result }
 
-  stem = without_number(label)
+  stem = without_part(label)
   taken = Set.of(blocks.filter_map(block => if block.label.starts_with(stem) {
     block.label[..]
   } else {
@@ -220,14 +222,14 @@ pub fn numbered_label(label: Label, blocks: [Block]) -> Label {
   }))
 
   var number = 2
-  while taken.has("{stem} ({number})") { number += 1 }
-  "{stem} ({number})"
+  while taken.has("{stem} (part {number})") { number += 1 }
+  "{stem} (part {number})"
 }
 
-fn without_number(label: Str) -> Str {
-  (stem, some(last_word)) = label.cut_last(' ') else return label
-  is_number = last_word.strip_prefix("(")?.strip_suffix(")")?.parse_digits(10) is not none
-  if is_number { stem } else { label }
+fn without_part(label: Str) -> Str {
+  (stem, some(rest)) = label.cut_last_text(" (part ") else return label
+  number = rest.strip_suffix(")") else return label
+  if number.size > 0 and number.bytes.all(byte => byte.is_digit()) { stem } else { label }
 }
 
 test "a label is one line, with no space around it" {

@@ -155,8 +155,8 @@ fn group(blocks: Blocks, label: Str) -> List<Size> {
 
 fn free_label(blocks: Blocks, label: Str) -> Text {
   var number = 2
-  while blocks.any(block => block.label == "{label.cut(' ').0} ({number})") { number += 1 }
-  "{label.cut(' ').0} ({number})"
+  while blocks.any(block => block.label == "{label.cut(' ').0} (part {number})") { number += 1 }
+  "{label.cut(' ').0} (part {number})"
 }
 
 // Each of these edits returns none if it changes nothing.

@@ -31,9 +31,9 @@ test "a split from either side cuts both blocks, and leaves each label on its fr
   _ = plan.split(plan.id_of(each("Up", "Down")), 30)
   expect plan.summary() == [
     "Up 105-135 with Down, First@105",
-    "Up (2) 135-145 with Down (2), Last@135",
+    "Up (part 2) 135-145 with Down (part 2), Last@135",
     "Down 605-635 with Up",
-    "Down (2) 635-645 with Up (2)",
+    "Down (part 2) 635-645 with Up (part 2)",
   ]
 }
 
@@ -54,8 +54,48 @@ test "each new half gets the first number that's free" {
   upper = plan.split(plan.id_of("Band (x)"), 20)
   _ = plan.split(upper, 10)
   _ = plan.split(plan.id_of("Band (x)"), 10)
-  expect plan.summary()
-    == ["Band (x) 0-10", "Band (x) (4) 10-20", "Band (x) (2) 20-30", "Band (x) (3) 30-40"]
+  expect plan.summary() == [
+    "Band (x) 0-10",
+    "Band (x) (part 4) 10-20",
+    "Band (x) (part 2) 20-30",
+    "Band (x) (part 3) 30-40",
+  ]
+}
+
+// Splits a block that has this label, and returns the label of its upper half.
+fn upper_label(label: Str) -> Text {
+  var plan = reading.parse("block 0 2 1 - {label}")
+  upper = plan.split(plan.id_of(label), 1)
+  plan.block(upper).label
+}
+
+test upper_label {
+  "A (part 1)"                    => "A (part 2)"
+  "A (part 2)"                    => "A (part 3)"
+  "A (part 7)"                    => "A (part 2)"
+  "A (part 99999999999999999999)" => "A (part 2)"
+  "A (part 4) (part 5)"           => "A (part 4) (part 2)"
+  "A (2)"                         => "A (2) (part 2)"
+  "A (part 2) north"              => "A (part 2) north (part 2)"
+  "A (part 2b)"                   => "A (part 2b) (part 2)"
+  "A (part )"                     => "A (part ) (part 2)"
+  "A (Part 2)"                    => "A (Part 2) (part 2)"
+  "A(part 2)"                     => "A(part 2) (part 2)"
+  "(part 2)"                      => "(part 2) (part 2)"
+}
+
+test "the partner's upper half is named from its own label" {
+  var plan = reading.parse("block 0 2 1 +5 Up (1)\nblock 5 7 1 -5 Down (part 2)")
+  _ = plan.split(plan.id_of(each("Up (1)", "Down (part 2)")), 1)
+  expect plan.in_order().map(id => "{plan.block(id).label}")
+    == ["Up (1)", "Up (1) (part 2)", "Down (part 2)", "Down (part 3)"]
+}
+
+test "partners that share a label give their upper halves the same one" {
+  var plan = reading.parse("block 0 2 1 +5 Link\nblock 5 7 1 -5 Link")
+  _ = plan.split(plan.id_of("Link"), 1)
+  expect plan.in_order().map(id => "{plan.block(id).label}")
+    == ["Link", "Link (part 2)", "Link", "Link (part 2)"]
 }
 
 test "a merge from either side puts back what a split cut" {

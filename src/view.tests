@@ -88,16 +88,16 @@ test "s splits a pair below the selected channel" {
   expect screen.shows("Choose the channel") and screen.app.editor.row_count() == 3
   screen.press("{right}s")
   expect screen.shows("Split Ship and its partner at 156.025 MHz.")
-  expect screen.shows("Ship 156 156.025 1 ×") and screen.shows("Coast (2) 160.625 160.7 3 ×")
-  expect screen.highlighted.contains("Ship (2)")
+  expect screen.shows("Ship 156 156.025 1 ×") and screen.shows("Coast (part 2) 160.625 160.7 3 ×")
+  expect screen.highlighted.contains("Ship (part 2)")
 }
 
 test "m merges a pair with the pair above it, or says why it can't" {
   var screen = open(sample)
   screen.press("{right}spm")
-  expect screen.shows("Can't merge Coast (2) with PMR446: they don't touch.")
+  expect screen.shows("Can't merge Coast (part 2) with PMR446: they don't touch.")
   screen.press("{up}m")
-  expect screen.shows("Merged Coast with Coast (2), and their partners.")
+  expect screen.shows("Merged Coast with Coast (part 2), and their partners.")
   expect screen.shows("Ship 156 156.1 4 ×") and screen.app.editor.row_count() == 3
   screen.press("{down}m")
   expect screen.shows("There's no block above PMR446.")
@@ -198,10 +198,10 @@ test "only w changes the file" {
   screen.press("{right}s")
   expect saved() == sample and screen.shows("modified 5 blocks 2 gaps")
   screen.press("w")
-  expect saved().contains("block  160625000  160700000  25000  -4600000  Coast (2)\n")
+  expect saved().contains("block  160625000  160700000  25000  -4600000  Coast (part 2)\n")
   expect screen.shows("Written.") and not screen.shows("modified")
   screen.press("uw")
-  expect screen.shows("Written.") and not saved().contains("(2)")
+  expect screen.shows("Written.") and not saved().contains("(part 2)")
 }
 
 test "the plan is modified whenever it isn't the one that was written" {
@@ -328,7 +328,7 @@ test "undo and redo follow blocks that were made after others were merged away" 
   expect screen.shows("Ship 156 156.1 4 ×") and screen.app.editor.row_count() == 3
   screen.press("uuUUUUU")
   expect screen.app.editor.plan().blocks.values == edited
-  expect screen.shows("Ship (2)! 156.075 156.125")
+  expect screen.shows("Ship (part 2)! 156.075 156.125")
 }
 
 test "a small screen still lists the blocks by their labels" {
@@ -346,10 +346,10 @@ test "zooming out works at once on a block that has less room to zoom in" {
   expect screen.text != before
 }
 
-// Returns the label in the list's highlighted row, which is a word and perhaps a number.
+// Returns the label in the list's highlighted row, which is a word and perhaps a part number.
 fn Screen.chosen_label(self) -> Text {
   words = @highlighted.words().list()
-  if words[1].starts_with("(") { "{words[0]} {words[1]}" } else { words[0] }
+  if words[1] == "(part" { words[..3].join(" ") } else { words[0] }
 }
 
 fn Screen.take_step(edit self, step: Step, label_prefix: Str) {

@@ -46,8 +46,8 @@ test "comments stay with their blocks and channels, and the header stays on top"
   plan.move(alone, -100)
   expect without_spacing(to_text(plan)).join("|")
     == "# The header|||# About Alone|block 40 60 10 - Alone # 2|# About Up|block 100 120 10 +900 Up|"
-      + "channel 1 First|block 120 140 10 +900 Up (2)|# About Last|channel 2 Last|"
-      + "block 1000 1020 10 -900 Down|block 1020 1040 10 -900 Down (2)|# The footer"
+      + "channel 1 First|block 120 140 10 +900 Up (part 2)|# About Last|channel 2 Last|"
+      + "block 1000 1020 10 -900 Down|block 1020 1040 10 -900 Down (part 2)|# The footer"
 }
 
 test "a merged block keeps the comments of both" {

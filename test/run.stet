@@ -63,11 +63,11 @@ fn check_large_plan() {
     ("", "20,000 blocks"),
     ("/Call9998\rs", "Split Up 9998 and its partner at 999.825 MHz."),
     (">w", "Not written"),
-    ("um", "Merged Up 9998 (2) with Up 9999"),
+    ("um", "Merged Up 9998 (part 2) with Up 9999"),
     ("r!\rw", "Written."),
   ])
   if saved.lines().size != 30_000 { panic("it wrote {saved.lines().size} lines") }
-  if not saved.contains("10999825000  11000000000  12500  -10000000000  Down 9998 (2)\n") {
+  if not saved.contains("10999825000  11000000000  12500  -10000000000  Down 9998 (part 2)\n") {
     panic("it didn't write the merged partner")
   }
 }
