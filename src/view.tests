@@ -558,3 +558,40 @@ test "splitting an upper half replaces its part number with a free one" {
   expect has_saved("block 868500000 869000000 25000 - Region (1) (part 2)")
   expect has_saved("block 869000000 870000000 25000 - Region (1) (part 3)")
 }
+
+test "/ goes to the typed channel, even if its number's digits are in the block's label" {
+  var screen = open(with_numbers)
+  (query, channel) = each(
+    ("gsm 900 up 9", "891.7–891.9 MHz"),
+    ("gsm 1800 up 100", "1729.9–1730.1 MHz"),
+    ("gsm 1800 up 80", "1725.9–1726.1 MHz"),
+    ("band 20 up 20", "851–852 MHz"),
+  )
+  screen.press("/{query}\r")
+  expect screen.shows("Channel {channel}")
+}
+
+test "s after / splits a pair at the typed channel" {
+  run_as_written()
+  var screen = open(with_numbers)
+  screen.press("/gsm 900 up 9\rsw")
+  expect has_saved("block 891700000 914900000 200000 +45000000 GSM 900 uplink (part 2)")
+  expect has_saved("block 936700000 959900000 200000 -45000000 GSM 900 downlink (part 2)")
+}
+
+fn listed(query: Str) -> List<Text> {
+  var screen = open(with_numbers)
+  screen.press("/{query}")
+  screen.app.matches.value.map(found => found.name)
+}
+
+test "a block is still listed, below the channels that have the typed number" {
+  expect listed("gsm 900 up 9") == ["GSM 900 uplink / ch 9", "GSM 900 uplink"]
+  expect listed("gsm up 100")
+    == ["GSM 900 uplink / ch 100", "GSM 1800 uplink / ch 100", "GSM 1800 uplink"]
+}
+
+test "the only number that's typed may be the start of one in a block's label" {
+  expect listed(each("gsm 18", "gsm 1800"))[0] == "GSM 1800 uplink"
+  expect listed("band 20")[..2] == ["Band 20 uplink", "Band 20 downlink"]
+}
