@@ -1,3 +1,4 @@
+import ./block { Label }
 import ./reading
 
 const sample = """
@@ -54,4 +55,115 @@ test "a number in a label still finds its block or its channel first" {
     """))
   expect search(editor, "band 3")[0].name == "Band 3"
   expect search(editor, "track 2").map(each_match => each_match.place.channel) == [6, 8]
+}
+
+test "a block's whole label and a number list that channel, and never the block above it" (
+  name: Label,
+  other: Number,
+  number: Number,
+) {
+  label = each("{name}", "{name} {other}", "{name} {number}", "{number}0{name}", "{number}")
+  editor = Editor.new(reading.parse("block 0 120 1 - {label}"))
+  expect search(editor, "{label} {number}").first()?.name == "{label} / ch {number}"
+}
+
+// Labels and queries are made of these few words, so that they often share digits.
+table Word | text: Str | digits: Str {
+  gsm      | "gsm"     | ""
+  up       | "up"      | ""
+  one      | "1"       | "1"
+  two      | "2"       | "2"
+  twelve   | "12"      | "12"
+  long     | "120"     | "120"
+  padded   | "02"      | "02"
+  glued    | "g21"     | "21"
+}
+
+type Words = List<Word> where 1 <= it.size <= 3
+type Channel = Int where 1 <= it <= 21
+data Drawn { label: Words, labeled: Map<Channel, Words> }
+type DrawnPlan = List<Drawn> where 1 <= it.size <= 4
+
+fn spelled(words: [Word]) -> Text { words.map(word => word.text).join(" ") }
+
+fn editor_of(plan: DrawnPlan) -> Editor {
+  var text = ""
+  for row, block in plan {
+    text.add("block {row * 21} {row * 21 + 21} 1 - {spelled(block.label)}\n")
+    for number, label in block.labeled { text.add("channel {number} {spelled(label)}\n") }
+  }
+
+  Editor.new(reading.parse(text))
+}
+
+// What README.md makes of a block or a channel, when the query ends with a number.
+type Role = wanted_channel | other_channel | wanted_block | other_block
+
+data Offer { found: Match, role: Role }
+
+// Returns all that the query could find, in the order of the plan.
+fn offers(plan: DrawnPlan, query: Words) -> List<Offer> {
+  typed = query[query.size - 1].digits
+  is_only_number = query.count(word => word.digits != "") == 1
+  var all = List<Offer>()
+  for row, block in plan {
+    is_wanted = is_only_number and block.label.any(word => word.digits.starts_with(typed))
+    all.push(Offer {
+      found: Match { name: spelled(block.label), place: Place { row, channel: 0 } },
+      role: if is_wanted { :wanted_block } else { :other_block },
+    })
+
+    for number in 1..=21 {
+      var name = "{spelled(block.label)} / ch {number}", has_it = typed.to_int() == number
+      if block.labeled.get(number) is some(label) {
+        name.add(" {spelled(label)}")
+        has_it = has_it or label.any(word => word.digits.to_int() == typed.to_int())
+      } else if not has_it {
+        continue
+      }
+
+      all.push(Offer {
+        found: Match { name, place: Place { row, channel: number - 1 } },
+        role: if has_it { :wanted_channel } else { :other_channel },
+      })
+    }
+  }
+
+  all
+}
+
+table has_to_precede(a: Role, b: Role) -> Bool {
+  :other_channel  | _              => false
+  _               | :other_channel => true
+  :wanted_channel | :other_block   => true
+  _               | _              => false
+}
+
+// Returns the offers that match, with the best match first.
+fn ranked(all: [Offer], query: Str) -> List<Offer> {
+  names = all.map(offer => offer.found.name)
+  fuzzy.query(query).best_match_indexes(names, names.size).map(at => all[at])
+}
+
+test "a number puts its channels first, loses no match, and reorders no more than it has to" (
+  plan: DrawnPlan,
+  start: List<Word>,
+) {
+  query: Words = copy start.first_items(each(0, 1, 2)) + [each(Word.one, :two, :twelve, :glued)]
+  by_match = ranked(offers(plan, query), spelled(query))
+  listed = search(editor_of(plan), spelled(query)).map(found => {
+    by_match.find_where(offer => offer.found == found) else panic("{found.name} doesn't match")
+  })
+
+  expect listed.sorted() == List.filled_by(by_match.size, at => at)
+  roles = listed.map(at => by_match[at].role)
+  for below in 0..listed.size {
+    for above in 0..below {
+      expect not has_to_precede(roles[below], roles[above])
+
+      // A block that drops below a channel also passes whatever is above that channel.
+      expect listed[above] < listed[below]
+        or roles[above..below].any(role => has_to_precede(role, roles[below]))
+    }
+  }
 }
