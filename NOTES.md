@@ -4,7 +4,6 @@
 - **Where does a raster start?** SPEC.md doesn't say. Here it starts at the block's lower edge, since real channel edges often aren't multiples of the raster (GSM's are 890.1 MHz + n × 200 kHz). No edit takes a block off that grid, so a move has to be a whole number of channels.
 - **What if only one of two blocks is paired, or their offsets differ?** The merged block could have no partner of its width, so the merge is refused, even though the two touch and share a raster.
 - **Do partners have to share a raster?** SPEC.md only asks for the same width, so they needn't. A split or a move then has to suit both rasters, and a merge needs the two partners to share theirs.
-- **Does a typed number mean a channel, if it's also in the block's label?** Here the better fuzzy match wins, so `gsm 900 up 9` lists the block "GSM 900 uplink" above its channel 9. If the channel came first, `gsm 18` would go to a channel 18 and not to "GSM 1800".
 - **Who may read a file that was removed and then written again with `y`?** Here only its writer, since its permissions went with it. The alternative is to remember those it had when it was opened, which suits a plan that a team shares.
 
 ## Rules that must always hold
@@ -16,6 +15,7 @@
 6. I can undo every change, and get back exactly the plan that I had.
 7. The file changes only when I write it, and then it holds the whole plan that I see, with its labels and comments.
 8. A split never drops anything from a label but a " (part N)" at its end.
+9. When I type a block's whole label and then the number of one of its channels, that channel is listed, and the block is never above it.
 
 ## Other rules
 - A plan may overlap when it's opened and while it's edited, so that it can be mended, and so that blocks can pass each other. Only writing is refused.
@@ -27,7 +27,7 @@
 - Labels needn't be unique. They can't be blank or have control characters. Renaming a block doesn't rename its partner.
 - If several overlapping blocks begin at a block's upper edge, `m` takes the narrowest that can merge with it.
 - Pairs that lie on the very same frequencies are matched in the order of the file.
-- If what's typed after `/` ends with a number, channels that have neither that number nor a label with it are listed last.
+- If what's typed after `/` ends with a number, a block that gives way drops to just below the last channel that has that number. The other channels are listed last, below every block.
 - A typed distance with no unit is in hertz. No block can move below 0 Hz.
 - Writing sorts the blocks by frequency and lines up the columns, with LF line endings. A comment stays with the line below it, but those above a blank line at the top of the file stay at the top.
 - If something else has changed or removed the file, `w` asks before it writes. A `y` is for that one write, so if it fails, `w` asks again. The editor's own failed write never counts as such a change.

@@ -24,6 +24,11 @@ To try it, type `/shunt` and Enter to go to the Shunting channel, `s` to split t
 
 On the rulers, `█` is a block, `·` a gap and `X` an overlap. `─` marks the chosen block, and `═` its partner.
 
+## Finding
+A number at the end of what's typed means a channel. So the channels that have that number, as their own or in their label, are listed above the blocks and the other channels that match.
+
+There's one exception: if it's the only number typed, a block keeps its place when a number in its label begins with those digits. So `gsm 18` goes to the block "GSM 1800 uplink", and `gsm up 9` to the block "GSM 900 uplink". To reach channel 9 of "GSM 900 uplink", type the 900 too: `gsm 900 up 9`.
+
 ## The file
 
     # A line that begins with # is a comment.

@@ -10,49 +10,77 @@ pub data Match { name: Text, place: Place }
 
 const digits = ascii_set("0123456789")
 
+// The number at the end of a query.
+data TypedNumber { value: Int, text: Str, is_only_number: Bool }
+
+// What a typed number does to a match's place in the list. Channel 19 matches a typed 1 as well as
+// channel 1 does, and so does the block "GSM 1800", but they're seldom what was meant.
+type Standing =
+  | unaffected
+  | numbered       // a channel that has the number
+  | other_block    // goes below those channels
+  | other_channel  // goes last
+
 // Returns the matches, with the best first. A block may have billions of channels, so one with no
 // label is offered only when the query ends with its number.
 pub fn search(editor: Editor, query: Str) -> List<Match> {
   typed = trailing_number(query)
-  var names = List<Text>(), places = List<Place>(), comes_last = List<Bool>()
+  var names = List<Text>(), places = List<Place>(), standings = List<Standing>()
   for row in 0..editor.row_count() {
     block = editor.block_at(row)
     names.push(block.label)
     places.push(Place { row, channel: 0 })
-    comes_last.push(false)
+    standings.push(block_standing(block, typed))
 
     var channels = block.labeled.keys()
-    if typed is some(number) and 1 <= number <= block.span.channel_count() {
-      channels.push_unique(number - 1)
+    if typed is some(number) and 1 <= number.value <= block.span.channel_count() {
+      channels.push_unique(number.value - 1)
     }
 
     for channel in channels.sorted() {
       names.push(channel_name(block, channel))
       places.push(Place { row, channel })
-
-      // Channel 19 matches a typed 1 as well as channel 1 does, but it's seldom what was meant.
-      comes_last.push(typed is some(number) and not has_number(block, channel, number))
+      standings.push(channel_standing(block, channel, typed))
     }
   }
 
-  fuzzy.query(query)
-    .best_match_indexes(names, names.size)
-    .sorted_by(at => comes_last[at])
-    .map(at => Match { name: names[at], place: places[at] })
+  var found = fuzzy.query(query).best_match_indexes(names, names.size)
+  found.sort_by(at => standings[at] is :other_channel)
+  if found.find_last_where(at => standings[at] is :numbered) is some(last) {
+    found[..=last].sort_by(at => standings[at] is :other_block)
+  }
+
+  found.map(at => Match { name: names[at], place: places[at] })
 }
 
-fn trailing_number(query: Str) -> Int? {
-  bytes = query.trim_end().bytes
-  start = if bytes.find_last_where(byte => not digits.has(byte)) is some(at) { at + 1 } else { 0 }
-  bytes[start..].parse_digits(10)
+fn trailing_number(query: Str) -> TypedNumber? {
+  trimmed = query.trim_end()
+  start = trimmed.trim_end_chars(digits)
+  text = trimmed[start.size..]
+  TypedNumber {
+    value: try text.parse_digits(10),
+    text,
+    is_only_number: start.find_in(digits) is none,
+  }
 }
 
-// True if this is the channel's number, or a whole number in its label.
-fn has_number(block: Block, index: Int, number: Int) -> Bool {
-  if index + 1 == number { return true }
-  channel = block.labeled.get(index) else return false
-  runs = channel.label.bytes.split_where(byte => not digits.has(byte))
-  runs.any(run => run.parse_digits(10) == number)
+fn block_standing(block: Block, typed: TypedNumber?) -> Standing {
+  number = typed else return :unaffected
+  is_begun = number.is_only_number and has_number(block.label, run => run.starts_with(number.text))
+  if is_begun { :unaffected } else { :other_block }
+}
+
+fn channel_standing(block: Block, index: Int, typed: TypedNumber?) -> Standing {
+  number = typed else return :unaffected
+  if index + 1 == number.value { return :numbered }
+  channel = block.labeled.get(index) else return :other_channel
+  is_numbered = has_number(channel.label, run => run.parse_digits(10) == number.value)
+  if is_numbered { :numbered } else { :other_channel }
+}
+
+// True if one of the label's whole runs of digits suits.
+fn has_number(label: Str, suits: fn([u8]) -> Bool) -> Bool {
+  label.bytes.split_where(byte => not digits.has(byte)).any(suits)
 }
 
 fn channel_name(block: Block, index: Int) -> Text {

@@ -593,5 +593,6 @@ test "a block is still listed, below the channels that have the typed number" {
 
 test "the only number that's typed may be the start of one in a block's label" {
   expect listed(each("gsm 18", "gsm 1800"))[0] == "GSM 1800 uplink"
+  expect listed("gsm up 9")[0] == "GSM 900 uplink"
   expect listed("band 20")[..2] == ["Band 20 uplink", "Band 20 downlink"]
 }
