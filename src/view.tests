@@ -596,3 +596,14 @@ test "the only number that's typed may be the start of one in a block's label" {
   expect listed("gsm up 9")[0] == "GSM 900 uplink"
   expect listed("band 20")[..2] == ["Band 20 uplink", "Band 20 downlink"]
 }
+
+test "a channel's number may be typed with leading zeros" {
+  var screen = open(with_numbers)
+  screen.press("/{each("rfid 04", "rfid 004", "rfid04")}\r")
+  expect screen.shows("Channel 865.6–865.8 MHz 4 of 15")
+  expect listed(each("rfid 00", "rfid 016")).is_empty()
+}
+
+test "a label that has the zeros too comes first" {
+  expect listed("marine 06") == ["Marine VHF / ch 11 Ch 06 Intership", "Marine VHF / ch 6"]
+}
