@@ -167,3 +167,40 @@ test "a number puts its channels first, loses no match, and reorders no more tha
     }
   }
 }
+
+fn has_in_label(plan: DrawnPlan, place: Place, typed: Str) -> Bool {
+  plan[place.row].labeled.get(place.channel + 1) is some(label)
+    and label.any(word => word.digits == typed)
+}
+
+test "leading zeros find the channels that the bare number does, below labels that have them too" (
+  plan: DrawnPlan,
+  start: List<Word>,
+) {
+  words = start.first_items(each(0, 1, 2))
+  (word, typed) = each((Word.two, "02"), (Word.two, "002"), (Word.twelve, "012"))
+  bare: Words = copy words + [word]
+  query = "{spelled(words)} {typed}"
+  all = offers(plan, bare)
+  channels = ranked(all, spelled(bare)).filter(offer => offer.role is :wanted_channel)
+  as_typed = channels.filter(offer => has_in_label(plan, offer.found.place, typed))
+  without_zeros = channels.filter(offer => not as_typed.has(offer))
+  listed = search(editor_of(plan), query).map(found => {
+    all.first_where(offer => offer.found == found) else panic("{found.name} isn't on offer")
+  })
+
+  matching = ranked(all, query)
+  expect all.all(
+    offer => listed.count(other => other == offer)
+      == Int(channels.has(offer) or matching.has(offer))
+  )
+  expect listed.filter(offer => offer.role is :wanted_channel)
+    == matching.filter(offer => as_typed.has(offer)) + without_zeros
+
+  // Only a block that has the zeros too may be above any of those channels.
+  above = listed[..listed.find_last_where(offer => offer.role is :wanted_channel) else 0]
+  for offer in above.filter(offer => offer.role != :wanted_channel) {
+    expect offer.role != :other_channel and words.all(other => other.digits == "")
+    expect plan[offer.found.place.row].label.any(other => other.digits.starts_with(typed))
+  }
+}
