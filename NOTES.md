@@ -28,6 +28,7 @@
 - If several overlapping blocks begin at a block's upper edge, `m` takes the narrowest that can merge with it.
 - Pairs that lie on the very same frequencies are matched in the order of the file.
 - If what's typed after `/` ends with a number, a block that gives way drops to just below the last channel that has that number. The other channels are listed last, below every block.
+- With leading zeros, as in `rfid 04`, the channels that have the number but not those zeros are in the order that `rfid 4` gives them, below any block that keeps its place. Blocks and all other channels have to match the zeros too.
 - A typed distance with no unit is in hertz. No block can move below 0 Hz.
 - Writing sorts the blocks by frequency and lines up the columns, with LF line endings. A comment stays with the line below it, but those above a blank line at the top of the file stay at the top.
 - If something else has changed or removed the file, `w` asks before it writes. A `y` is for that one write, so if it fails, `w` asks again. The editor's own failed write never counts as such a change.

@@ -29,6 +29,8 @@ A number at the end of what's typed means a channel. So the channels that have t
 
 There's one exception: if it's the only number typed, a block keeps its place when a number in its label begins with those digits. So `gsm 18` goes to the block "GSM 1800 uplink", and `gsm up 9` to the block "GSM 900 uplink". To reach channel 9 of "GSM 900 uplink", type the 900 too: `gsm 900 up 9`.
 
+The number may have leading zeros, so `rfid 04` finds channel 4. A channel whose label has the number just as it was typed, such as "Ch 04", comes before one that only has it without the zeros.
+
 ## The file
 
     # A line that begins with # is a comment.

@@ -1,5 +1,4 @@
 // The dialogs that open over the plan.
-import extra/fuzzy
 import extra/term_ui as ui
 import extra/tui { Run, Style }
 import ./app { App }
@@ -47,7 +46,7 @@ fn find_dialog(edit app: App) {
 
 // Shows the letters that matched, and the frequency, since labels needn't be unique.
 fn match_line(app: App, found: Match) {
-  offsets = fuzzy.query(app.typed).match_offsets(found.name)
+  offsets = finder.matched_offsets(app.typed, found.name)
   var runs = List<Run>(), offset = 0
   for char in found.name.chars {
     style = if offsets.has(offset) { Style { color: :cyan, bold: true } } else { Style {} }

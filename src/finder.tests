@@ -204,3 +204,18 @@ test "leading zeros find the channels that the bare number does, below labels th
     expect plan[offer.found.place.row].label.any(other => other.digits.starts_with(typed))
   }
 }
+
+test "a zero in a block's label doesn't favor its channels, but a typed 04 may mean the block" {
+  editor = Editor.new(
+    reading.parse("block 0 9 1 - RFID 2400\nblock 9 20 1 - RFID\nblock 20 30 1 - Zone 04")
+  )
+  expect search(editor, "rfid 04").map(each_match => each_match.name)
+    == ["RFID / ch 4", "RFID 2400 / ch 4"]
+  expect search(editor, "zone 04").map(each_match => each_match.name)
+    == ["Zone 04", "Zone 04 / ch 4"]
+}
+
+test "the letters that matched are known, with or without the zeros" {
+  expect matched_offsets("rf 04", "RFID / ch 4") == [0, 1, 10]
+  expect matched_offsets("rf 04", "RFID / ch 9 Gate 04") == [0, 1, 17, 18]
+}
