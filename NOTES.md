@@ -1,11 +1,5 @@
 # Notes
 
-## Open questions
-- **Where does a raster start?** SPEC.md doesn't say. Here it starts at the block's lower edge, since real channel edges often aren't multiples of the raster (GSM's are 890.1 MHz + n × 200 kHz). No edit takes a block off that grid, so a move has to be a whole number of channels.
-- **What if only one of two blocks is paired, or their offsets differ?** The merged block could have no partner of its width, so the merge is refused, even though the two touch and share a raster.
-- **Do partners have to share a raster?** SPEC.md only asks for the same width, so they needn't. A split or a move then has to suit both rasters, and a merge needs the two partners to share theirs.
-- **Who may read a file that was removed and then written again with `y`?** Here only its writer, since its permissions went with it. The alternative is to remember those it had when it was opened, which suits a plan that a team shares.
-
 ## Rules that must always hold
 1. A split gives two blocks whose edges are on the raster and whose widths add up to the original's, and the partner is split at the same offset.
 2. Every paired block has its partner, exactly the duplex offset away and just as wide.
@@ -18,6 +12,9 @@
 9. When I type a block's whole label and then the number of one of its channels, that channel is listed, and the block is never above it.
 
 ## Other rules
+- A raster starts at its block's lower edge. No edit takes a block off that grid, so a move has to be a whole number of channels.
+- Blocks whose pairing differs don't merge, even if they touch and share a raster. That's when only one is paired, or their offsets differ.
+- Partners may have different rasters. A split or a move then has to suit both, and a merge needs the two partners to share theirs.
 - A plan may overlap when it's opened and while it's edited, so that it can be mended, and so that blocks can pass each other. Only writing is refused.
 - A file with any other mistake, or with no blocks, isn't opened. The program says why, and exits with 1.
 - After a split, the lower half keeps the label and the comments. The upper half gets the whole label and then " (part 2)", or the first number from 2 up that gives a label no block has. An ending " (part N)", where N is any digits, is replaced.
@@ -32,6 +29,7 @@
 - A typed distance with no unit is in hertz. No block can move below 0 Hz.
 - Writing sorts the blocks by frequency and lines up the columns, with LF line endings. A comment stays with the line below it, but those above a blank line at the top of the file stay at the top.
 - If something else has changed or removed the file, `w` asks before it writes. A `y` is for that one write, so if it fails, `w` asks again. The editor's own failed write never counts as such a change.
+- A file that was removed, and is written again with `y`, can be read only by its writer.
 - A write that the disk fails may still have replaced the file. After one that had changes to write, the plan counts as modified, even if they're undone, until a write succeeds.
 - With changes that aren't written, `q` and Ctrl-C ask first. A second Ctrl-C, a signal or a closed terminal discards them.
 - Undo still works after a write, back to the plan that was opened.

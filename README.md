@@ -43,6 +43,11 @@ The number may have leading zeros, so `rfid 04` finds channel 4. A channel whose
 - The offset has a sign, or is `-` for a block with no partner. The partner is the block of the same width that lies that far away and has the opposite offset.
 - A `channel` line labels a channel of the block above it. Channels are numbered from 1, at the block's lower edge.
 
+## Limits
+- A write replaces the file, so it breaks a hard link: the file's other names keep the old plan.
+- A file that was removed, and is written again with `y`, can be read only by its writer.
+- The list of blocks needs a screen of at least 11 rows.
+
 ## What's proved
 These are about commands that finish. One that panics is dropped, and the screen says so.
 
