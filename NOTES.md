@@ -24,7 +24,7 @@
 - Labels needn't be unique. They can't be blank or have control characters. Renaming a block doesn't rename its partner.
 - If several overlapping blocks begin at a block's upper edge, `m` takes the narrowest that can merge with it.
 - Pairs that lie on the very same frequencies are matched in the order of the file.
-- If what's typed after `/` ends with a number, a block that gives way drops to just below the last channel that has that number. The other channels are listed last, below every block.
+- If what's typed after `/` ends with a number, a block that has to go below the channels with that number drops only to just below the last of them. The other channels are listed last, below every block.
 - With leading zeros, as in `rfid 04`, the channels that have the number but not those zeros are in the order that `rfid 4` gives them, below any block that keeps its place. Blocks and all other channels have to match the zeros too.
 - A typed distance with no unit is in hertz. No block can move below 0 Hz.
 - Writing sorts the blocks by frequency and lines up the columns, with LF line endings. A comment stays with the line below it, but those above a blank line at the top of the file stay at the top.
