@@ -6,7 +6,7 @@ import ./plan_file { PlanFile }
 import ./ruler
 import ./writing
 
-pub type Dialog = find | rename | move | overwrite | quit | help
+pub type Dialog = find | rename | move | delete | overwrite | quit | help
 
 pub data App {
   editor: Editor,

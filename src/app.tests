@@ -18,6 +18,7 @@ fn take_step(edit app: App, step: Step, label_prefix: Str) {
     :merge => editor.merge()
     :move(distance) => _ = editor.move(distance)
     :rename => _ = editor.rename("{label_prefix}{editor.selected().label}")
+    :delete => editor.delete()
     :undo => editor.undo()
     :redo => editor.redo()
     :write => _ = app.write()
@@ -80,8 +81,8 @@ test "a crowded plan is edited and written as the model is" (steps: List<Step>) 
 }
 
 test "undo keeps each kind of edit that came before, and the comments" {
-  edits: List<Step> = [:split(1), :merge, :move(-2), :rename, :write]
-  (first, second) = (edits[each(0..5)], edits[each(0..5)])
+  edits: List<Step> = [:split(1), :merge, :move(-2), :rename, :delete, :write]
+  (first, second) = (edits[each(0..edits.size)], edits[each(0..edits.size)])
   check_steps(Model.of(reading.parse(crowded)), [first, second, :undo, :write, :redo, :write])
 }
 

@@ -2,6 +2,7 @@
 import extra/term_ui as ui
 import extra/tui { Run, Style }
 import ./app { App }
+import ./block { Block }
 import ./finder { Match }
 import ./units
 
@@ -11,6 +12,7 @@ pub fn show(edit app: App) {
     some(:find) => find_dialog(edit app)
     some(:rename) => rename_dialog(edit app)
     some(:move) => move_dialog(edit app)
+    some(:delete) => delete_dialog(edit app)
     some(:overwrite) => overwrite_dialog(edit app)
     some(:quit) => quit_dialog(edit app)
     some(:help) => help_dialog(edit app)
@@ -82,6 +84,32 @@ fn move_dialog(edit app: App) {
   })
 }
 
+// Each label has a row of its own, so that a long one can't push the rest off the screen.
+fn delete_dialog(edit app: App) {
+  ui.dialog("delete", "Delete", width: :fixed(72), () => {
+    (block, partner) = (app.editor.selected(), app.editor.partner())
+    count = labeled_channels(block.labeled.size + (partner?.labeled.size else 0))
+    block_line("Delete", block)
+    if partner is some(other) { block_line("and its partner", other) }
+    ui.text(if partner is none { "It has {count}." } else { "They have {count}." })
+    if ui.is_pressed(:char('y'), help: "delete") {
+      app.editor.delete()
+      app.dialog = none
+    }
+
+    cancel_key(edit app)
+  })
+}
+
+fn block_line(before: Str, block: Block) {
+  ui.row(gap: 2, () => {
+    ui.label("{before} {block.label}", width: :fill)
+    ui.label(units.range(block.span))
+  })
+}
+
+fn labeled_channels(count: Int) -> Text { count.with_noun("labeled channel", "labeled channels") }
+
 fn overwrite_dialog(edit app: App) {
   ui.dialog("overwrite", "The file has changed", () => {
     ui.text("Something else has changed or removed the file. Writing this plan will undo that.")
@@ -108,6 +136,7 @@ const help_rows: List<(Text, Text)> = [
   ("m", "merge with the next block up in frequency"),
   ("r", "rename"),
   ("v  < >", "move by a distance, or by one channel"),
+  ("x", "delete the block and its partner"),
   ("u  U", "undo, redo"),
   ("+ -", "zoom the lower ruler"),
   ("w  q", "write the file, quit"),

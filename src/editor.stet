@@ -30,6 +30,7 @@ pub type Editor {
     merge,
     rename,
     move,
+    delete,
     mark_saved,
     mark_write_failed,
   ] { identical(@history, old @history) }
@@ -121,7 +122,7 @@ fn Editor.make(edit self, take action: Edit, description: Str) {
   claim if fails { identical(self, old self) }
   claim if succeeds { @has_made(old self, old action) }
 
-  offset = if action is :split(_, _) { 0 } else { @channel_offset() }
+  offset = if action is :split(_, _) | :delete(_, _) { 0 } else { @channel_offset() }
   id = @history.make(Change { action, description, row: @row, channel: @channel })
   @layout = Frozen.of(Layout.of(@history.plan.value))
   @select(id, offset)
@@ -272,6 +273,42 @@ pub fn Editor.move(edit self, distance: Int) -> Bool {
   }
 
   true
+}
+
+// Returns the block to select once the selected one and its partner have gone, if any is left.
+fn Editor.successor(self) -> BlockId? {
+  id = @selected_id()
+  next = @layout.rows[@row + 1..].first_where(row => not @plan().goes_with(id, row.id))
+  next?.id else @layout.rows[..@row].last_where(row => not @plan().goes_with(id, row.id))?.id
+}
+
+// Returns false, and says why, if the selected block can't be deleted.
+pub fn Editor.check_deletion(edit self) -> Bool {
+  if @successor() is not none { return true }
+
+  @refuse("Can't delete {@subject()}: a file with no blocks couldn't be opened again.")
+  false
+}
+
+pub fn Editor.delete(edit self) {
+  spec before = old self
+  spec id = before.selected_id()
+  spec leaves_a_block = any other: BlockId {
+    before.plan().blocks.has(other) and other != id and other != before.plan().partner_of(id)
+  }
+
+  claim if leaves_a_block {
+    @has_made(before, :delete(id, @selected_id()))
+  } else {
+    identical(@history, before.history)
+  }
+
+  if not @check_deletion() { return }
+
+  next = @successor() else panic("a block is left")
+  @make(:delete(@selected_id(), next), "Deleted {@subject()}.") catch _ {
+    panic("any block can be deleted")
+  }
 }
 
 // Names the blocks that an edit of the selected one changes.

@@ -8,6 +8,7 @@ pub type Edit =
   | merge(lower: BlockId, upper: BlockId)
   | move(id: BlockId, distance: Int)
   | rename(id: BlockId, label: Label)
+  | delete(id: BlockId, next: BlockId)  // `next` is the block to select in its place.
 
 // An edit, the words for it, and what was selected when it was made.
 pub data Change { action: Edit, description: Text, row: Size, channel: Int }
@@ -44,7 +45,7 @@ pub spec fn allows(plan: Plan, action: Edit) -> Bool {
     :split(id, offset) => plan.can_split(id, offset)
     :merge(lower, upper) => plan.can_merge(lower, upper)
     :move(id, distance) => plan.can_move(id, distance)
-    :rename(id, _) => plan.blocks.has(id)
+    :rename(id, _) | :delete(id, _) => plan.blocks.has(id)
   }
 }
 
@@ -55,6 +56,7 @@ pub spec fn is_edit_of(after: Plan, before: Plan, action: Edit, selected: BlockI
     :merge(lower, upper) => after.is_merge_of(before, lower, upper) and selected == lower
     :move(id, distance) => after.is_move_of(before, id, distance) and selected == id
     :rename(id, label) => after.is_rename_of(before, id, label) and selected == id
+    :delete(id, next) => after.is_deletion_of(before, id) and selected == next
   }
 }
 
@@ -101,6 +103,10 @@ fn apply(edit plan: Plan, action: Edit) -> BlockId {
     :rename(id, label) => {
       plan.rename(id, label)
       id
+    }
+    :delete(id, next) => {
+      plan.delete(id)
+      next
     }
   }
 }

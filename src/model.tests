@@ -229,11 +229,25 @@ fn after_rename(take blocks: Blocks, label: Str, new_label: Str) -> Blocks? {
   blocks
 }
 
+fn after_delete(blocks: Blocks, label: Str) -> Blocks? {
+  left = blocks.filter(block => block.label != label and block.partner != label)
+  if left.is_empty() { none } else { left }
+}
+
 type Distance = Int where -8 <= it <= 8
 
 // A split is at a channel of the selected block, counted round, and a rename adds "R" and the
 // number of the step in front of the label.
-pub type Step = choose(u8) | split(u8) | merge | move(Distance) | rename | undo | redo | write
+pub type Step =
+  | choose(u8)
+  | split(u8)
+  | merge
+  | move(Distance)
+  | rename
+  | delete
+  | undo
+  | redo
+  | write
 
 // What should have come of the steps so far.
 pub type Expected {
@@ -272,6 +286,7 @@ pub fn Expected.follow(edit self, step: Step, label: Str, outcome: Model) {
     :merge => edits = blocks.map(upper => after_merge(blocks, label, upper.label))
     :move(distance) => edits.push(after_move(blocks, label, distance))
     :rename => edits.push(after_rename(blocks, label, "{@label_prefix()}{label}"))
+    :delete => edits.push(after_delete(blocks, label))
   }
 
   @step_count += 1

@@ -1,4 +1,6 @@
 // A band plan: its blocks, and the edits that can be made to them.
+part replanning
+
 import idmap { Id, IdMap, Pairs }
 import ./block { Block, Comments, Label, Refusal, has_channels_of, keeps_label, numbered_label }
 import ./span { Span, covers }
@@ -53,6 +55,11 @@ pub fn Plan.span(self, id: BlockId) -> Span {
 }
 
 pub fn Plan.partner_of(self, id: BlockId) -> BlockId? { @partners.right_of(id) }
+
+// True if `other` is this block or its partner.
+pub fn Plan.goes_with(self, id: BlockId, other: BlockId) -> Bool {
+  other == id or other == @partner_of(id)
+}
 
 // Returns the blocks' ids from the lowest frequency to the highest.
 pub fn Plan.in_order(self) -> List<BlockId> {

@@ -43,6 +43,7 @@ pub fn show(edit app: App) {
   // Each of these keys is the only way to its command.
   claim before Editor.split(_) { last ui.is_pressed(:char('s'), _, _) returned true }
   claim before Editor.merge(_) { last ui.is_pressed(:char('m'), _, _) returned true }
+  claim before Editor.delete(_) { last ui.is_pressed(:char('y'), _, _) returned true }
   claim before Editor.undo(_) { last ui.is_pressed(:char('u'), _, _) returned true }
   claim before Editor.redo(_) { last ui.is_pressed(:char('U'), _, _) returned true }
   claim never uses Editor.new
@@ -106,6 +107,7 @@ fn command_keys(edit app: App) {
   if ui.is_pressed(:char('v'), help: "move") { app.open(:move) }
   if ui.is_pressed(:char('<')) { _ = app.editor.move(-app.editor.selected().span.raster) }
   if ui.is_pressed(:char('>')) { _ = app.editor.move(app.editor.selected().span.raster) }
+  if ui.is_pressed(:char('x')) and app.editor.check_deletion() { app.open(:delete) }
   if ui.is_pressed(:char('u'), help: "undo") { app.editor.undo() }
   if ui.is_pressed(:char('U')) { app.editor.redo() }
   if ui.is_pressed(:char('p')) { app.editor.go_to_partner() }

@@ -298,6 +298,7 @@ test "no keys panic on a screen of any size, or save an overlap" (
     "m",
     "r",
     "v",
+    "x",
     "<",
     ">",
     "u",
@@ -360,6 +361,7 @@ fn Screen.take_step(edit self, step: Step, label_prefix: Str) {
     :merge => "m"
     :move(distance) => "v{distance}\r"
     :rename => "r{home}{label_prefix}\r"
+    :delete => "xy"
     :undo => "u"
     :redo => "U"
     :write => "w"
@@ -474,7 +476,7 @@ test "y and d do nothing unless they answer their own questions" {
   var screen = open(sample)
   Fs.files["plan.txt"] = copy "theirs".bytes
   screen.press(">")
-  screen.press(each("yd", "/yd", "ryd", "vyd", "?yd", "qy", "wd"))
+  screen.press(each("yd", "/yd", "ryd", "vyd", "xd", "?yd", "qy", "wd"))
   expect saved() == "theirs" and not screen.session.has_quit()
 }
 
@@ -482,7 +484,7 @@ test "Ctrl-C asks first from every dialog, and Escape goes back to the changes" 
   run_as_written()
   var screen = open(sample)
   Fs.files["plan.txt"] = copy "theirs".bytes
-  screen.press(">{each("", "/", "r", "v", "?", "w")}\x03")
+  screen.press(">{each("", "/", "r", "v", "x", "?", "w")}\x03")
   expect screen.shows("changes that aren't written") and not screen.session.has_quit()
   screen.press(escape)
   expect screen.app.dialog is none and screen.shows("modified") and not screen.session.has_quit()
@@ -606,4 +608,83 @@ test "a channel's number may be typed with leading zeros" {
 
 test "a label that has the zeros too comes first" {
   expect listed("marine 06") == ["Marine VHF / ch 11 Ch 06 Intership", "Marine VHF / ch 6"]
+}
+
+const band = """
+  block 450000000 451000000 25000 +10000000 Mobile
+    channel 2 Dispatch
+    # Licensed until 2030.
+    channel 40 Harbor
+  block 452000000 453000000 12500 - Telemetry
+  block 453000000 454000000 25000 - Paging
+  block 460000000 461000000 50000 -10000000 Base
+    channel 5 Repeater
+  block 461500000 462000000 25000 - Cordless
+  """
+
+fn open_at(label: Str) -> Screen {
+  var screen = open(band)
+  screen.press("/{label}\r")
+  screen
+}
+
+fn Screen.is_as_opened(self) -> Bool {
+  Model.of(@app.editor.plan()) == Model.of(plan_file.open("plan.txt").1) and not @shows("modified")
+}
+
+test "x deletes a pair after y, but never the last block, and u brings each back" {
+  run_as_written()
+  var screen = open_at("Base")
+  screen.press("x")
+  expect screen.shows("Delete Base 460–461 MHz") and screen.shows("its partner Mobile 450–451 MHz")
+  expect screen.shows("They have 3 labeled channels.") and screen.is_as_opened()
+  screen.press("y")
+  expect screen.shows("Deleted Base and its partner.") and screen.chosen_label() == "Cordless"
+  screen.press("x")
+  expect screen.shows("It has 0 labeled channels.")
+  screen.press("y")
+  expect screen.chosen_label() == "Paging"
+  screen.press("xyx")
+  expect screen.shows("Can't delete Telemetry: a file with no blocks") and screen.app.dialog is none
+  expect screen.app.editor.row_count() == 1
+  screen.press("uuu")
+  expect screen.is_as_opened() and screen.chosen_label() == "Base"
+  screen.press("U")
+  expect screen.chosen_label() == "Cordless"
+}
+
+test "only y answers x" {
+  run_as_written()
+  var screen = open(band)
+  screen.press("x{each("", "\r", "x", "n", "Y")}")
+  screen.press(escape)
+  screen.press("y")
+  expect screen.is_as_opened()
+}
+
+test "x is refused on the only pair" {
+  var screen = open("block 0 1 1 +5 Up\nblock 5 6 1 -5 Down")
+  screen.press("{each("", "p")}xy")
+  expect screen.shows("and its partner: a file with no blocks") and not screen.shows("modified")
+}
+
+test "x passes over the partner as it chooses a block, and goes to that block's first channel" {
+  var screen = open("block 0 1 1 - A\nblock 1 2 1 - B\nblock 2 6 1 +4 Up\nblock 6 10 1 -4 Down")
+  screen.press("/{each("Up", "Down")} 3\rxy")
+  expect screen.chosen_label() == "B" and screen.shows("1 of 1")
+}
+
+test "x takes a block's comments with it, and leaves those at the top and the bottom" {
+  run_as_written()
+  var screen = open("# Top\n\n# About Mobile\n{band}\n# Bottom")
+  screen.press("xyw")
+  expect single_spaced(saved()) == """
+    # Top
+
+    block 452000000 453000000 12500 - Telemetry
+    block 453000000 454000000 25000 - Paging
+    block 461500000 462000000 25000 - Cordless
+    # Bottom
+
+    """
 }
