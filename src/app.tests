@@ -1,9 +1,11 @@
 // Checks the editor and its file against the plain model in model.tests.
 import sim
 import system { FakeDisk }
-import ./model { Expected, Model, Sketches, Step, single_spaced }
+import ./model { Addition, Expected, Model, Sketches, Step, single_spaced }
+import ./plan { NewBlock, NewPartner }
 import ./plan_file
 import ./reading
+import ./span { Hertz }
 
 with Fs, Disk = FakeDisk.new()
 
@@ -18,6 +20,13 @@ fn take_step(edit app: App, step: Step, label_prefix: Str) {
     :merge => editor.merge()
     :move(distance) => _ = editor.move(distance)
     :rename => _ = editor.rename("{label_prefix}{editor.selected().label}")
+    :add(addition) => {
+      // The form refuses an edge that's below 0 Hz.
+      low = Hertz.of(editor.selected().span.high + addition.gap) else return
+      partner = addition.offset().map(offset => NewPartner { offset, label: "{label_prefix}p" })
+      (high, raster) = (low + addition.width, addition.raster())
+      _ = editor.add(NewBlock { low, high, raster, label: label_prefix, partner })
+    }
     :delete => editor.delete()
     :undo => editor.undo()
     :redo => editor.redo()
@@ -81,7 +90,8 @@ test "a crowded plan is edited and written as the model is" (steps: List<Step>) 
 }
 
 test "undo keeps each kind of edit that came before, and the comments" {
-  edits: List<Step> = [:split(1), :merge, :move(-2), :rename, :delete, :write]
+  addition = Addition { gap: 20, width: 4, is_fine: false, duplex: :above }
+  edits: List<Step> = [:split(1), :merge, :move(-2), :rename, :add(addition), :delete, :write]
   (first, second) = (edits[each(0..edits.size)], edits[each(0..edits.size)])
   check_steps(Model.of(reading.parse(crowded)), [first, second, :undo, :write, :redo, :write])
 }

@@ -1,6 +1,7 @@
 // One block of a band plan.
 part proofs/block
 
+import ./refusal { Refusal }
 import ./span { Span, covers }
 
 pub type Label = Text where is_label(it)
@@ -65,19 +66,6 @@ pub spec fn has_channels_of(whole: Block, lower: Block, upper: Block) -> Bool {
   every hertz: Int {
     whole.labeled_at(hertz) == (lower.labeled_at(hertz) else upper.labeled_at(hertz))
   }
-}
-
-// Why an edit can't be made.
-pub table Refusal           | reason: Str {
-  not_a_boundary            | "that isn't a boundary between two of its channels"
-  not_a_partner_boundary    | "that isn't a boundary between two of its partner's channels"
-  not_touching              | "they don't touch"
-  different_rasters         | "their rasters differ"
-  only_one_paired           | "only one of them has a duplex partner"
-  different_offsets         | "their duplex offsets differ"
-  different_partner_rasters | "their partners' rasters differ"
-  off_raster                | "that would take it or its partner off the raster"
-  out_of_range              | "that would take it or its partner out of the spectrum"
 }
 
 // Returns the two halves. Each channel's label stays on its frequency.

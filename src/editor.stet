@@ -3,7 +3,7 @@ import unicode
 import ./block { Block, Label }
 import ./history { Change, Edit, History, allows, is_edit_of }
 import ./layout { Layout }
-import ./plan { BlockId, Plan }
+import ./plan { BlockId, NewBlock, Plan }
 import ./span { Hertz, Span }
 import ./units
 
@@ -30,6 +30,7 @@ pub type Editor {
     merge,
     rename,
     move,
+    add,
     delete,
     mark_saved,
     mark_write_failed,
@@ -122,7 +123,7 @@ fn Editor.make(edit self, take action: Edit, description: Str) {
   claim if fails { identical(self, old self) }
   claim if succeeds { @has_made(old self, old action) }
 
-  offset = if action is :split(_, _) | :delete(_, _) { 0 } else { @channel_offset() }
+  offset = if action is :split(_, _) | :add(_) | :delete(_, _) { 0 } else { @channel_offset() }
   id = @history.make(Change { action, description, row: @row, channel: @channel })
   @layout = Frozen.of(Layout.of(@history.plan.value))
   @select(id, offset)
@@ -189,7 +190,7 @@ pub fn Editor.split(edit self) {
 
   description = "Split {@subject()} at {units.megahertz(@selected_channel().low)} MHz."
   @make(:split(@selected_id(), @channel_offset()), description) catch refusal {
-    @refuse("Can't split {@selected().label}: {refusal.reason}.")
+    @refuse("Can't split {@selected().label}: {refusal.reason()}.")
   }
 }
 
@@ -219,7 +220,7 @@ pub fn Editor.merge(edit self) {
 
     names = "{block.label} with {@plan().block(upper.id).label}"
     @make(:merge(id, upper.id), "Merged {names}{partners}.") catch refusal {
-      problem = "Can't merge {names}: {refusal.reason}."
+      problem = "Can't merge {names}: {refusal.reason()}."
       continue
     }
 
@@ -268,7 +269,20 @@ pub fn Editor.move(edit self, distance: Int) -> Bool {
 
   description = "Moved {@subject()} by {units.with_sign(distance)}."
   @make(:move(@selected_id(), distance), description) catch refusal {
-    @refuse("Can't move {@selected().label}: {refusal.reason}.")
+    @refuse("Can't move {@selected().label}: {refusal.reason()}.")
+    return false
+  }
+
+  true
+}
+
+// Returns false if the block is refused.
+pub fn Editor.add(edit self, wanted: NewBlock) -> Bool {
+  claim @has_tried(old self, :add(wanted))
+
+  partner = if wanted.partner is none { "" } else { " and its partner" }
+  @make(:add(wanted), "Added {wanted.label}{partner}.") catch refusal {
+    @refuse("Can't add {wanted.label}: {refusal.reason()}.")
     return false
   }
 

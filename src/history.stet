@@ -1,13 +1,14 @@
 // A plan, and the changes that led to it. Only the changes are kept, since a copy of a large plan
 // for each would soon fill the memory. Undo makes all but the last again, from the original.
 import ./block { Label }
-import ./plan { BlockId, Plan }
+import ./plan { BlockId, NewBlock, Plan }
 
 pub type Edit =
   | split(id: BlockId, offset: Int)
   | merge(lower: BlockId, upper: BlockId)
   | move(id: BlockId, distance: Int)
   | rename(id: BlockId, label: Label)
+  | add(NewBlock)
   | delete(id: BlockId, next: BlockId)  // `next` is the block to select in its place.
 
 // An edit, the words for it, and what was selected when it was made.
@@ -45,6 +46,7 @@ pub spec fn allows(plan: Plan, action: Edit) -> Bool {
     :split(id, offset) => plan.can_split(id, offset)
     :merge(lower, upper) => plan.can_merge(lower, upper)
     :move(id, distance) => plan.can_move(id, distance)
+    :add(wanted) => plan.can_add(wanted)
     :rename(id, _) | :delete(id, _) => plan.blocks.has(id)
   }
 }
@@ -56,6 +58,7 @@ pub spec fn is_edit_of(after: Plan, before: Plan, action: Edit, selected: BlockI
     :merge(lower, upper) => after.is_merge_of(before, lower, upper) and selected == lower
     :move(id, distance) => after.is_move_of(before, id, distance) and selected == id
     :rename(id, label) => after.is_rename_of(before, id, label) and selected == id
+    :add(wanted) => after.is_addition_to(before, wanted, selected)
     :delete(id, next) => after.is_deletion_of(before, id) and selected == next
   }
 }
@@ -104,6 +107,7 @@ fn apply(edit plan: Plan, action: Edit) -> BlockId {
       plan.rename(id, label)
       id
     }
+    :add(wanted) => plan.add(wanted)
     :delete(id, next) => {
       plan.delete(id)
       next

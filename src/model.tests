@@ -84,11 +84,11 @@ table Placing | gap: Int {
 }
 
 // The nearest partner may overlap its own block.
-table Duplex | offset: Int {
-  above      | 100
-  unpaired   | 0
-  below      | -50
-  nearest    | 6
+pub table Duplex | offset: Int {
+  above          | 100
+  unpaired       | 0
+  below          | -50
+  nearest        | 6
 }
 
 type ChannelCount = Int where 1 <= it <= 4
@@ -229,6 +229,53 @@ fn after_rename(take blocks: Blocks, label: Str, new_label: Str) -> Blocks? {
   blocks
 }
 
+// True if a frequency that a block has gained is in another block too.
+fn takes_used_spectrum(before: Blocks, after: Blocks) -> Bool {
+  for block in after {
+    was = before.first_where(other => other.label == block.label)
+    for hertz in block.low..block.high {
+      if was is some(earlier) and earlier.low <= hertz < earlier.high { continue }
+      if after.count(other => other.low <= hertz < other.high) > 1 { return true }
+    }
+  }
+
+  false
+}
+
+// A block to add, `gap` above the selected one.
+pub data Addition { gap: Gap, width: Width, is_fine: Bool, duplex: Duplex }
+
+type Gap = Int where -4 <= it <= 20
+type Width = Int where 0 <= it <= 8
+
+pub fn Addition.raster(self) -> Int {
+  if @is_fine { 1 } else { 2 }
+}
+
+pub fn Addition.offset(self) -> Int? {
+  if @duplex is :unpaired { none } else { @duplex.offset }
+}
+
+fn after_add(blocks: Blocks, low: Int, addition: Addition, label: Str) -> Blocks? {
+  (high, raster) = (low + addition.width, addition.raster())
+  block = ModelBlock { label, low, high, raster, partner: none, channels: [], comments: [] }
+  var added: Blocks = [block]
+  if addition.offset() is some(offset) {
+    added[0].partner = "{label}p"
+    added.push(ModelBlock {
+      ..block,
+      label: "{label}p",
+      low: low + offset,
+      high: high + offset,
+      partner: label,
+    })
+  }
+
+  if addition.width == 0 or addition.width % raster != 0 { return none }
+  if added.any(new => new.low < 0) or takes_used_spectrum(blocks, blocks + added) { return none }
+  blocks + added
+}
+
 fn after_delete(blocks: Blocks, label: Str) -> Blocks? {
   left = blocks.filter(block => block.label != label and block.partner != label)
   if left.is_empty() { none } else { left }
@@ -237,13 +284,15 @@ fn after_delete(blocks: Blocks, label: Str) -> Blocks? {
 type Distance = Int where -8 <= it <= 8
 
 // A split is at a channel of the selected block, counted round, and a rename adds "R" and the
-// number of the step in front of the label.
+// number of the step in front of the label. That prefix is also the label of a block that's added,
+// whose partner has a "p" after it.
 pub type Step =
   | choose(u8)
   | split(u8)
   | merge
   | move(Distance)
   | rename
+  | add(Addition)
   | delete
   | undo
   | redo
@@ -286,6 +335,8 @@ pub fn Expected.follow(edit self, step: Step, label: Str, outcome: Model) {
     :merge => edits = blocks.map(upper => after_merge(blocks, label, upper.label))
     :move(distance) => edits.push(after_move(blocks, label, distance))
     :rename => edits.push(after_rename(blocks, label, "{@label_prefix()}{label}"))
+    :add(addition) =>
+      edits.push(after_add(blocks, block.high + addition.gap, addition, @label_prefix()))
     :delete => edits.push(after_delete(blocks, label))
   }
 

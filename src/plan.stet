@@ -2,8 +2,9 @@
 part replanning
 
 import idmap { Id, IdMap, Pairs }
-import ./block { Block, Comments, Label, Refusal, has_channels_of, keeps_label, numbered_label }
-import ./span { Span, covers }
+import ./block { Block, Comments, Label, Offset, has_channels_of, keeps_label, numbered_label }
+import ./refusal { Obstacle, Refusal }
+import ./span { Hertz, Raster, Span, covers }
 
 pub type BlockId = Id<Block>
 

@@ -140,3 +140,38 @@ test "a move keeps both blocks on the raster and in the spectrum" {
   expect plan.move(plan.id_of("Down"), each(5, 10)) fails :off_raster
   expect plan.move(plan.id_of("Down"), each(-120, 9_223_372_036_854_775_800)) fails :out_of_range
 }
+
+fn wanted(low: Hertz, high: Hertz, offset: Offset? = none) -> NewBlock {
+  partner = offset.map(distance => NewPartner { offset: distance, label: "new" })
+  NewBlock { low, high, raster: 5, label: "New", partner }
+}
+
+test "a new pair may touch other blocks, and each other" {
+  var plan = reading.parse("block 0 10 1 - A\nblock 30 40 1 - B")
+  id = plan.add(wanted(20, 30, -10))
+  expect plan.block(id).label == "New"
+  expect plan.summary() == ["A 0-10", "new 10-20 with New", "New 20-30 with new", "B 30-40"]
+}
+
+fn add_refusal(block: NewBlock) -> Text? {
+  var plan = reading.parse("block 100000000 101000000 1 - A")
+  _ = plan.add(block) catch refusal { return refusal.reason() }
+  none
+}
+
+const top = Int.max_value()
+
+test add_refusal {
+  wanted(0, 100_000_000)          => none
+  wanted(top - 5, top, 5 - top)   => none
+  wanted(0, 5, top - 5)           => none
+  wanted(0, 5, top - 4)           => "that would take it or its partner out of the spectrum"
+  wanted(5, 10, -6)               => "that would take it or its partner out of the spectrum"
+  wanted(5, 5)                    => "its upper edge has to be above its lower edge"
+  wanted(10, 5)                   => "its upper edge has to be above its lower edge"
+  wanted(5, 9)                    => "its width isn't a whole number of channels"
+  wanted(1, 100_000_001)          => "it would overlap A at 100–101 MHz"
+  wanted(0, 200_000_000)          => "it would overlap A at 100–101 MHz"
+  wanted(0, 5, 100_999_999)       => "its partner would overlap A at 100–101 MHz"
+  wanted(0, 2_000_000, 1_000_000) => "it would overlap its own partner, new at 1–3 MHz"
+}

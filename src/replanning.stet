@@ -14,6 +14,115 @@ spec fn Plan.occupies(self, id: BlockId, hertz: Int) -> Bool {
   @blocks.has(id) and covers(@blocks.at(id).span, hertz)
 }
 
+// Fails if a block, or its partner, would gain a frequency that another block has afterwards. They
+// take the place of the block with this id and its partner, or else they're new.
+fn Plan.check_free(self, id: BlockId?, block: Block, partner: Block?) {
+  had = id.map(own => @span(own))
+  if @in_the_way(id, block.span, had) is some(other) { fail Refusal.overlaps(other) }
+
+  other_half = partner else return
+  partner_had = (if id is some(own) { @partner_of(own) } else { none }).map(own => @span(own))
+  if @in_the_way(id, other_half.span, partner_had) is some(other) {
+    fail Refusal.partner_overlaps(other)
+  }
+
+  if block.span.first_shared(other_half.span, except: had) is not none
+      or other_half.span.first_shared(block.span, except: partner_had) is not none {
+    fail Refusal.overlaps_partner(Obstacle { label: other_half.label, span: other_half.span })
+  }
+}
+
+// Returns a block that has a frequency which is in `wanted` and not in `had`. The block with this
+// id and its partner don't count.
+fn Plan.in_the_way(self, id: BlockId?, wanted: Span, had: Span?) -> Obstacle? {
+  for other in @blocks.ids() {
+    if id is some(own) and @goes_with(own, other) { continue }
+
+    block = @block(other)
+    if wanted.first_shared(block.span, except: had) is not none {
+      return Obstacle { label: block.label, span: block.span }
+    }
+  }
+
+  none
+}
+
+// A block that has been asked for. Its numbers may not make one.
+pub data NewBlock { low: Hertz, high: Hertz, raster: Raster, label: Label, partner: NewPartner? }
+
+pub data NewPartner { offset: Offset, label: Label }
+
+// Adds a block in free spectrum, and any partner on the same raster. Returns the block's id.
+pub fn Plan.add(edit self, wanted: NewBlock) -> BlockId {
+  claim succeeds == (old self).can_add(wanted)
+  claim if fails { identical(self, old self) }
+  claim if succeeds { @is_addition_to(old self, wanted, result) }
+
+  if wanted.high <= wanted.low { fail Refusal.no_width }
+  span = Span.of(wanted.low, wanted.high, wanted.raster) else fail Refusal.partial_channel
+  block = Block(wanted.label, span, wanted.partner?.offset)
+  var partner: Block? = none
+  if wanted.partner is some(other) {
+    partner_span = span.shifted(other.offset) else fail Refusal.out_of_range
+    partner = Block(other.label, partner_span, -other.offset)
+  }
+
+  @check_free(none, block, partner)
+  @insert(block, partner)
+}
+
+pub spec fn Plan.can_add(self, wanted: NewBlock) -> Bool {
+  (low, high) = (wanted.low, wanted.high)
+  low < high
+    and (high - low) % wanted.raster == 0
+    and @is_free(low, high)
+    and (if wanted.partner?.offset is some(offset) {
+      low + offset >= 0
+        and high + offset <= Int.max_value()
+        and (low + offset >= high or high + offset <= low)
+        and @is_free(low + offset, high + offset)
+    })
+}
+
+spec fn Plan.is_free(self, low: Int, high: Int) -> Bool {
+  every id: BlockId {
+    if @blocks.has(id) { @span(id).high <= low or high <= @span(id).low }
+  }
+}
+
+// True if this is `before` with just the block and the partner that were asked for.
+pub spec fn Plan.is_addition_to(self, before: Plan, wanted: NewBlock, id: BlockId) -> Bool {
+  @has_added(before, id, wanted, 0, wanted.label)
+    and @block(id).duplex == wanted.partner?.offset
+    and (if wanted.partner is some(partner) {
+      @partner_of(id) is some(other)
+        and @has_added(before, other, wanted, partner.offset, partner.label)
+    })
+    and @blocks.size() == before.blocks.size() + @group_size(id)
+    and @has_no_new_overlap(before)
+    and every other: BlockId { @keeps(before, other) }
+}
+
+// True if there's a new block with this id and this label, `offset` above the one that's wanted.
+spec fn Plan.has_added(
+  self,
+  before: Plan,
+  id: BlockId,
+  wanted: NewBlock,
+  offset: Int,
+  label: Label,
+) -> Bool {
+  if before.blocks.has(id) or not @blocks.has(id) { return false }
+
+  block = @blocks.at(id)
+  block.span.low == wanted.low + offset
+    and block.span.high == wanted.high + offset
+    and block.span.raster == wanted.raster
+    and block.label == label
+    and block.labeled.is_empty()
+    and block.comments.is_empty()
+}
+
 // Deletes a block and its partner, with their channels and comments.
 pub fn Plan.delete(edit self, id: BlockId) {
   require @blocks.has(id)

@@ -46,6 +46,22 @@ pub fn Span.shifted(self, distance: Int) -> Span? {
   Span { ..self, low: @low + distance, high: @high + distance }
 }
 
+// Returns the lowest frequency that's in both spans, leaving out those in `except`.
+pub fn Span.first_shared(self, other: Span, except: Span?) -> Hertz? {
+  claim match result {
+    some(hertz) => covers(self, hertz) and covers(other, hertz) and not is_in(except, hertz)
+    none => every hertz: Int {
+      if covers(self, hertz) and covers(other, hertz) { is_in(except, hertz) }
+    }
+  }
+
+  var first = max(@low, other.low)
+  if except is some(skipped) and skipped.low <= first < skipped.high { first = skipped.high }
+  if first < min(@high, other.high) { first } else { none }
+}
+
+spec fn is_in(span: Span?, hertz: Int) -> Bool { span is some(known) and covers(known, hertz) }
+
 test "a span is one or more whole channels, counted from its lower edge" {
   expect Span.of(105, 135, 10)?.channel_count() == 3
   expect Span.of(105, 130, 10) is none

@@ -361,6 +361,7 @@ fn Screen.take_step(edit self, step: Step, label_prefix: Str) {
     :merge => "m"
     :move(distance) => "v{distance}\r"
     :rename => "r{home}{label_prefix}\r"
+    :add(_) => panic("no key adds a block yet")
     :delete => "xy"
     :undo => "u"
     :redo => "U"
@@ -382,6 +383,8 @@ test "keys edit the highlighted block, and write the plan, as the model does" (
   screen.session.resize((110, 20))
   screen.press("")
   for step in steps + [Step.write] {
+    if step is :add(_) { continue }  // No key adds a block yet.
+
     label = screen.chosen_label()
     screen.take_step(step, expected.label_prefix())
     outcome = Model.of(screen.app.editor.plan())
