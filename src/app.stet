@@ -2,24 +2,26 @@
 import io
 import ./editor { Editor }
 import ./finder { Match }
+import ./form { Form, Question }
 import ./plan_file { PlanFile }
 import ./ruler
 import ./writing
 
-pub type Dialog = find | rename | move | delete | overwrite | quit | help
+pub type Dialog = find | rename | move | add | delete | overwrite | quit | help
 
 pub data App {
   editor: Editor,
   file: PlanFile,
   dialog: Dialog? = none,
   typed: Text = "",
+  form: Form = Form {},
   zoom: Int = 0,
   matches: Frozen<List<Match>> = Frozen.of([]),
   selected_match: Size = 0,
 }
 
 pub fn App.open(edit self, dialog: Dialog, typed: Str = "") {
-  (@dialog, @typed) = (dialog, typed)
+  (@dialog, @typed, @form) = (dialog, typed, Form {})
   @editor.clear_notice()
 }
 
@@ -32,6 +34,22 @@ pub fn App.go_to_match(edit self) {
   found = @matches.value.get(@selected_match) else return
   @editor.go_to(found.place.row, found.place.channel)
   @dialog = none
+}
+
+// Takes an answer in the form, and makes the edit if it's the last. Returns the question to go to.
+pub fn App.take_answer(edit self, question: Question) -> Question {
+  @editor.clear_notice()
+  next = @form.questions().first_where(other => Int(other) > Int(question))
+  wanted = @form.new_block(@editor) catch bad {
+    // A later question hasn't had its turn yet.
+    if next is some(later) and Int(bad.question) > Int(question) { return later }
+    @editor.refuse(bad.reason)
+    return bad.question
+  }
+
+  if next is some(later) { return later }
+  if @editor.add(wanted) { @dialog = none }
+  question
 }
 
 // Steps that wouldn't change the picture aren't counted, so that the opposite key works at once.

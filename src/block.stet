@@ -9,6 +9,8 @@ pub type Label = Text where is_label(it)
 // Whether it was read, typed or made up by a split, a label has something in it besides spaces.
 claim every label: Label { not label.is_blank() }
 
+pub const label_rule = "A label can't be blank, or have control characters."
+
 // A label is the rest of a line in the file, so it has to read back as it was written.
 fn is_label(text: Str) -> Bool {
   not text.is_blank()

@@ -12,6 +12,7 @@ pub fn show(edit app: App) {
     some(:find) => find_dialog(edit app)
     some(:rename) => rename_dialog(edit app)
     some(:move) => move_dialog(edit app)
+    some(:add) => add_dialog(edit app)
     some(:delete) => delete_dialog(edit app)
     some(:overwrite) => overwrite_dialog(edit app)
     some(:quit) => quit_dialog(edit app)
@@ -84,6 +85,28 @@ fn move_dialog(edit app: App) {
   })
 }
 
+fn add_dialog(edit app: App) {
+  ui.dialog("add", "Add a block", width: :fixed(60), () => {
+    ui.label("Enter alone takes the suggestion.")
+    form_fields(edit app)
+  })
+}
+
+fn form_fields(edit app: App) {
+  for question in app.form.questions() {
+    suggestion = app.form.suggestion(question, app.editor)
+    ui.row(() => {
+      ui.label(question.title, style: Style { bold: true }, width: :fixed(17))
+      if ui.text_input(question.name, edit app.form.answer(question), placeholder: suggestion) {
+        ui.focus(app.take_answer(question).name)
+      }
+    })
+  }
+
+  ui.label("Use ↑ and ↓ to correct an answer.")
+  cancel_key(edit app)
+}
+
 // Each label has a row of its own, so that a long one can't push the rest off the screen.
 fn delete_dialog(edit app: App) {
   ui.dialog("delete", "Delete", width: :fixed(72), () => {
@@ -136,6 +159,7 @@ const help_rows: List<(Text, Text)> = [
   ("m", "merge with the next block up in frequency"),
   ("r", "rename"),
   ("v  < >", "move by a distance, or by one channel"),
+  ("a", "add a block or a pair, in free spectrum"),
   ("x", "delete the block and its partner"),
   ("u  U", "undo, redo"),
   ("+ -", "zoom the lower ruler"),

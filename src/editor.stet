@@ -1,6 +1,6 @@
 // The plan that's being edited, and where the engineer is in it. This knows nothing of the screen.
 import unicode
-import ./block { Block, Label }
+import ./block { Block, Label, label_rule }
 import ./history { Change, Edit, History, allows, is_edit_of }
 import ./layout { Layout }
 import ./plan { BlockId, NewBlock, Plan }
@@ -242,7 +242,7 @@ pub fn Editor.rename(edit self, typed: Str) -> Bool {
   }
 
   label = Label.of(unicode.trim(typed)) else {
-    @refuse("A label can't be blank, or have control characters.")
+    @refuse(label_rule)
     return false
   }
 

@@ -59,3 +59,15 @@ pub fn Layout.next_overlap(self, after: Size) -> Size? {
   later = @rows[after + 1..].find_where(row => row.overlaps is not none)
   if later is some(at) { after + 1 + at } else { @rows.find_where(row => row.overlaps is not none) }
 }
+
+// Returns the lowest frequency that's in no block, from `start` up.
+pub fn Layout.first_free(self, start: Hertz) -> Hertz {
+  if start < @extent.low { return start }
+  gap = @gaps.get(@gaps.partition_point(other => other.high <= start))
+  max(start, gap?.low else @extent.high)
+}
+
+// Returns where the first block that begins above this frequency does.
+pub fn Layout.next_start(self, above: Hertz) -> Hertz? {
+  @rows.get(@rows.partition_point(row => row.span.low <= above))?.span.low
+}

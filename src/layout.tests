@@ -46,3 +46,17 @@ test "gaps and overlaps agree with a count of the blocks on each hertz" (
     expect if row.overlaps is some(other) { others.has(other) } else { others.is_empty() }
   }
 }
+
+test "the first free frequency and the next block's start agree with a search of each hertz" (
+  first: (Edge, Width),
+  more: List<(Edge, Width)>,
+) {
+  blocks = [first] + more
+  layout = layout_of(blocks)
+  for start in 0..30 {
+    var free = start
+    while blocks.any(((low, width)) => low <= free < low + width) { free += 1 }
+    expect layout.first_free(start) == free
+    expect layout.next_start(start) == blocks.map(block => block.0).filter(low => low > start).min()
+  }
+}

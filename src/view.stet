@@ -107,6 +107,7 @@ fn command_keys(edit app: App) {
   if ui.is_pressed(:char('v'), help: "move") { app.open(:move) }
   if ui.is_pressed(:char('<')) { _ = app.editor.move(-app.editor.selected().span.raster) }
   if ui.is_pressed(:char('>')) { _ = app.editor.move(app.editor.selected().span.raster) }
+  if ui.is_pressed(:char('a')) { app.open(:add) }
   if ui.is_pressed(:char('x')) and app.editor.check_deletion() { app.open(:delete) }
   if ui.is_pressed(:char('u'), help: "undo") { app.editor.undo() }
   if ui.is_pressed(:char('U')) { app.editor.redo() }
