@@ -1,6 +1,7 @@
 // Checks the editor and its file against the plain model in model.tests.
 import sim
 import system { FakeDisk }
+import ./block { Shifts }
 import ./model { Addition, Expected, Model, Sketches, Step, single_spaced }
 import ./plan { NewBlock, NewPartner }
 import ./plan_file
@@ -27,6 +28,7 @@ fn take_step(edit app: App, step: Step, label_prefix: Str) {
       (high, raster) = (low + addition.width, addition.raster())
       _ = editor.add(NewBlock { low, high, raster, label: label_prefix, partner })
     }
+    :resize(low, high, says_yes) => _ = editor.resize(Shifts { low, high }, drops_labels: says_yes)
     :delete => editor.delete()
     :undo => editor.undo()
     :redo => editor.redo()
@@ -91,9 +93,24 @@ test "a crowded plan is edited and written as the model is" (steps: List<Step>) 
 
 test "undo keeps each kind of edit that came before, and the comments" {
   addition = Addition { gap: 20, width: 4, is_fine: false, duplex: :above }
-  edits: List<Step> = [:split(1), :merge, :move(-2), :rename, :add(addition), :delete, :write]
+  edits: List<Step> = [
+    :split(1),
+    :merge,
+    :move(-2),
+    :rename,
+    :add(addition),
+    :resize(2, 0, true),
+    :delete,
+    :write,
+  ]
   (first, second) = (edits[each(0..edits.size)], edits[each(0..edits.size)])
   check_steps(Model.of(reading.parse(crowded)), [first, second, :undo, :write, :redo, :write])
+}
+
+// Random steps seldom hit on a resize that's allowed, so this tries them all.
+test "each small resize of each block is made or refused as the model says" {
+  resize = Step.resize(each(-4..=4), each(-4..=4), each(false, true))
+  check_steps(Model.of(reading.parse(crowded)), [:choose(u8(each(0..8))), resize])
 }
 
 fn open_moved() -> App {

@@ -2,7 +2,7 @@
 part proofs/block
 
 import ./refusal { Refusal }
-import ./span { Span, covers }
+import ./span { Hertz, Raster, Span, covers }
 
 pub type Label = Text where is_label(it)
 
@@ -152,6 +152,67 @@ pub fn Block.merge(self, upper: Block) -> Block {
 pub fn Block.moved(self, distance: Int) -> Block {
   if distance % @span.raster != 0 { fail Refusal.off_raster }
   Block { ..self, span: @span.shifted(distance) else fail Refusal.out_of_range }
+}
+
+// How far a resize takes each edge up. It's negative for down.
+pub data Shifts { low: Int, high: Int }
+
+pub fn Shifts.is_zero(self) -> Bool { @low == 0 and @high == 0 }
+
+pub fn Shifts.suit(self, raster: Raster) -> Bool { @low % raster == 0 and @high % raster == 0 }
+
+// Returns the block with its edges shifted, and without the channels that are then outside it.
+pub fn Block.resized(self, shifts: Shifts) -> Block {
+  claim succeeds == can_resize_span(@span, shifts)
+  claim if succeeds { is_resized(result, self, shifts) }
+
+  (low, high) = (shifted_edge(@span.low, shifts.low), shifted_edge(@span.high, shifts.high))
+  if high <= low { fail Refusal.no_width }
+  if not shifts.suit(@span.raster) { fail Refusal.partial_shift }
+  if high <= @span.low or @span.high <= low { fail Refusal.keeps_no_channel }
+
+  span = Span.of(low, high, @span.raster) else panic("both edges are still on the raster")
+  first = shifts.low / span.raster
+  Block { ..self, span, labeled: renumbered(@labeled, first, first + span.channel_count(), -first) }
+}
+
+fn shifted_edge(edge: Hertz, shift: Int) -> Hertz {
+  Hertz.of(edge.checked_add(shift) else fail Refusal.out_of_range) else fail Refusal.out_of_range
+}
+
+pub spec fn can_resize_span(span: Span, shifts: Shifts) -> Bool {
+  (low, high) = (span.low + shifts.low, span.high + shifts.high)
+  shifts.low % span.raster == 0
+    and shifts.high % span.raster == 0
+    and low >= 0
+    and high <= Int.max_value()
+    and max(low, span.low) < min(high, span.high)
+}
+
+// True if only the edges have changed, and the channels that are left are labeled as they were.
+pub spec fn is_resized(now: Block, was: Block, shifts: Shifts) -> Bool {
+  now.span.low == was.span.low + shifts.low
+    and now.span.high == was.span.high + shifts.high
+    and now.span.raster == was.span.raster
+    and now.duplex == was.duplex
+    and now.label == was.label
+    and now.comments == was.comments
+    and has_channels_within(now, was)
+}
+
+spec fn has_channels_within(now: Block, was: Block) -> Bool {
+  every hertz: Int {
+    now.labeled_at(hertz) == if covers(now.span, hertz) { was.labeled_at(hertz) } else { none }
+  }
+}
+
+// Returns how many of the labeled channels begin outside the span.
+pub fn Block.count_labeled_outside(self, span: Span) -> Size {
+  claim if result == 0 {
+    every hertz: Int { @labeled_at(hertz) is none or covers(span, hertz) }
+  }
+
+  @labeled.count((index, _) => not span.low <= @span.channel(index).low < span.high)
 }
 
 // Returns the channels whose indexes are in `first..end`, with `shift` added to those indexes.

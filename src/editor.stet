@@ -1,6 +1,6 @@
 // The plan that's being edited, and where the engineer is in it. This knows nothing of the screen.
 import unicode
-import ./block { Block, Label, label_rule }
+import ./block { Block, Label, Shifts, label_rule }
 import ./history { Change, Edit, History, allows, is_edit_of }
 import ./layout { Layout }
 import ./plan { BlockId, NewBlock, Plan }
@@ -31,6 +31,7 @@ pub type Editor {
     rename,
     move,
     add,
+    resize,
     delete,
     mark_saved,
     mark_write_failed,
@@ -123,10 +124,15 @@ fn Editor.make(edit self, take action: Edit, description: Str) {
   claim if fails { identical(self, old self) }
   claim if succeeds { @has_made(old self, old action) }
 
-  offset = if action is :split(_, _) | :add(_) | :delete(_, _) { 0 } else { @channel_offset() }
+  offset = @channel_offset()
   id = @history.make(Change { action, description, row: @row, channel: @channel })
   @layout = Frozen.of(Layout.of(@history.plan.value))
-  @select(id, offset)
+  @select(id, match action {
+    :split(_, _) | :add(_) | :delete(_, _) => 0
+    :merge(_, _) | :move(_, _) | :rename(_, _) => offset
+    :resize(_, shifts) => (offset - shifts.low).clamp(0, @plan().span(id).width() - 1)
+  })
+
   @notice = :done(description)
 }
 
@@ -287,6 +293,39 @@ pub fn Editor.add(edit self, wanted: NewBlock) -> Bool {
   }
 
   true
+}
+
+pub type Resizing = done | refused | would_cut_off(count: Int)
+
+// Shifts the selected block's edges. It cuts off labeled channels only if `drops_labels` is true.
+pub fn Editor.resize(edit self, shifts: Shifts, drops_labels: Bool = false) -> Resizing {
+  spec before = old self
+  claim if shifts.is_zero() or result is :would_cut_off(_) {
+    identical(@history, before.history)
+  } else {
+    @has_tried(before, :resize(before.selected_id(), shifts))
+  }
+
+  claim if drops_labels {
+    result is not :would_cut_off(_)
+  } else {
+    @plan().has_every_label_of(before.plan())
+  }
+
+  if shifts.is_zero() { return :done }
+
+  id = @selected_id()
+  {
+    count = @plan().count_cut_off(id, shifts)
+    if count > 0 and not drops_labels { return :would_cut_off(count) }
+
+    @make(:resize(id, shifts), "Resized {@subject()}.")
+  } catch refusal {
+    @refuse("Can't resize {@selected().label}: {refusal.reason()}.")
+    return :refused
+  }
+
+  :done
 }
 
 // Returns the block to select once the selected one and its partner have gone, if any is left.

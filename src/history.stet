@@ -1,6 +1,6 @@
 // A plan, and the changes that led to it. Only the changes are kept, since a copy of a large plan
 // for each would soon fill the memory. Undo makes all but the last again, from the original.
-import ./block { Label }
+import ./block { Label, Shifts }
 import ./plan { BlockId, NewBlock, Plan }
 
 pub type Edit =
@@ -9,6 +9,7 @@ pub type Edit =
   | move(id: BlockId, distance: Int)
   | rename(id: BlockId, label: Label)
   | add(NewBlock)
+  | resize(id: BlockId, shifts: Shifts)
   | delete(id: BlockId, next: BlockId)  // `next` is the block to select in its place.
 
 // An edit, the words for it, and what was selected when it was made.
@@ -47,6 +48,7 @@ pub spec fn allows(plan: Plan, action: Edit) -> Bool {
     :merge(lower, upper) => plan.can_merge(lower, upper)
     :move(id, distance) => plan.can_move(id, distance)
     :add(wanted) => plan.can_add(wanted)
+    :resize(id, shifts) => plan.can_resize(id, shifts)
     :rename(id, _) | :delete(id, _) => plan.blocks.has(id)
   }
 }
@@ -59,6 +61,7 @@ pub spec fn is_edit_of(after: Plan, before: Plan, action: Edit, selected: BlockI
     :move(id, distance) => after.is_move_of(before, id, distance) and selected == id
     :rename(id, label) => after.is_rename_of(before, id, label) and selected == id
     :add(wanted) => after.is_addition_to(before, wanted, selected)
+    :resize(id, shifts) => after.is_resize_of(before, id, shifts) and selected == id
     :delete(id, next) => after.is_deletion_of(before, id) and selected == next
   }
 }
@@ -108,6 +111,10 @@ fn apply(edit plan: Plan, action: Edit) -> BlockId {
       id
     }
     :add(wanted) => plan.add(wanted)
+    :resize(id, shifts) => {
+      plan.resize(id, shifts)
+      id
+    }
     :delete(id, next) => {
       plan.delete(id)
       next

@@ -276,12 +276,31 @@ fn after_add(blocks: Blocks, low: Int, addition: Addition, label: Str) -> Blocks
   blocks + added
 }
 
+fn after_resize(blocks: Blocks, label: Str, low: Int, high: Int, says_yes: Bool) -> Blocks? {
+  if low == 0 and high == 0 { return none }
+
+  var after = copy blocks
+  for at in group(blocks, label) {
+    was = blocks[at]
+    edit block = after[at]
+    block.low += low
+    block.high += high
+    block.channels.retain(channel => was.low + low <= channel.low < was.high + high)
+    if low % was.raster != 0 or high % was.raster != 0 or block.low < 0 { return none }
+    if min(block.high, was.high) - max(block.low, was.low) < was.raster { return none }
+    if block.channels != was.channels and not says_yes { return none }
+  }
+
+  if takes_used_spectrum(blocks, after) { none } else { after }
+}
+
 fn after_delete(blocks: Blocks, label: Str) -> Blocks? {
   left = blocks.filter(block => block.label != label and block.partner != label)
   if left.is_empty() { none } else { left }
 }
 
 type Distance = Int where -8 <= it <= 8
+type Shift = Int where -4 <= it <= 4
 
 // A split is at a channel of the selected block, counted round, and a rename adds "R" and the
 // number of the step in front of the label. That prefix is also the label of a block that's added,
@@ -293,6 +312,7 @@ pub type Step =
   | move(Distance)
   | rename
   | add(Addition)
+  | resize(low: Shift, high: Shift, says_yes: Bool)
   | delete
   | undo
   | redo
@@ -337,6 +357,7 @@ pub fn Expected.follow(edit self, step: Step, label: Str, outcome: Model) {
     :rename => edits.push(after_rename(blocks, label, "{@label_prefix()}{label}"))
     :add(addition) =>
       edits.push(after_add(blocks, block.high + addition.gap, addition, @label_prefix()))
+    :resize(low, high, says_yes) => edits.push(after_resize(blocks, label, low, high, says_yes))
     :delete => edits.push(after_delete(blocks, label))
   }
 

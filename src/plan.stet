@@ -2,7 +2,10 @@
 part replanning
 
 import idmap { Id, IdMap, Pairs }
-import ./block { Block, Comments, Label, Offset, has_channels_of, keeps_label, numbered_label }
+import ./block {
+  Block, Comments, Label, Offset, Shifts, can_resize_span, has_channels_of, is_resized, keeps_label,
+  numbered_label,
+}
 import ./refusal { Obstacle, Refusal }
 import ./span { Hertz, Raster, Span, covers }
 

@@ -175,3 +175,42 @@ test add_refusal {
   wanted(0, 5, 100_999_999)       => "its partner would overlap A at 100–101 MHz"
   wanted(0, 2_000_000, 1_000_000) => "it would overlap its own partner, new at 1–3 MHz"
 }
+
+// Resizes A, and returns the plan's blocks, or else the reason that it's refused.
+fn resizing(text: Str, low: Int, high: Int) -> Text {
+  var plan = reading.parse(text)
+  plan.resize(plan.id_of("A"), Shifts { low, high }) catch refusal { return refusal.reason() }
+  plan.summary().join("; ")
+}
+
+test "a block may take what its partner gives up, but not what it keeps or gains" {
+  touching = "block 10 20 1 +10 A\nblock 20 30 1 -10 a"
+  expect resizing(touching, 3, 3) == "A 13-23 with a; a 23-33 with A"
+  expect resizing(touching, -3, -3) == "A 7-17 with a; a 17-27 with A"
+  (low, high) = each((2, 3), (0, 1), (-1, 0))
+  expect resizing(touching, low, high).contains("its own partner, a")
+  expect resizing("block 10 20 1 +11 A\nblock 21 31 1 -11 a", -1, 1).contains("its own partner")
+}
+
+test "an overlap that's already there may stay or shrink, but not grow" {
+  inside = "block 10 20 1 - A\nblock 12 14 1 - B\nblock 18 25 1 - C"
+  expect resizing(inside, -5, 0) == "A 5-20; B 12-14; C 18-25"
+  expect resizing(inside, 3, -1) == "B 12-14; A 13-19; C 18-25"
+  expect resizing(inside, -5, 1).starts_with("it would overlap C")
+
+  crossed = "block 10 20 1 +5 A\nblock 15 25 1 -5 a"
+  expect resizing(crossed, 0, -2) == "A 10-18 with a; a 15-23 with A"
+  expect resizing(crossed, -1, 0).contains("its own partner")
+}
+
+test "a resize can't reach over another block" {
+  expect resizing("block 10 20 1 - A\nblock 22 23 1 - B", 0, 9).starts_with("it would overlap B")
+}
+
+test "a resize keeps both blocks in the spectrum" {
+  text = "block 110 120 1 -100 A\nblock 10 20 1 +100 a"
+  expect resizing(text, -10, 0) == "a 0-20 with A; A 100-120 with a"
+  (low, high) = each((-11, 0), (Int.min_value(), 0), (0, top - 119), (top, top))
+  expect resizing(text, low, high).ends_with("out of the spectrum")
+  expect resizing("block 10 20 1 - A\nchannel 2 B", -10, top - 20) == "A 0-{top}, B@11"
+}

@@ -14,6 +14,9 @@ pub type Refusal =
   | out_of_range
   | no_width
   | partial_channel
+  | partial_shift
+  | partial_partner_shift
+  | keeps_no_channel
   | overlaps(Obstacle)
   | partner_overlaps(Obstacle)
   | overlaps_partner(Obstacle)
@@ -36,6 +39,9 @@ pub fn Refusal.reason(self) -> Text {
     :out_of_range => "that would take it or its partner out of the spectrum"
     :no_width => "its upper edge has to be above its lower edge"
     :partial_channel => "its width isn't a whole number of channels"
+    :partial_shift => "each edge has to shift by a whole number of channels"
+    :partial_partner_shift => "each edge has to shift by a whole number of its partner's channels"
+    :keeps_no_channel => "it would keep none of its channels"
     :overlaps(other) => "it would overlap {other.name()}"
     :partner_overlaps(other) => "its partner would overlap {other.name()}"
     :overlaps_partner(other) => "it would overlap its own partner, {other.name()}"

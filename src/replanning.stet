@@ -123,6 +123,88 @@ spec fn Plan.has_added(
     and block.comments.is_empty()
 }
 
+// Shifts a block's edges, and its partner's by the same distances. Channels that are cut off go,
+// with their labels and comments.
+pub fn Plan.resize(edit self, id: BlockId, shifts: Shifts) {
+  require @blocks.has(id)
+  claim succeeds == (old self).can_resize(id, shifts)
+  claim if fails { identical(self, old self) }
+  claim if succeeds { @is_resize_of(old self, id, shifts) }
+
+  (block, partner) = @resized(id, shifts)
+  @overwrite(id, block, partner)
+}
+
+// Returns how many labeled channels a resize would cut off, or fails as the resize would.
+pub fn Plan.count_cut_off(self, id: BlockId, shifts: Shifts) -> Int {
+  require @blocks.has(id)
+
+  (block, partner) = @resized(id, shifts)
+  var count: Int = @block(id).count_labeled_outside(block.span)
+  if @partner_of(id) is some(other) and partner is some(resized) {
+    count += @block(other).count_labeled_outside(resized.span)
+  }
+
+  count
+}
+
+// Returns what a resize would make of a block and its partner.
+fn Plan.resized(self, id: BlockId, shifts: Shifts) -> (Block, Block?) {
+  require @blocks.has(id)
+
+  block = @block(id).resized(shifts)
+  var partner: Block? = none
+  if @partner_of(id) is some(other) {
+    if not shifts.suit(@span(other).raster) { fail Refusal.partial_partner_shift }
+    partner = @block(other).resized(shifts)
+  }
+
+  @check_free(id, block, partner)
+  (block, partner)
+}
+
+pub spec fn Plan.can_resize(self, id: BlockId, shifts: Shifts) -> Bool {
+  @blocks.has(id)
+    and can_resize_span(@span(id), shifts)
+    and (if @partner_of(id) is some(other) { can_resize_span(@span(other), shifts) })
+    and every a: BlockId, b: BlockId, hertz: Int {
+      if a != b and @would_occupy(id, shifts, a, hertz) and @would_occupy(id, shifts, b, hertz) {
+        @occupies(a, hertz)
+      }
+    }
+}
+
+// True if the block `other` would have this frequency once the block `id` was resized.
+spec fn Plan.would_occupy(self, id: BlockId, shifts: Shifts, other: BlockId, hertz: Int) -> Bool {
+  if other != id and other != @partner_of(id) { return @occupies(other, hertz) }
+
+  @blocks.has(other) and @span(other).low + shifts.low <= hertz < @span(other).high + shifts.high
+}
+
+// True if this is `before` with one block and its partner resized, and nothing else changed.
+pub spec fn Plan.is_resize_of(self, before: Plan, id: BlockId, shifts: Shifts) -> Bool {
+  partner = before.partner_of(id)
+  @has_resized(before, id, shifts)
+    and @partner_of(id) == partner
+    and (if partner is some(other) { @has_resized(before, other, shifts) })
+    and @blocks.size() == before.blocks.size()
+    and @has_no_new_overlap(before)
+    and every other: BlockId { other == id or other == partner or @keeps(before, other) }
+}
+
+spec fn Plan.has_resized(self, before: Plan, id: BlockId, shifts: Shifts) -> Bool {
+  before.blocks.has(id) and @blocks.has(id) and is_resized(@block(id), before.block(id), shifts)
+}
+
+// True if every labeled channel of `before` is still in its block, on the same frequency.
+pub spec fn Plan.has_every_label_of(self, before: Plan) -> Bool {
+  every id: BlockId, hertz: Int {
+    if before.blocks.has(id) and before.block(id).labeled_at(hertz) is some(channel) {
+      @blocks.has(id) and @block(id).labeled_at(hertz) == channel
+    }
+  }
+}
+
 // Deletes a block and its partner, with their channels and comments.
 pub fn Plan.delete(edit self, id: BlockId) {
   require @blocks.has(id)

@@ -363,6 +363,7 @@ fn Screen.take_step(edit self, step: Step, label_prefix: Str) {
     :move(distance) => "v{distance}\r"
     :rename => "r{home}{label_prefix}\r"
     :add(addition) => add_keys(addition, @app.editor.selected().span.high, label_prefix)
+    :resize(_, _, _) => panic("no key resizes a block yet")
     :delete => "xy"
     :undo => "u"
     :redo => "U"
@@ -393,6 +394,8 @@ test "keys edit the highlighted block, and write the plan, as the model does" (
   screen.session.resize((110, 20))
   screen.press("")
   for step in steps + [Step.write] {
+    if step is :resize(_, _, _) { continue }  // No key resizes a block yet.
+
     label = screen.chosen_label()
     screen.take_step(step, expected.label_prefix())
     outcome = Model.of(screen.app.editor.plan())
