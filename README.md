@@ -19,6 +19,7 @@ To try it, type `/shunt` and Enter to go to the Shunting channel, `s` to split t
 | `v` | Move the block and its partner by a distance, such as `+200 kHz` or `-1.4M` |
 | `<`, `>` | Move them by one channel |
 | `a` | Add a block, or a pair, in free spectrum |
+| `e` | Resize the block and its partner |
 | `x` | Delete the block and its partner, with their channels and comments. It asks first |
 | `u`, `U` | Undo, redo |
 | `+`, `-` | Zoom the lower ruler. The upper one shows the whole plan |

@@ -1,28 +1,43 @@
 // The state of the interface: the editor, its file, and the dialog that's open.
 import io
+import ./block { Shifts }
 import ./editor { Editor }
 import ./finder { Match }
-import ./form { Form, Question }
+import ./form { Form, Purpose, Question }
 import ./plan_file { PlanFile }
 import ./ruler
 import ./writing
 
-pub type Dialog = find | rename | move | add | delete | overwrite | quit | help
+pub type Dialog =
+  | find
+  | rename
+  | move
+  | form
+  | cut_off(shifts: Shifts, count: Int)  // asks before a resize drops labeled channels
+  | delete
+  | overwrite
+  | quit
+  | help
 
 pub data App {
   editor: Editor,
   file: PlanFile,
   dialog: Dialog? = none,
   typed: Text = "",
-  form: Form = Form {},
+  form: Form = Form { purpose: :add },
   zoom: Int = 0,
   matches: Frozen<List<Match>> = Frozen.of([]),
   selected_match: Size = 0,
 }
 
 pub fn App.open(edit self, dialog: Dialog, typed: Str = "") {
-  (@dialog, @typed, @form) = (dialog, typed, Form {})
+  (@dialog, @typed) = (dialog, typed)
   @editor.clear_notice()
+}
+
+pub fn App.open_form(edit self, purpose: Purpose) {
+  @form = Form { purpose }
+  @open(:form)
 }
 
 pub fn App.search(edit self) {
@@ -40,7 +55,7 @@ pub fn App.go_to_match(edit self) {
 pub fn App.take_answer(edit self, question: Question) -> Question {
   @editor.clear_notice()
   next = @form.questions().first_where(other => Int(other) > Int(question))
-  wanted = @form.new_block(@editor) catch bad {
+  request = @form.request(@editor) catch bad {
     // A later question hasn't had its turn yet.
     if next is some(later) and Int(bad.question) > Int(question) { return later }
     @editor.refuse(bad.reason)
@@ -48,8 +63,20 @@ pub fn App.take_answer(edit self, question: Question) -> Question {
   }
 
   if next is some(later) { return later }
-  if @editor.add(wanted) { @dialog = none }
+  match request {
+    :add(wanted) => if @editor.add(wanted) { @dialog = none }
+    :resize(shifts) => @resize(shifts)
+  }
+
   question
+}
+
+pub fn App.resize(edit self, shifts: Shifts, drops_labels: Bool = false) {
+  match @editor.resize(shifts, drops_labels) {
+    :done => @dialog = none
+    :refused => {}
+    :would_cut_off(count) => @open(:cut_off(shifts, count))
+  }
 }
 
 // Steps that wouldn't change the picture aren't counted, so that the opposite key works at once.

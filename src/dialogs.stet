@@ -2,7 +2,7 @@
 import extra/term_ui as ui
 import extra/tui { Run, Style }
 import ./app { App }
-import ./block { Block }
+import ./block { Block, Shifts }
 import ./finder { Match }
 import ./units
 
@@ -12,7 +12,11 @@ pub fn show(edit app: App) {
     some(:find) => find_dialog(edit app)
     some(:rename) => rename_dialog(edit app)
     some(:move) => move_dialog(edit app)
-    some(:add) => add_dialog(edit app)
+    some(:form) => match app.form.purpose {
+      :add => add_dialog(edit app)
+      :resize => resize_dialog(edit app)
+    }
+    some(:cut_off(shifts, count)) => cut_off_dialog(edit app, shifts, count)
     some(:delete) => delete_dialog(edit app)
     some(:overwrite) => overwrite_dialog(edit app)
     some(:quit) => quit_dialog(edit app)
@@ -92,6 +96,19 @@ fn add_dialog(edit app: App) {
   })
 }
 
+fn resize_dialog(edit app: App) {
+  ui.dialog("resize", "Resize {app.editor.subject()}", width: :fixed(60), () => {
+    raster = app.editor.selected().span.raster
+    var rasters = "The raster is {units.with_unit(raster)}"
+    if app.editor.partner() is some(partner) and partner.span.raster != raster {
+      rasters.add(", and the partner's is {units.with_unit(partner.span.raster)}")
+    }
+
+    ui.text("Enter alone keeps an edge, and + or - shifts it.\n{rasters}.")
+    form_fields(edit app)
+  })
+}
+
 fn form_fields(edit app: App) {
   for question in app.form.questions() {
     suggestion = app.form.suggestion(question, app.editor)
@@ -105,6 +122,14 @@ fn form_fields(edit app: App) {
 
   ui.label("Use ↑ and ↓ to correct an answer.")
   cancel_key(edit app)
+}
+
+fn cut_off_dialog(edit app: App, shifts: Shifts, count: Int) {
+  ui.dialog("cut off", "Resize {app.editor.subject()}", width: :fixed(60), () => {
+    ui.text("That would cut off {labeled_channels(count)}, with any comments.")
+    if ui.is_pressed(:char('y'), help: "resize anyway") { app.resize(shifts, drops_labels: true) }
+    cancel_key(edit app)
+  })
 }
 
 // Each label has a row of its own, so that a long one can't push the rest off the screen.
@@ -160,6 +185,7 @@ const help_rows: List<(Text, Text)> = [
   ("r", "rename"),
   ("v  < >", "move by a distance, or by one channel"),
   ("a", "add a block or a pair, in free spectrum"),
+  ("e", "resize, by its lower and upper edges"),
   ("x", "delete the block and its partner"),
   ("u  U", "undo, redo"),
   ("+ -", "zoom the lower ruler"),

@@ -1,6 +1,6 @@
-// The questions that `a` asks, and what the answers mean. This knows nothing of the screen.
+// The questions that `a` and `e` ask, and what the answers mean. This knows nothing of the screen.
 import unicode
-import ./block { Label, Offset, label_rule }
+import ./block { Label, Offset, Shifts, label_rule }
 import ./editor { Editor }
 import ./plan { NewBlock, NewPartner }
 import ./span { Hertz, Raster }
@@ -18,26 +18,38 @@ pub table Question | title: Str {
 
 pub data BadAnswer { question: Question, reason: Text }
 
+pub type Purpose = add | resize
+
+// What the answers ask for.
+pub type Request = add(NewBlock) | resize(Shifts)
+
 // What has been typed. It's read afresh at each Enter, so any answer can be corrected.
-pub data Form { typed: [Text; 6] = ["", "", "", "", "", ""] }
+pub data Form { purpose: Purpose, typed: [Text; 6] = ["", "", "", "", "", ""] }
 
 pub fn Form.answer(self, question: Question) -> edit Text { @typed[Int(question)] }
 
 pub fn Form.questions(self) -> List<Question> {
-  Question.all.filter(question => question is not :partner_label or not @is_blank(:offset))
+  match @purpose {
+    :add =>
+      Question.all.filter(question => question is not :partner_label or not @is_blank(:offset))
+    :resize => [:low, :high]
+  }
 }
 
 fn Form.is_blank(self, question: Question) -> Bool { @answer(question).trim().is_empty() }
 
 // Returns what Enter alone would answer, as it's shown.
 pub fn Form.suggestion(self, question: Question, editor: Editor) -> Text {
+  span = editor.selected().span
   match question {
+    :low if @purpose is :resize => in_megahertz(span.low)
+    :high if @purpose is :resize => in_megahertz(span.high)
     :low => in_megahertz(suggested_low(editor))
     :high => {
       low = @low(editor) catch _ { return "" }
       editor.layout.next_start(low).map(in_megahertz) else ""
     }
-    :raster => units.with_unit(editor.selected().span.raster)
+    :raster => units.with_unit(span.raster)
     :offset => "none"
     :label | :partner_label => ""
   }
@@ -48,7 +60,21 @@ fn in_megahertz(amount: Hertz) -> Text { "{units.megahertz(amount)} MHz" }
 fn suggested_low(editor: Editor) -> Hertz { editor.layout.first_free(editor.selected().span.high) }
 
 // Fails at the first answer that's bad.
-pub fn Form.new_block(self, editor: Editor) -> NewBlock {
+pub fn Form.request(self, editor: Editor) -> Request {
+  span = editor.selected().span
+  match @purpose {
+    :add => :add(@new_block(editor))
+    :resize => :resize(Shifts { low: @shift(:low, span.low), high: @shift(:high, span.high) })
+  }
+}
+
+// An amount with a sign is how far the edge goes, and one without is where it goes.
+fn Form.shift(self, question: Question, edge: Hertz) -> Int {
+  amount = @amount(question) else return 0
+  if @answer(question).trim()[0] is '+' | '-' { amount } else { amount - edge }
+}
+
+fn Form.new_block(self, editor: Editor) -> NewBlock {
   low = @low(editor)
   high = @edge(:high) else editor.layout.next_start(low) else fail BadAnswer {
     question: :high,

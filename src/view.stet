@@ -33,6 +33,15 @@ pub fn show(edit app: App) {
   // And y only does that in answer to the question.
   claim before App.write(writer, overwrites) { not overwrites or writer.dialog == :overwrite }
 
+  // A resize drops labels only at y, in answer to the question about that resize.
+  claim before Editor.resize(_, _, drops_labels) {
+    not drops_labels or last ui.is_pressed(:char('y'), _, _) returned true
+  }
+
+  claim before App.resize(asker, shifts, drops_labels) {
+    not drops_labels or (asker.dialog is some(:cut_off(asked, _)) and asked == shifts)
+  }
+
   // It quits only if there was nothing to write, after a write, or at d.
   claim before ui.quit() {
     last Editor.has_unsaved_changes(_) returned false
@@ -107,7 +116,8 @@ fn command_keys(edit app: App) {
   if ui.is_pressed(:char('v'), help: "move") { app.open(:move) }
   if ui.is_pressed(:char('<')) { _ = app.editor.move(-app.editor.selected().span.raster) }
   if ui.is_pressed(:char('>')) { _ = app.editor.move(app.editor.selected().span.raster) }
-  if ui.is_pressed(:char('a')) { app.open(:add) }
+  if ui.is_pressed(:char('a')) { app.open_form(:add) }
+  if ui.is_pressed(:char('e')) { app.open_form(:resize) }
   if ui.is_pressed(:char('x')) and app.editor.check_deletion() { app.open(:delete) }
   if ui.is_pressed(:char('u'), help: "undo") { app.editor.undo() }
   if ui.is_pressed(:char('U')) { app.editor.redo() }

@@ -299,6 +299,7 @@ test "no keys panic on a screen of any size, or save an overlap" (
     "r",
     "v",
     "a",
+    "e",
     "x",
     "<",
     ">",
@@ -363,15 +364,18 @@ fn Screen.take_step(edit self, step: Step, label_prefix: Str) {
     :move(distance) => "v{distance}\r"
     :rename => "r{home}{label_prefix}\r"
     :add(addition) => add_keys(addition, @app.editor.selected().span.high, label_prefix)
-    :resize(_, _, _) => panic("no key resizes a block yet")
+    :resize(low, high, says_yes) => {
+      edge = @app.editor.selected().span.high + high
+      "e{units.with_sign(low)}\r{edge}\r{if says_yes { "y" } else { "" }}"
+    }
     :delete => "xy"
     :undo => "u"
     :redo => "U"
     :write => "w"
   })
 
-  // An edit that's refused leaves its dialog open.
-  if @app.dialog is some(:move | :add) { @press(escape) }
+  // An edit that's refused, or that's waiting for y, leaves its dialog open.
+  if @app.dialog is some(:move | :form | :cut_off(_, _)) { @press(escape) }
 }
 
 fn add_keys(addition: Addition, selected_high: Int, label: Str) -> Text {
@@ -394,8 +398,6 @@ test "keys edit the highlighted block, and write the plan, as the model does" (
   screen.session.resize((110, 20))
   screen.press("")
   for step in steps + [Step.write] {
-    if step is :resize(_, _, _) { continue }  // No key resizes a block yet.
-
     label = screen.chosen_label()
     screen.take_step(step, expected.label_prefix())
     outcome = Model.of(screen.app.editor.plan())
@@ -490,7 +492,7 @@ test "y and d do nothing unless they answer their own questions" {
   var screen = open(sample)
   Fs.files["plan.txt"] = copy "theirs".bytes
   screen.press(">")
-  screen.press(each("yd", "/yd", "ryd", "vyd", "ayd", "xd", "?yd", "qy", "wd"))
+  screen.press(each("yd", "/yd", "ryd", "vyd", "ayd", "eyd", "e\r-50k\rd", "xd", "?yd", "qy", "wd"))
   expect saved() == "theirs" and not screen.session.has_quit()
 }
 
@@ -498,7 +500,7 @@ test "Ctrl-C asks first from every dialog, and Escape goes back to the changes" 
   run_as_written()
   var screen = open(sample)
   Fs.files["plan.txt"] = copy "theirs".bytes
-  screen.press(">{each("", "/", "r", "v", "a", "x", "?", "w")}\x03")
+  screen.press(">{each("", "/", "r", "v", "a", "e", "e\r-50k\r", "x", "?", "w")}\x03")
   expect screen.shows("changes that aren't written") and not screen.session.has_quit()
   screen.press(escape)
   expect screen.app.dialog is none and screen.shows("modified") and not screen.session.has_quit()
@@ -816,4 +818,134 @@ test "a new block can be found, split, merged and moved" {
   expect screen.shows("Rail (part 2) 455.5 456")
   screen.press("{up}m>")
   expect screen.shows("Rail 455.025 456.025") and screen.shows("Return 465.025 466.025")
+}
+
+test "e grows a pair with no question, and leaves the labels and the selection where they were" {
+  run_as_written()
+  var screen = open_at("Dispatch")
+  screen.press("e")
+  expect screen.shows("Lower edge 450 MHz") and screen.shows("Upper edge 451 MHz")
+  expect screen.shows("The raster is 25 kHz, and the partner's is 50 kHz.")
+  screen.press(answers(["-100k", each("451.5M", " +500k")]))
+  expect screen.shows("Mobile 449.9 451.5") and screen.shows("Base 459.9 461.5")
+  expect screen.shows("Channel 450.025–450.05 MHz 6 of 64 Dispatch")
+  screen.press("w")
+  expect has_saved("channel 44 Harbor") and has_saved("channel 7 Repeater")
+  expect has_saved("# Licensed until 2030.")
+}
+
+test "e says why a resize is refused, and lets it be corrected" {
+  run_as_written()
+  (low, high, reason) = each(
+    ("", "451.025M", "each edge has to shift by a whole number of its partner's channels"),
+    ("", "451.55M", "its partner would overlap Cordless at 461.5–462 MHz"),
+    ("449M", "450M", "it would keep none of its channels"),
+    ("+10k", "", "each edge has to shift by a whole number of channels"),
+    ("450.6M", "450.5M", "its upper edge has to be above its lower edge"),
+    ("-451M", "", "that would take it or its partner out of the spectrum"),
+    // It would cut off Dispatch too, but there's no point in asking about that.
+    ("+100k", "452.5M", "it would overlap Telemetry at 452–453 MHz"),
+  )
+  var screen = open(band)
+  screen.press("e{answers([low, high])}")
+  expect screen.text.words().list().join(" ").contains("Can't resize Mobile: {reason}.")
+  expect screen.is_as_opened()
+  screen.press("{clear_line}451.5M{up}{clear_line}\r\r")
+  expect screen.shows("Mobile 450 451.5")
+}
+
+test "e cuts off a labeled channel of the partner only after y" {
+  run_as_written()
+  var screen = open_at("Base")
+  shrink = "e{answers(["", "460.5M"])}"
+  screen.press("{shrink}{each("", "\r", "n", "e")}")
+  expect screen.shows("cut off 1 labeled channel,") and screen.is_as_opened()
+  screen.press(escape)
+  expect screen.app.dialog is none and screen.is_as_opened()
+  screen.press("{shrink}yw")
+  expect screen.shows("Base 460 460.5") and screen.shows("Mobile 450 450.5")
+  expect has_saved("channel 2 Dispatch") and has_saved("channel 5 Repeater")
+  expect not saved().contains("Harbor") and not saved().contains("Licensed")
+  screen.press("uw")
+  expect single_spaced(saved()) == single_spaced("{band}\n")
+}
+
+test "e counts the labeled channels of both blocks, and chooses the nearest channel that's left" {
+  (chosen, nearest) = each(("Dispatch", "450.25–450.275 MHz 1"), ("Harbor", "450.875–450.9 MHz 26"))
+  var screen = open_at(chosen)
+  screen.press("e{answers(["+250k", "-100k"])}")
+  expect screen.shows("cut off 3 labeled channels")
+  screen.press("y")
+  expect screen.shows("Channel {nearest} of 26")
+  screen.press("u")
+  expect screen.text.contains(chosen)
+}
+
+test "there's nothing to undo if neither edge changes, or after Escape" {
+  var screen = open(band)
+  screen.press("e{each("\r\r", "450M\r+0\r", escape, "-100k\r{escape}")}")
+  screen.press("u")
+  expect screen.shows("There's nothing to undo.") and not screen.shows("modified")
+}
+
+test "a block that overlaps can grow on its free side, or be trimmed or deleted" {
+  run_as_written()
+  var screen = open_at("Paging")
+  screen.press("v-500k\re{answers(["", "454M"])}")
+  expect screen.shows("Paging 452.5 454") and screen.shows("1 overlap")
+  screen.press("e{answers(["-25k", ""])}")
+  expect screen.shows("Can't resize Paging: it would overlap Telemetry")
+  screen.press(escape)
+  screen.press("{up}{each("e\r452.5M\r", "xy")}w")
+  expect screen.shows("Written.") and has_saved("block 452500000 454000000 25000 - Paging")
+}
+
+test "a resized block can be split at a label, and merged again" {
+  var screen = open(band)
+  screen.press("e-100k\r\r/repeater\rs")
+  expect screen.shows("Split Base and its partner at 460.2 MHz.")
+  screen.press("{up}m")
+  expect screen.shows("Mobile 449.9 451 44 ×")
+}
+
+test "any numbers can be given to a and e, and what they make is written and undone" (
+  span: Span,
+  first: Int,
+  second: Int,
+  third: Int,
+) {
+  run_as_written()
+  original = "block  {span.low}  {span.high}  {span.raster}  -  A\n"
+  var screen = open(original)
+  for keys in [
+    "e{first}\r{second}\ry",
+    "e\r+{third}\r",
+    "a{first}\r{second}\r1\r{third}\rB\rb\r",
+    "a\r{second}\r1\r\rC\r",
+    "xy",
+  ] {
+    screen.press("{keys}{escape}")
+    screen.press("w")
+    expect screen.shows("Written.") and screen.is_as_opened()
+  }
+
+  screen.press("{"u".repeat(5)}w")
+  expect saved() == original
+}
+
+test "the questions and the help fit 80 by 24, even with long labels" {
+  name = "Long name ".repeat(20)
+  var screen = open(
+    "block 0 20 5 +100 {name}up\nchannel 4 Last\nblock 100 120 10 -100 {name}down\nblock 50 60 1 - C"
+  )
+  (keys, first, last) = each(
+    ("a0\r10\r\r+30\rNew\rnew\r", "Lower edge 0", "Partner's label new"),
+    ("e\r+40\r", "Lower edge", "Upper edge +40"),
+    ("e\r-10\r", "1 labeled channel", "y resize anyway"),
+    ("x", "They have 1 labeled channel.", "y delete"),
+    ("?", "a add a block", "x delete the block"),
+  )
+  screen.press(keys)
+  expect screen.shows(first) and screen.shows(last)
+  expect screen.shows(if keys == "?" { "escape close" } else { "escape cancel" })
 }
