@@ -7,7 +7,7 @@ import ./block {
   numbered_label,
 }
 import ./refusal { Obstacle, Refusal }
-import ./span { Hertz, Raster, Span, covers }
+import ./span { Hertz, Raster, Span, covers, is_in }
 
 pub type BlockId = Id<Block>
 

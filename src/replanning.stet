@@ -35,6 +35,12 @@ fn Plan.check_free(self, id: BlockId?, block: Block, partner: Block?) {
 // Returns a block that has a frequency which is in `wanted` and not in `had`. The block with this
 // id and its partner don't count.
 fn Plan.in_the_way(self, id: BlockId?, wanted: Span, had: Span?) -> Obstacle? {
+  claim (result is none) == every other: BlockId, hertz: Int {
+    if @occupies(other, hertz) and covers(wanted, hertz) {
+      is_in(had, hertz) or (id is some(own) and @goes_with(own, other))
+    }
+  }
+
   for other in @blocks.ids() {
     if id is some(own) and @goes_with(own, other) { continue }
 
@@ -151,6 +157,13 @@ pub fn Plan.count_cut_off(self, id: BlockId, shifts: Shifts) -> Int {
 // Returns what a resize would make of a block and its partner.
 fn Plan.resized(self, id: BlockId, shifts: Shifts) -> (Block, Block?) {
   require @blocks.has(id)
+  claim succeeds == @can_resize(id, shifts)
+  claim if succeeds {
+    is_resized(result.0, @block(id), shifts) and match @partner_of(id) {
+      none => result.1 is none
+      some(other) => result.1 is some(partner) and is_resized(partner, @block(other), shifts)
+    }
+  }
 
   block = @block(id).resized(shifts)
   var partner: Block? = none

@@ -60,7 +60,7 @@ pub fn Span.first_shared(self, other: Span, except: Span?) -> Hertz? {
   if first < min(@high, other.high) { first } else { none }
 }
 
-spec fn is_in(span: Span?, hertz: Int) -> Bool { span is some(known) and covers(known, hertz) }
+pub spec fn is_in(span: Span?, hertz: Int) -> Bool { span is some(known) and covers(known, hertz) }
 
 test "a span is one or more whole channels, counted from its lower edge" {
   expect Span.of(105, 135, 10)?.channel_count() == 3
