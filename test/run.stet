@@ -65,8 +65,19 @@ fn check_large_plan() {
     (">w", "Not written"),
     ("um", "Merged Up 9998 (part 2) with Up 9999"),
     ("r!\rw", "Written."),
+    ("a\r1001M\r\r+10G\rNew up\rNew down\r", "Added New up and its partner."),
+    ("e-12.5k\r\r", "it would overlap Up 9998 (part 2)!"),
+    ("\x1b[A\x15\r+1M\r", "Resized New up and its partner."),
+    ("/Call5000\re+50k\r\r", "cut off 1 labeled channel"),
+    ("yx", "They have 0 labeled channels."),
+    ("yuU", "Redone: Deleted Up 5000 and its partner."),
+    ("w", "Written."),
   ])
-  if saved.lines().size != 30_000 { panic("it wrote {saved.lines().size} lines") }
+  if not saved.contains("11000000000  11002000000  12500  -10000000000  New down\n") {
+    panic("it didn't write the new partner")
+  }
+
+  if saved.lines().size != 29_999 { panic("it wrote {saved.lines().size} lines") }
   if not saved.contains("10999825000  11000000000  12500  -10000000000  Down 9998 (part 2)\n") {
     panic("it didn't write the merged partner")
   }
