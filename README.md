@@ -1,6 +1,6 @@
 # Band plan editor
 
-A full-screen terminal editor for a radio band plan that's kept in a text file. Type a few letters to jump to a block or a channel, and then split, merge, rename or move it. Duplex partners follow, a ruler highlights gaps and overlaps, and every change can be undone.
+A full-screen terminal editor for a radio band plan that's kept in a text file. Type a few letters to jump to a block or a channel, and then split, merge, rename, move, resize or delete it, or add a new one. Duplex partners follow, a ruler highlights gaps and overlaps, and every change can be undone.
 
     stet build
     tmp/main example.plan
@@ -26,6 +26,15 @@ To try it, type `/shunt` and Enter to go to the Shunting channel, `s` to split t
 | `w`, `q`, `?` | Write the file, quit, help |
 
 On the rulers, `█` is a block, `·` a gap and `X` an overlap. `─` marks the chosen block, and `═` its partner.
+
+## Adding, resizing and deleting
+`a` asks for the lower edge, the upper edge, the raster, the duplex offset and the label, and then for the partner's label if there's an offset. End each with Enter, and type amounts as for `v`. Enter alone takes the suggestion that's shown: the first gap from the chosen block's upper edge up, on its raster, with no partner.
+
+`e` asks for the lower edge and then the upper one. Enter alone keeps an edge, `451.5M` puts it there, and `-100k` or `+100k` shifts it. The partner's edges shift by the same distances, which have to be whole channels in both. Channels are renumbered, and their labels stay on their frequencies. If labeled channels would be cut off, it says how many, and `y` drops them.
+
+Both take only free spectrum, and a refusal names a block that's in the way. An overlap that's already there doesn't stop you trimming a block, growing it on a free side, or deleting it. After a refusal the answers are still there: go to one with ↑ and ↓, correct it (Ctrl-U clears it), and press Enter through the rest. Escape cancels the whole command.
+
+`x` names the block and its partner, says how many labeled channels they have, and deletes both at `y`. It's refused if no block would be left.
 
 ## Finding
 A number at the end of what's typed means a channel. So the channels that have that number, as their own or in their label, are listed above the blocks and the other channels that match.
@@ -61,7 +70,12 @@ These are about commands that finish. One that panics is dropped, and the screen
 - A move shifts a block and its partner by just the distance asked for, and never off their rasters. Their labels and comments go with them.
 - A split or a merge leaves each channel's label and comments on its frequency. The lower half keeps the block's label and comments, and a merged block has the lower one's label and the comments of both.
 - After a split, the label of each upper half begins with the whole label of its block, less at most a " (part N)" at the end.
-- A split, merge, move or rename acts on the selected block, and a split falls at the selected channel. It changes no other block, apart from the one that's merged in and their partners, and not the comments at the top or the bottom of the file. One that's refused changes nothing, and nor does choosing a block or a channel.
+- Adding, resizing or deleting never makes an overlap, or widens one: wherever two blocks overlap afterwards, the same two did before.
+- A new block is accepted exactly when it's a whole number of channels, and it and any partner lie in free spectrum, clear of each other. They get just the edges, raster, offset and labels that were asked for.
+- A resize is accepted exactly when, in the block and in its partner, the edges shift by whole channels and stay in the spectrum, a channel is kept, and nothing that's gained is in another block afterwards. Both then shift by just those distances.
+- A resize leaves the label and comments of each channel that's left on its frequency. It drops a label only at `y`, while the editor asks about that resize. Redo makes it again without asking.
+- A block is deleted only at `y`, and then with its partner, exactly when another block would be left.
+- A split, merge, move, rename, resize or deletion acts on the selected block, and a split falls at the selected channel. No edit changes any other block, apart from the one that's merged in and their partners, or the comments at the top or the bottom of the file. One that's refused changes nothing, and nor does choosing a block or a channel.
 - `m` is refused only if the selected block can merge with no block above it.
 
 **Undo**
@@ -76,11 +90,13 @@ These are about commands that finish. One that panics is dropped, and the screen
 ## What's only tested
 - Reading: that the plan which is opened is all that the file says, and so that what's written reads back the same.
 - That the file is whole after a crash or a full disk, that `w` asks when someone else has changed the file and not otherwise, and that a failed write leaves nothing wrongly marked as saved.
-- That each key does its job, with the label or the distance that was typed, and that the selected block is the highlighted one. Where the selection goes after a command, Ctrl-C, and that `d` quits only from the question.
+- That each key does its job, with the labels and amounts that were typed, and that the selected block is the highlighted one. Where the selection goes after a command, Ctrl-C, and that `d` quits only from the question.
+- The suggestions in `a`, correcting an answer, and the reason and the block that a refusal gives.
+- That `e` asks only when a label would be cut off, that a `y` deletes only in answer to `x`, the names and counts in those questions, and that they fit 80 by 24.
 - Which block `m` takes if several suit, the " (part N)" that a split adds to a label, and that "modified" goes away when undo or redo reaches the saved plan.
 - Finding and the order of its matches, the rulers, and the gaps and overlaps that they show.
 
 Random edits, undos and writes on random plans are compared with a plain model, src/model.tests, both through the editor and through its keys.
 
 ## What's checked as it runs
-- That the selected block and channel exist, and that the label which a split makes up is a valid one.
+- That the selected block and channel exist, that a resized block is still a whole number of channels, and that the label which a split makes up is a valid one.
