@@ -41,6 +41,8 @@ fn Plan.in_the_way(self, id: BlockId?, wanted: Span, had: Span?) -> Obstacle? {
     }
   }
 
+  claim if id is none and had is none { (result is none) == @is_free(wanted.low, wanted.high) }
+
   for other in @blocks.ids() {
     if id is some(own) and @goes_with(own, other) { continue }
 
