@@ -40,7 +40,6 @@
 - `e` asks about the labeled channels that it would cut off, in both blocks, only once nothing else stands in its way. Their comments go with them. Redo doesn't ask again, after `e` or `x`.
 - In `c`, a `+` never makes the raster relative. A labeled channel that begins in what would be given up stops the change too. If several labels stand in the way, the refusal names one, and the block's own come before its partner's.
 - `x` is refused, without asking, if no block would be left. After it, the next remaining block in the list is chosen, or else the last.
-- `x` deletes the comments above the block and its channels. That includes one on the file's first line, unless a blank line parts it from the block.
 - Writing sorts the blocks by frequency and lines up the columns, with LF line endings. A comment stays with the line below it, but those above a blank line at the top of the file stay at the top.
 - If something else has changed or removed the file, `w` asks before it writes. A `y` is for that one write, so if it fails, `w` asks again. The editor's own failed write never counts as such a change.
 - A file that was removed, and is written again with `y`, can be read only by its writer.

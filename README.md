@@ -34,7 +34,7 @@ On the rulers, `█` is a block, `·` a gap and `X` an overlap. `─` marks the 
 
 Both take only free spectrum, and a refusal names a block that's in the way. An overlap that's already there doesn't stop you trimming a block, growing it on a free side, or deleting it. After a refusal the answers are still there: go to one with ↑ and ↓, correct it (Ctrl-U clears it), and press Enter through the rest. Escape cancels the whole command.
 
-`x` names the block and its partner, says how many labeled channels they have, and deletes both at `y`. It's refused if no block would be left.
+`x` names the block and its partner, says how many labeled channels they have, and deletes both at `y`. It's refused if no block would be left. The comments above the blocks and their channels go with them. A comment directly above the first block belongs to that block, even on the file's first line, so `x` deletes it too. A blank line below a heading keeps it at the top of the file.
 
 ## Finding
 A number at the end of what's typed means a channel. So the channels that have that number, as their own or in their label, are listed above the blocks and the other channels that match.

@@ -705,6 +705,13 @@ test "x takes a block's comments with it, and leaves those at the top and the bo
     """
 }
 
+test "x deletes a comment on the file's first line, if it's directly above the block" {
+  run_as_written()
+  var screen = open("# About Mobile\n{band}")
+  screen.press("xyw")
+  expect single_spaced(saved()).starts_with("block 452000000") and not saved().contains("#")
+}
+
 // Returns the keys that give these answers in turn.
 fn answers(all: [Str]) -> Text { all.map(answer => "{answer}\r").join("") }
 
