@@ -29,6 +29,7 @@ fn take_step(edit app: App, step: Step, label_prefix: Str) {
       _ = editor.add(NewBlock { low, high, raster, label: label_prefix, partner })
     }
     :resize(low, high, says_yes) => _ = editor.resize(Shifts { low, high }, drops_labels: says_yes)
+    :rechannel(raster) => _ = editor.rechannel(raster)
     :delete => editor.delete()
     :undo => editor.undo()
     :redo => editor.redo()
@@ -100,6 +101,7 @@ test "undo keeps each kind of edit that came before, and the comments" {
     :rename,
     :add(addition),
     :resize(2, 0, true),
+    :rechannel(1),
     :delete,
     :write,
   ]
@@ -111,6 +113,11 @@ test "undo keeps each kind of edit that came before, and the comments" {
 test "each small resize of each block is made or refused as the model says" {
   resize = Step.resize(each(-4..=4), each(-4..=4), each(false, true))
   check_steps(Model.of(reading.parse(crowded)), [:choose(u8(each(0..8))), resize])
+}
+
+test "each small raster for each block is taken or refused as the model says" {
+  steps: List<Step> = [:choose(u8(each(0..8))), :rechannel(each(1..=9)), :write]
+  check_steps(Model.of(reading.parse(crowded)), steps)
 }
 
 fn open_moved() -> App {

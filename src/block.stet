@@ -1,7 +1,7 @@
 // One block of a band plan.
 part proofs/block
 
-import ./refusal { Refusal }
+import ./refusal { Obstacle, Refusal }
 import ./span { Hertz, Raster, Span, covers }
 
 pub type Label = Text where is_label(it)
@@ -213,6 +213,41 @@ pub fn Block.count_labeled_outside(self, span: Span) -> Size {
   }
 
   @labeled.count((index, _) => not span.low <= @span.channel(index).low < span.high)
+}
+
+// Returns the block with this span's channels, and each label on the one that begins where its own
+// did. If there's no such channel for a label, it fails with that label as an Obstacle.
+pub fn Block.rechanneled(self, span: Span) -> Block {
+  proved require span.low == @span.low
+  claim succeeds == @labels_fit(span.high, span.raster)
+  claim if succeeds { result.span == span and differs_only_in_span(result, self) }
+
+  var labeled = Map<Int, LabeledChannel>()
+  for index, channel in @labeled {
+    offset = index * @span.raster
+    if offset % span.raster != 0 or offset >= span.width() {
+      fail Obstacle { label: channel.label, span: @span.channel(index) }
+    }
+
+    labeled[offset / span.raster] = channel
+  }
+
+  Block { ..self, span, labeled }
+}
+
+// True if, with this upper edge and this raster, a channel would begin wherever a labeled one does.
+pub spec fn Block.labels_fit(self, high: Int, raster: Raster) -> Bool {
+  every hertz: Int {
+    if @labeled_at(hertz) is not none { hertz < high and (hertz - @span.low) % raster == 0 }
+  }
+}
+
+// True if two blocks are alike but for their spans, with the same labels on the same frequencies.
+pub spec fn differs_only_in_span(now: Block, was: Block) -> Bool {
+  now.duplex == was.duplex
+    and now.label == was.label
+    and now.comments == was.comments
+    and every hertz: Int { now.labeled_at(hertz) == was.labeled_at(hertz) }
 }
 
 // Returns the channels whose indexes are in `first..end`, with `shift` added to those indexes.

@@ -4,7 +4,7 @@ import ./block { Block, Label, Shifts, label_rule }
 import ./history { Change, Edit, History, allows, is_edit_of }
 import ./layout { Layout }
 import ./plan { BlockId, NewBlock, Plan }
-import ./span { Hertz, Span }
+import ./span { Hertz, Raster, Span }
 import ./units
 
 // What came of the engineer's last command.
@@ -32,6 +32,7 @@ pub type Editor {
     move,
     add,
     resize,
+    rechannel,
     delete,
     mark_saved,
     mark_write_failed,
@@ -131,6 +132,7 @@ fn Editor.make(edit self, take action: Edit, description: Str) {
     :split(_, _) | :add(_) | :delete(_, _) => 0
     :merge(_, _) | :move(_, _) | :rename(_, _) => offset
     :resize(_, shifts) => (offset - shifts.low).clamp(0, @plan().span(id).width() - 1)
+    :rechannel(_, _) => min(offset, @plan().span(id).width() - 1)
   })
 
   @notice = :done(description)
@@ -326,6 +328,35 @@ pub fn Editor.resize(edit self, shifts: Shifts, drops_labels: Bool = false) -> R
   }
 
   :done
+}
+
+// Changes the selected block's raster. Returns false if that's refused.
+pub fn Editor.rechannel(edit self, raster: Raster) -> Bool {
+  spec before = old self
+  claim if raster == before.selected().span.raster {
+    identical(@history, before.history)
+  } else {
+    @has_tried(before, :rechannel(before.selected_id(), raster))
+  }
+
+  // It never drops a channel's label, or moves one to another frequency.
+  claim @plan().has_every_label_of(before.plan())
+
+  if raster == @selected().span.raster { return true }
+
+  var description = "Changed the raster of {@selected().label} to {units.with_unit(raster)}."
+  left_over = @selected().span.left_over(raster)
+  if left_over > 0 {
+    partner = if @partner() is none { "" } else { ", by its partner too" }
+    description.add(" {units.with_unit(left_over)} was given up at the top{partner}.")
+  }
+
+  @make(:rechannel(@selected_id(), raster), description) catch refusal {
+    @refuse("Can't change the raster of {@selected().label}: {refusal.reason()}.")
+    return false
+  }
+
+  true
 }
 
 // Returns the block to select once the selected one and its partner have gone, if any is left.

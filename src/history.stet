@@ -2,6 +2,7 @@
 // for each would soon fill the memory. Undo makes all but the last again, from the original.
 import ./block { Label, Shifts }
 import ./plan { BlockId, NewBlock, Plan }
+import ./span { Raster }
 
 pub type Edit =
   | split(id: BlockId, offset: Int)
@@ -10,6 +11,7 @@ pub type Edit =
   | rename(id: BlockId, label: Label)
   | add(NewBlock)
   | resize(id: BlockId, shifts: Shifts)
+  | rechannel(id: BlockId, raster: Raster)
   | delete(id: BlockId, next: BlockId)  // `next` is the block to select in its place.
 
 // An edit, the words for it, and what was selected when it was made.
@@ -49,6 +51,7 @@ pub spec fn allows(plan: Plan, action: Edit) -> Bool {
     :move(id, distance) => plan.can_move(id, distance)
     :add(wanted) => plan.can_add(wanted)
     :resize(id, shifts) => plan.can_resize(id, shifts)
+    :rechannel(id, raster) => plan.can_rechannel(id, raster)
     :rename(id, _) | :delete(id, _) => plan.blocks.has(id)
   }
 }
@@ -62,6 +65,7 @@ pub spec fn is_edit_of(after: Plan, before: Plan, action: Edit, selected: BlockI
     :rename(id, label) => after.is_rename_of(before, id, label) and selected == id
     :add(wanted) => after.is_addition_to(before, wanted, selected)
     :resize(id, shifts) => after.is_resize_of(before, id, shifts) and selected == id
+    :rechannel(id, raster) => after.is_rechanneling_of(before, id, raster) and selected == id
     :delete(id, next) => after.is_deletion_of(before, id) and selected == next
   }
 }
@@ -113,6 +117,10 @@ fn apply(edit plan: Plan, action: Edit) -> BlockId {
     :add(wanted) => plan.add(wanted)
     :resize(id, shifts) => {
       plan.resize(id, shifts)
+      id
+    }
+    :rechannel(id, raster) => {
+      plan.rechannel(id, raster)
       id
     }
     :delete(id, next) => {

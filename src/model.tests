@@ -294,6 +294,24 @@ fn after_resize(blocks: Blocks, label: Str, low: Int, high: Int, says_yes: Bool)
   if takes_used_spectrum(blocks, after) { none } else { after }
 }
 
+fn after_rechannel(take blocks: Blocks, label: Str, raster: Int) -> Blocks? {
+  edit chosen = blocks[position(blocks, label)]
+  count = (chosen.high - chosen.low) / raster
+  if count == 0 or raster == chosen.raster { return none }
+
+  chosen.raster = raster
+  for at in group(blocks, label) {
+    edit block = blocks[at]
+    block.high = block.low + count * raster
+    var edges = List<Int>()
+    for edge in block.low..block.high by block.raster { edges.push(edge) }
+    if edges[edges.size - 1] + block.raster != block.high { return none }
+    if not block.channels.all(channel => edges.has(channel.low)) { return none }
+  }
+
+  blocks
+}
+
 fn after_delete(blocks: Blocks, label: Str) -> Blocks? {
   left = blocks.filter(block => block.label != label and block.partner != label)
   if left.is_empty() { none } else { left }
@@ -301,6 +319,7 @@ fn after_delete(blocks: Blocks, label: Str) -> Blocks? {
 
 type Distance = Int where -8 <= it <= 8
 type Shift = Int where -4 <= it <= 4
+type NewRaster = Int where 1 <= it <= 9
 
 // A split is at a channel of the selected block, counted round, and a rename adds "R" and the
 // number of the step in front of the label. That prefix is also the label of a block that's added,
@@ -313,6 +332,7 @@ pub type Step =
   | rename
   | add(Addition)
   | resize(low: Shift, high: Shift, says_yes: Bool)
+  | rechannel(NewRaster)
   | delete
   | undo
   | redo
@@ -358,6 +378,7 @@ pub fn Expected.follow(edit self, step: Step, label: Str, outcome: Model) {
     :add(addition) =>
       edits.push(after_add(blocks, block.high + addition.gap, addition, @label_prefix()))
     :resize(low, high, says_yes) => edits.push(after_resize(blocks, label, low, high, says_yes))
+    :rechannel(raster) => edits.push(after_rechannel(blocks, label, raster))
     :delete => edits.push(after_delete(blocks, label))
   }
 

@@ -3,8 +3,8 @@ part replanning
 
 import idmap { Id, IdMap, Pairs }
 import ./block {
-  Block, Comments, Label, Offset, Shifts, can_resize_span, has_channels_of, is_resized, keeps_label,
-  numbered_label,
+  Block, Comments, Label, Offset, Shifts, can_resize_span, differs_only_in_span, has_channels_of,
+  is_resized, keeps_label, numbered_label,
 }
 import ./refusal { Obstacle, Refusal }
 import ./span { Hertz, Raster, Span, covers, is_in }

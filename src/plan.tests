@@ -214,3 +214,38 @@ test "a resize keeps both blocks in the spectrum" {
   expect resizing(text, low, high).ends_with("out of the spectrum")
   expect resizing("block 10 20 1 - A\nchannel 2 B", -10, top - 20) == "A 0-{top}, B@11"
 }
+
+// Changes the raster of A, and returns the plan's blocks, or else the reason that it's refused.
+fn rechanneling(text: Str, raster: Raster) -> Text {
+  var plan = reading.parse(text)
+  plan.rechannel(plan.id_of("A"), raster) catch refusal { return refusal.reason() }
+  plan.summary().join("; ")
+}
+
+test "a new raster starts at the lower edge, and needs a channel at each label" {
+  text = "block 105 205 10 - A\nchannel 1 First\nchannel 7 Seventh"
+  expect rechanneling(text, each(1, 5, 20)) == "A 105-205, First@105, Seventh@165"
+  expect rechanneling(text, 30) == "A 105-195, First@105, Seventh@165"
+  expect rechanneling(text, each(25, 100)).contains("at the lower edge of Seventh")
+  expect rechanneling(text, each(101, top)) == "one channel would be wider than the block"
+}
+
+test "a label that's on the new raster, but in what's left over, stops the change" {
+  expect rechanneling("block 0 100 10 - A\nchannel 10 Last", 30).contains("lower edge of Last")
+}
+
+test "the partner gives up what's left over too, if that's whole channels with no label" {
+  text = "block 0 100 5 +500 A\nblock 500 600 10 -500 a\nchannel 9 Ninth"
+  expect rechanneling(text, 25) == "A 0-100 with a; a 500-600 with A, Ninth@580"
+  expect rechanneling(text, 30) == "A 0-90 with a; a 500-590 with A, Ninth@580"
+  expect rechanneling(text, 40).starts_with("its partner would have to give up Ninth")
+  expect rechanneling(text, 19)
+    == "its partner would have to give up 5 Hz too, which splits a channel"
+}
+
+test "a block as wide as the spectrum can change its raster" {
+  text = "block 0 {top} 1 - A\nchannel {top - 2} High"
+  expect rechanneling(text, 2) == "A 0-{top - 1}, High@{top - 3}"
+  expect rechanneling(text, top).contains("lower edge of High")
+  expect rechanneling("block 0 {top} {top} - A\nchannel 1 Low", 1) == "A 0-{top}, Low@0"
+}

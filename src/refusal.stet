@@ -1,5 +1,5 @@
 // Why an edit can't be made.
-import ./span { Span }
+import ./span { Hertz, Span }
 import ./units
 
 pub type Refusal =
@@ -20,8 +20,13 @@ pub type Refusal =
   | overlaps(Obstacle)
   | partner_overlaps(Obstacle)
   | overlaps_partner(Obstacle)
+  | raster_too_wide
+  | loses_label(Obstacle)
+  | loses_partner_label(Obstacle)
+  | partial_partner_trim(left_over: Hertz)
 
-// A block that's in the way. Labels needn't be unique, so its frequencies are given too.
+// A block or a channel that's in the way. Labels needn't be unique, so its frequencies are given
+// too.
 pub data Obstacle { label: Text, span: Span }
 
 fn Obstacle.name(self) -> Text { "{@label} at {units.range(@span)}" }
@@ -45,5 +50,10 @@ pub fn Refusal.reason(self) -> Text {
     :overlaps(other) => "it would overlap {other.name()}"
     :partner_overlaps(other) => "its partner would overlap {other.name()}"
     :overlaps_partner(other) => "it would overlap its own partner, {other.name()}"
+    :raster_too_wide => "one channel would be wider than the block"
+    :loses_label(channel) => "no new channel would begin at the lower edge of {channel.name()}"
+    :loses_partner_label(channel) => "its partner would have to give up {channel.name()}"
+    :partial_partner_trim(left_over) =>
+      "its partner would have to give up {units.with_unit(left_over)} too, which splits a channel"
   }
 }

@@ -211,6 +211,69 @@ spec fn Plan.has_resized(self, before: Plan, id: BlockId, shifts: Shifts) -> Boo
   before.blocks.has(id) and @blocks.has(id) and is_resized(@block(id), before.block(id), shifts)
 }
 
+// Gives a block a new raster, and gives up what's then left over at its top. Partners have to be
+// just as wide, so the partner gives up as much, though it keeps its own raster.
+pub fn Plan.rechannel(edit self, id: BlockId, raster: Raster) {
+  require @blocks.has(id)
+  claim succeeds == (old self).can_rechannel(id, raster)
+  claim if fails { identical(self, old self) }
+  claim if succeeds { @is_rechanneling_of(old self, id, raster) }
+
+  left_over = @span(id).left_over(raster)
+  span =
+    Span.of(@span(id).low, @span(id).high - left_over, raster) else fail Refusal.raster_too_wide
+  block = @block(id).rechanneled(span) catch channel { fail Refusal.loses_label(channel) }
+  var partner: Block? = none
+  if @partner_of(id) is some(other) {
+    had = @span(other)
+    trimmed = Span.of(had.low, had.high - left_over, had.raster)
+      else fail Refusal.partial_partner_trim(left_over)
+    partner = @block(other).rechanneled(trimmed) catch channel {
+      fail Refusal.loses_partner_label(channel)
+    }
+  }
+
+  @overwrite(id, block, partner)
+}
+
+pub spec fn Plan.can_rechannel(self, id: BlockId, raster: Raster) -> Bool {
+  if not @blocks.has(id) { return false }
+
+  width = @span(id).high - @span(id).low
+  left_over = width % raster
+  raster <= width
+    and @block(id).labels_fit(@span(id).high - left_over, raster)
+    and (if @partner_of(id) is some(other) {
+      left_over % @span(other).raster == 0
+        and @block(other).labels_fit(@span(other).high - left_over, @span(other).raster)
+    })
+}
+
+// True if this is `before` with one block on a new raster, its partner on the one that it had, and
+// nothing else changed. Both have given up less than one new channel, at the top.
+pub spec fn Plan.is_rechanneling_of(self, before: Plan, id: BlockId, raster: Raster) -> Bool {
+  partner = before.partner_of(id)
+  @has_trimmed(before, id, raster)
+    and @span(id).raster == raster
+    and @partner_of(id) == partner
+    and (if partner is some(other) {
+      @has_trimmed(before, other, raster) and @span(other).raster == before.span(other).raster
+    })
+    and @blocks.size() == before.blocks.size()
+    and @has_no_new_overlap(before)
+    and every other: BlockId { other == id or other == partner or @keeps(before, other) }
+}
+
+// True if the block has lost less than `limit` from its top, and has all else but maybe its raster.
+spec fn Plan.has_trimmed(self, before: Plan, id: BlockId, limit: Int) -> Bool {
+  if not (before.blocks.has(id) and @blocks.has(id)) { return false }
+
+  (was, now) = (before.blocks.at(id), @blocks.at(id))
+  now.span.low == was.span.low
+    and 0 <= was.span.high - now.span.high < limit
+    and differs_only_in_span(now, was)
+}
+
 // True if every labeled channel of `before` is still in its block, on the same frequency.
 pub spec fn Plan.has_every_label_of(self, before: Plan) -> Bool {
   every id: BlockId, hertz: Int {

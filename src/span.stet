@@ -46,6 +46,9 @@ pub fn Span.shifted(self, distance: Int) -> Span? {
   Span { ..self, low: @low + distance, high: @high + distance }
 }
 
+// Returns how much is left at the top, once as many channels as fit have been taken on this raster.
+pub fn Span.left_over(self, raster: Raster) -> Hertz { @width() % raster }
+
 // Returns the lowest frequency that's in both spans, leaving out those in `except`.
 pub fn Span.first_shared(self, other: Span, except: Span?) -> Hertz? {
   claim match result {

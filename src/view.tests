@@ -368,6 +368,10 @@ fn Screen.take_step(edit self, step: Step, label_prefix: Str) {
       edge = @app.editor.selected().span.high + high
       "e{units.with_sign(low)}\r{edge}\r{if says_yes { "y" } else { "" }}"
     }
+    :rechannel(raster) => {
+      _ = @app.editor.rechannel(raster)  // No key does this yet.
+      ""
+    }
     :delete => "xy"
     :undo => "u"
     :redo => "U"
