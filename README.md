@@ -1,6 +1,6 @@
 # Band plan editor
 
-A full-screen terminal editor for a radio band plan that's kept in a text file. Type a few letters to jump to a block or a channel, and then split, merge, rename, move, resize or delete it, or add a new one. Duplex partners follow, a ruler highlights gaps and overlaps, and every change can be undone.
+A full-screen terminal editor for a radio band plan that's kept in a text file. Type a few letters to jump to a block or a channel, and then split, merge, rename, move, resize, rechannel or delete it, or add a new one. Duplex partners follow, a ruler highlights gaps and overlaps, and every change can be undone.
 
     stet build
     tmp/main example.plan
@@ -20,6 +20,7 @@ To try it, type `/shunt` and Enter to go to the Shunting channel, `s` to split t
 | `<`, `>` | Move them by one channel |
 | `a` | Add a block, or a pair, in free spectrum |
 | `e` | Resize the block and its partner |
+| `c` | Change the block's raster. Its partner keeps its own |
 | `x` | Delete the block and its partner, with their channels and comments. It asks first |
 | `u`, `U` | Undo, redo |
 | `+`, `-` | Zoom the lower ruler. The upper one shows the whole plan |
@@ -35,6 +36,15 @@ On the rulers, `█` is a block, `·` a gap and `X` an overlap. `─` marks the 
 Both take only free spectrum, and a refusal names a block that's in the way. An overlap that's already there doesn't stop you trimming a block, growing it on a free side, or deleting it. After a refusal the answers are still there: go to one with ↑ and ↓, correct it (Ctrl-U clears it), and press Enter through the rest. Escape cancels the whole command.
 
 `x` names the block and its partner, says how many labeled channels they have, and deletes both at `y`. It's refused if no block would be left. The comments above the blocks and their channels go with them. A comment directly above the first block belongs to that block, even on the file's first line, so `x` deletes it too. A blank line below a heading keeps it at the top of the file.
+
+## Changing a raster
+`c` shows the block's raster and asks for a new one. Type an amount as for `v`, and Enter. Enter alone, or the present raster, changes nothing and leaves nothing to undo.
+
+The lower edge stays, and the block gets as many whole channels as fit. What's left over at the top is given up, and the message says how much. Channels are renumbered, and each labeled one keeps its lower edge, its label and its comments. The new channel that holds the chosen one's lower edge is then chosen, or else the last.
+
+A partner keeps its own raster. It has to stay just as wide, so it gives up what's left over too.
+
+It's refused if the raster isn't above 0 Hz or is wider than the block, if no new channel would begin where a labeled one does, or if the partner would have to give up a labeled channel or part of a channel. Correct the amount, or cancel with Escape.
 
 ## Finding
 A number at the end of what's typed means a channel. So the channels that have that number, as their own or in their label, are listed above the blocks and the other channels that match.

@@ -6,12 +6,15 @@ import ./finder { Match }
 import ./form { Form, Purpose, Question }
 import ./plan_file { PlanFile }
 import ./ruler
+import ./span { Raster, raster_rule }
+import ./units
 import ./writing
 
 pub type Dialog =
   | find
   | rename
   | move
+  | rechannel
   | form
   | cut_off(shifts: Shifts, count: Int)  // asks before a resize drops labeled channels
   | delete
@@ -77,6 +80,21 @@ pub fn App.resize(edit self, shifts: Shifts, drops_labels: Bool = false) {
     :refused => {}
     :would_cut_off(count) => @open(:cut_off(shifts, count))
   }
+}
+
+// Takes the raster that's typed. The question stays open if it's refused.
+pub fn App.take_raster(edit self) {
+  @editor.clear_notice()
+  typed = @typed.trim()
+  if typed.is_empty() {
+    @dialog = none
+    return
+  }
+
+  amount = units.parse_distance(typed)
+    else return @editor.refuse("Type a whole number of hertz, such as 12.5 kHz or 200k.")
+  raster = Raster.of(amount) else return @editor.refuse(raster_rule)
+  if @editor.rechannel(raster) { @dialog = none }
 }
 
 // Steps that wouldn't change the picture aren't counted, so that the opposite key works at once.

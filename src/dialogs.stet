@@ -12,6 +12,7 @@ pub fn show(edit app: App) {
     some(:find) => find_dialog(edit app)
     some(:rename) => rename_dialog(edit app)
     some(:move) => move_dialog(edit app)
+    some(:rechannel) => rechannel_dialog(edit app)
     some(:form) => match app.form.purpose {
       :add => add_dialog(edit app)
       :resize => resize_dialog(edit app)
@@ -87,6 +88,20 @@ fn move_dialog(edit app: App) {
 
     cancel_key(edit app)
   })
+}
+
+fn rechannel_dialog(edit app: App) {
+  ui.dialog(
+    "rechannel",
+    "Change the raster of {app.editor.selected().label}",
+    width: :fixed(60),
+    () => {
+      raster = units.with_unit(app.editor.selected().span.raster)
+      ui.text("The raster is {raster}. Enter alone keeps it.")
+      if ui.text_input("raster", edit app.typed, placeholder: raster) { app.take_raster() }
+      cancel_key(edit app)
+    },
+  )
 }
 
 fn add_dialog(edit app: App) {
@@ -186,6 +201,7 @@ const help_rows: List<(Text, Text)> = [
   ("v  < >", "move by a distance, or by one channel"),
   ("a", "add a block or a pair, in free spectrum"),
   ("e", "resize, by its lower and upper edges"),
+  ("c", "change the block's raster"),
   ("x", "delete the block and its partner"),
   ("u  U", "undo, redo"),
   ("+ -", "zoom the lower ruler"),

@@ -3,7 +3,7 @@ import unicode
 import ./block { Label, Offset, Shifts, label_rule }
 import ./editor { Editor }
 import ./plan { NewBlock, NewPartner }
-import ./span { Hertz, Raster }
+import ./span { Hertz, Raster, raster_rule }
 import ./units
 
 // In the order that they're asked.
@@ -82,7 +82,7 @@ fn Form.new_block(self, editor: Editor) -> NewBlock {
   }
 
   raster = Raster.of(@amount(:raster) else editor.selected().span.raster)
-    else fail BadAnswer { question: :raster, reason: "A raster has to be above 0 Hz." }
+    else fail BadAnswer { question: :raster, reason: raster_rule }
   offset = @offset()
   label = @label(:label)
   partner = offset.map(distance => NewPartner { offset: distance, label: @label(:partner_label) })

@@ -3,6 +3,8 @@
 pub type Hertz = Int where it >= 0
 pub type Raster = Int where it >= 1
 
+pub const raster_rule = "A raster has to be above 0 Hz."
+
 // The frequencies from `low` up to, but not including, `high`. The raster starts at `low`.
 pub type Span { pub readonly low: Hertz, pub readonly high: Hertz, pub readonly raster: Raster }
   // A span is a whole number of channels, so both of its edges are on the raster.

@@ -118,6 +118,7 @@ fn command_keys(edit app: App) {
   if ui.is_pressed(:char('>')) { _ = app.editor.move(app.editor.selected().span.raster) }
   if ui.is_pressed(:char('a')) { app.open_form(:add) }
   if ui.is_pressed(:char('e')) { app.open_form(:resize) }
+  if ui.is_pressed(:char('c')) { app.open(:rechannel) }
   if ui.is_pressed(:char('x')) and app.editor.check_deletion() { app.open(:delete) }
   if ui.is_pressed(:char('u'), help: "undo") { app.editor.undo() }
   if ui.is_pressed(:char('U')) { app.editor.redo() }

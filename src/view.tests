@@ -300,6 +300,7 @@ test "no keys panic on a screen of any size, or save an overlap" (
     "v",
     "a",
     "e",
+    "c",
     "x",
     "<",
     ">",
@@ -368,10 +369,7 @@ fn Screen.take_step(edit self, step: Step, label_prefix: Str) {
       edge = @app.editor.selected().span.high + high
       "e{units.with_sign(low)}\r{edge}\r{if says_yes { "y" } else { "" }}"
     }
-    :rechannel(raster) => {
-      _ = @app.editor.rechannel(raster)  // No key does this yet.
-      ""
-    }
+    :rechannel(raster) => "c{raster}\r"
     :delete => "xy"
     :undo => "u"
     :redo => "U"
@@ -379,7 +377,7 @@ fn Screen.take_step(edit self, step: Step, label_prefix: Str) {
   })
 
   // An edit that's refused, or that's waiting for y, leaves its dialog open.
-  if @app.dialog is some(:move | :form | :cut_off(_, _)) { @press(escape) }
+  if @app.dialog is some(:move | :rechannel | :form | :cut_off(_, _)) { @press(escape) }
 }
 
 fn add_keys(addition: Addition, selected_high: Int, label: Str) -> Text {
@@ -496,7 +494,9 @@ test "y and d do nothing unless they answer their own questions" {
   var screen = open(sample)
   Fs.files["plan.txt"] = copy "theirs".bytes
   screen.press(">")
-  screen.press(each("yd", "/yd", "ryd", "vyd", "ayd", "eyd", "e\r-50k\rd", "xd", "?yd", "qy", "wd"))
+  screen.press(
+    each("yd", "/yd", "ryd", "vyd", "ayd", "eyd", "cyd", "e\r-50k\rd", "xd", "?yd", "qy", "wd")
+  )
   expect saved() == "theirs" and not screen.session.has_quit()
 }
 
@@ -504,7 +504,7 @@ test "Ctrl-C asks first from every dialog, and Escape goes back to the changes" 
   run_as_written()
   var screen = open(sample)
   Fs.files["plan.txt"] = copy "theirs".bytes
-  screen.press(">{each("", "/", "r", "v", "a", "e", "e\r-50k\r", "x", "?", "w")}\x03")
+  screen.press(">{each("", "/", "r", "v", "a", "e", "e\r-50k\r", "c", "x", "?", "w")}\x03")
   expect screen.shows("changes that aren't written") and not screen.session.has_quit()
   screen.press(escape)
   expect screen.app.dialog is none and screen.shows("modified") and not screen.session.has_quit()
@@ -954,9 +954,151 @@ test "the questions and the help fit 80 by 24, even with long labels" {
     ("e\r+40\r", "Lower edge", "Upper edge +40"),
     ("e\r-10\r", "1 labeled channel", "y resize anyway"),
     ("x", "They have 1 labeled channel.", "y delete"),
+    ("c", "The raster is 5 Hz.", "Enter alone keeps it."),
+    ("c10\r", "The raster is 5 Hz.", "0.00002 MHz."),
+    ("?", "c change the block's raster", "the selected block, its partner"),
     ("?", "a add a block", "x delete the block"),
   )
   screen.press(keys)
   expect screen.shows(first) and screen.shows(last)
   expect screen.shows(if keys == "?" { "escape close" } else { "escape cancel" })
+}
+
+const to_rechannel = """
+  block 450000000 451000000 25000 +10000000 Mobile
+    channel 3 Dispatch
+    # Licensed until 2030.
+    channel 40 Harbor
+  block 452000000 453000000 12500 - Telemetry
+    channel 13 Pumps
+  block 453000000 454000000 25000 - Paging
+  block 460000000 461000000 50000 -10000000 Base
+    channel 5 Repeater
+  """
+
+// Opens that plan, goes to a block or a channel, and gives `c` this answer.
+fn rechanneled(chosen: Str, answer: Str) -> Screen {
+  var screen = open(to_rechannel)
+  screen.press("/{chosen}\rc{answer}\r")
+  screen
+}
+
+// Like `shows`, for a message that may take more than one line.
+fn Screen.says(self, words: Str) -> Bool { @text.words().list().join(" ").contains(words) }
+
+test "c renumbers the channels, keeps the chosen one, and leaves the partner's raster" {
+  run_as_written()
+  var screen = rechanneled("Dispatch", each("12.5k", " +12500 "))
+  expect screen.shows("Mobile 450 451 80 × 12.5 kHz") and screen.shows("Base 460 461 20 × 50 kHz")
+  expect screen.shows("Channel 450.05–450.0625 MHz 5 of 80 Dispatch")
+  expect screen.shows("Changed the raster of Mobile to 12.5 kHz.") and not screen.says("given up")
+  screen.press("w")
+  expect single_spaced(saved()).contains("# Licensed until 2030.\nchannel 79 Harbor\n")
+  expect screen.is_as_opened()
+}
+
+test "c is one step for undo and redo" {
+  run_as_written()
+  var screen = rechanneled("Repeater", "12.5 kHz")
+  expect screen.shows("17 of 80 Repeater")
+  changed = Model.of(screen.app.editor.plan())
+  screen.press("u")
+  expect screen.is_as_opened() and screen.shows("5 of 20 Repeater")
+  screen.press("U")
+  expect Model.of(screen.app.editor.plan()) == changed and screen.shows("modified")
+}
+
+test "c gives up what's left over at the top, and says how much" {
+  var screen = rechanneled("Pumps", "30k")
+  expect screen.shows("Telemetry 452 452.99 33 × 30 kHz") and screen.shows("6 of 33 Pumps")
+  expect screen.shows("10 kHz was given up at the top.")
+  screen.press("u")
+  expect screen.shows("Telemetry 452 453 80 × 12.5 kHz")
+}
+
+test "c chooses the channel that holds the chosen one's lower edge, or else the last" {
+  (was, now) = each((12, 1), (13, 2), (24, 2), (36, 3), (37, 3), (40, 3))
+  screen = rechanneled("Paging {was}", "300k")
+  expect screen.shows("Paging 453 453.9 3 × 300 kHz") and screen.shows("MHz {now} of 3")
+}
+
+test "c is refused, naming the label, if no new channel would begin there" {
+  run_as_written()
+  screen = rechanneled("Mobile", "50k")
+  expect screen.says("Can't change the raster of Mobile: no new channel would begin")
+  expect screen.says("at the lower edge of Harbor at 450.975–451 MHz.") and screen.is_as_opened()
+}
+
+test "a raster that's refused can be corrected" {
+  run_as_written()
+  var screen = rechanneled("Pumps", "20k")
+  expect screen.says("lower edge of Pumps") and screen.is_as_opened()
+  screen.press("{clear_line}25k\r")
+  expect screen.shows("7 of 40 Pumps") and screen.app.dialog is none
+}
+
+test "c refuses what isn't a raster for the block, and one as wide as the block is a channel" {
+  run_as_written()
+  (typed, reason) = each(
+    ("0", "A raster has to be above 0 Hz."),
+    ("-25k", "A raster has to be above 0 Hz."),
+    ("1.5M", "one channel would be wider than the block."),
+    ("wide", "Type a whole number of hertz"),
+  )
+  var screen = rechanneled("Paging", typed)
+  expect screen.says(reason) and screen.shows("The raster is 25 kHz.") and screen.is_as_opened()
+  screen.press("{clear_line}1M\r")
+  expect screen.shows("Paging 453 454 1 × 1 MHz")
+  screen.press("uu")
+  expect screen.shows("There's nothing to undo.") and screen.is_as_opened()
+}
+
+test "Enter alone, the present raster and Escape leave nothing to undo, and keep what can be redone" {
+  run_as_written()
+  var screen = rechanneled("Paging", "50k")
+  screen.press("uc{each("\r", "25k\r", "0\r{clear_line}\r", "50k{escape}")}")
+  expect screen.app.dialog is none and screen.app.editor.notice is :nothing
+  screen.press("u")
+  expect screen.shows("There's nothing to undo.") and screen.is_as_opened()
+  screen.press("U")
+  expect screen.shows("Paging 453 454 20 × 50 kHz")
+}
+
+test "blocks merge once c has given them the same raster" {
+  var screen = open(to_rechannel)
+  screen.press("{down}m")
+  expect screen.shows("their rasters differ")
+  screen.press("{down}c12.5k\r{up}m")
+  expect screen.shows("Telemetry 452 454 160 × 12.5 kHz")
+}
+
+test "the partner gives up what's left over too, or else c is refused" {
+  run_as_written()
+  var screen = open(
+    "block 1000000 2000000 25000 +4000000 Up\nblock 5000000 6000000 50000 -4000000 Down\nchannel 18 Top"
+  )
+  screen.press("c75k\r")
+  expect screen.says("its partner would have to give up 25 kHz too") and screen.is_as_opened()
+  screen.press("{clear_line}400k\r")
+  expect screen.says("its partner would have to give up Top") and screen.is_as_opened()
+  screen.press("{clear_line}300k\r")
+  expect screen.says("100 kHz was given up at the top, by its partner too.")
+  expect screen.shows("Up 1 1.9 3 × 300 kHz") and screen.shows("Down 5 5.9 18 × 50 kHz")
+  screen.press("w")
+  expect has_saved("channel 18 Top") and screen.is_as_opened()
+}
+
+test "any number can be given to c, and what it makes is written and undone" (
+  span: Span,
+  raster: Int,
+) {
+  run_as_written()
+  original = "block  {span.low}  {span.high}  {span.raster}  -  A\n"
+  var screen = open(original)
+  screen.press("{shift_right}c{raster}\r{escape}")
+  expect screen.shows("modified") == (0 < raster <= span.width() and raster != span.raster)
+  screen.press("w")
+  expect screen.shows("Written.") and screen.is_as_opened()
+  screen.press("uw")
+  expect saved() == original
 }
