@@ -71,8 +71,15 @@ fn check_large_plan() {
     ("/Call5000\re+50k\r\r", "cut off 1 labeled channel"),
     ("yx", "They have 0 labeled channels."),
     ("yuU", "Redone: Deleted Up 5000 and its partner."),
+    ("/Call7000\rc10k\r", "of Call7000 at 700.025"),
+    ("\x156.25k\r", "5 of 16"),
+    ("pc37.5k\r", "25 kHz was given up at the top"),
     ("w", "Written."),
   ])
+  if not saved.contains("700075000    6250   +10000000000  Up 7000\n  channel  5") {
+    panic("it didn't write the new raster")
+  }
+
   if not saved.contains("11000000000  11002000000  12500  -10000000000  New down\n") {
     panic("it didn't write the new partner")
   }
