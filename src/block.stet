@@ -224,7 +224,22 @@ pub fn Block.rechanneled(self, span: Span) -> Block {
 
   var labeled = Map<Int, LabeledChannel>()
   for index, channel in @labeled {
+    invariant every done, _ in @labeled {
+      _rest.has(done)
+        or ((done * @span.raster) % span.raster == 0 and done * @span.raster < span.width())
+    }
+
+    invariant every at: Int {
+      labeled.get(at)
+        == if _rest.has(at * span.raster / @span.raster) {
+          none
+        } else {
+          @labeled_at(span.low + at * span.raster)
+        }
+    }
+
     offset = index * @span.raster
+    prove @labeled_at(span.low + offset) == channel
     if offset % span.raster != 0 or offset >= span.width() {
       fail Obstacle { label: channel.label, span: @span.channel(index) }
     }
