@@ -76,7 +76,7 @@ proof fn block_line_reads_back(block: Block, duplex: [u8], widths: [Int; 4]) {
 
   // From the label back to the first word, each column reads as itself and leaves the rest.
   label_is_rest(block.label)
-  column_reads_back(duplex, widths[3], block.label.bytes)
+  column_reads_back(duplex, widths[3], block.label.bytes)  // The duplex offset's column.
   number_column_reads_back(block.span.raster, widths[2], from_duplex)
   number_column_reads_back(block.span.high, widths[1], from_raster)
   number_column_reads_back(block.span.low, widths[0], from_high)
