@@ -80,12 +80,14 @@ These are about commands that finish. One that panics is dropped, and the screen
 - A move shifts a block and its partner by just the distance asked for, and never off their rasters. Their labels and comments go with them.
 - A split or a merge leaves each channel's label and comments on its frequency. The lower half keeps the block's label and comments, and a merged block has the lower one's label and the comments of both.
 - After a split, the label of each upper half begins with the whole label of its block, less at most a " (part N)" at the end.
-- Adding, resizing or deleting never makes an overlap, or widens one: wherever two blocks overlap afterwards, the same two did before.
+- Adding, resizing, deleting or changing a raster never makes an overlap, or widens one: wherever two blocks overlap afterwards, the same two did before.
 - A new block is accepted exactly when it's a whole number of channels, and it and any partner lie in free spectrum, clear of each other. They get just the edges, raster, offset and labels that were asked for.
 - A resize is accepted exactly when, in the block and in its partner, the edges shift by whole channels and stay in the spectrum, a channel is kept, and nothing that's gained is in another block afterwards. Both then shift by just those distances.
 - A resize leaves the label and comments of each channel that's left on its frequency. It drops a label only at `y`, while the editor asks about that resize. Redo makes it again without asking.
+- Changing a raster never drops a channel's label or comments, or moves them to another frequency, in the block or in its partner.
+- A new raster is accepted exactly when it's no wider than the block, a new channel would begin wherever a labeled one does, and what's left over is whole channels of any partner, none of them labeled. The block then has that raster, its lower edge and as many channels as fit, and the partner keeps its own raster. The present raster leaves nothing to undo.
 - A block is deleted only at `y`, and then with its partner, exactly when another block would be left.
-- A split, merge, move, rename, resize or deletion acts on the selected block, and a split falls at the selected channel. No edit changes any other block, apart from the one that's merged in and their partners, or the comments at the top or the bottom of the file. One that's refused changes nothing, and nor does choosing a block or a channel.
+- A split, merge, move, rename, resize, change of raster or deletion acts on the selected block, and a split falls at the selected channel. No edit changes any other block, apart from the one that's merged in and their partners, or the comments at the top or the bottom of the file. One that's refused changes nothing, and nor does choosing a block or a channel.
 - `m` is refused only if the selected block can merge with no block above it.
 
 **Undo**
@@ -101,7 +103,8 @@ These are about commands that finish. One that panics is dropped, and the screen
 - Reading: that the plan which is opened is all that the file says, and so that what's written reads back the same.
 - That the file is whole after a crash or a full disk, that `w` asks when someone else has changed the file and not otherwise, and that a failed write leaves nothing wrongly marked as saved.
 - That each key does its job, with the labels and amounts that were typed, and that the selected block is the highlighted one. Where the selection goes after a command, Ctrl-C, and that `d` quits only from the question.
-- The suggestions in `a`, correcting an answer, and the reason and the block that a refusal gives.
+- The suggestions in `a`, correcting an answer, and the reason and the block or channel that a refusal gives.
+- Reading the answer to `c`, the amount that it says was given up, and that its question and the help fit 80 by 24.
 - That `e` asks only when a label would be cut off, that a `y` deletes only in answer to `x`, the names and counts in those questions, and that they fit 80 by 24.
 - Which block `m` takes if several suit, the " (part N)" that a split adds to a label, and that "modified" goes away when undo or redo reaches the saved plan.
 - Finding and the order of its matches, the rulers, and the gaps and overlaps that they show.
