@@ -286,6 +286,7 @@ test "no keys panic on a screen of any size, or save an overlap" (
   columns: Columns,
   rows: Rows,
 ) {
+  set_time_limit(5m)  // A run may type thousands of keys into one field, and draws it after each.
   run_as_written()
   keys = [
     up,
