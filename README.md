@@ -71,7 +71,7 @@ The number may have leading zeros, so `rfid 04` finds channel 4. A channel whose
 - The list of blocks needs a screen of at least 11 rows.
 
 ## What's proved
-These are about commands that finish. One that panics is dropped, and the screen says so.
+These are about commands that finish. One that panics is dropped, and the screen says so. They start from the plan as it was read, the chosen block and channel, and the amounts that a command is given. Getting those right from the file and the keys is only tested.
 
 **Edits**
 - A split gives two blocks whose edges are on the raster and whose widths add up to the original's, and splits the partner at the same offset. It's accepted exactly when it falls between two channels in both.
@@ -83,33 +83,36 @@ These are about commands that finish. One that panics is dropped, and the screen
 - Adding, resizing, deleting or changing a raster never makes an overlap, or widens one: wherever two blocks overlap afterwards, the same two did before.
 - A new block is accepted exactly when it's a whole number of channels, and it and any partner lie in free spectrum, clear of each other. They get just the edges, raster, offset and labels that were asked for.
 - A resize is accepted exactly when, in the block and in its partner, the edges shift by whole channels and stay in the spectrum, a channel is kept, and nothing that's gained is in another block afterwards. Both then shift by just those distances.
-- A resize leaves the label and comments of each channel that's left on its frequency. It drops a label only at `y`, while the editor asks about that resize. Redo makes it again without asking.
+- A resize leaves the label and comments of each channel that's left on its frequency. It drops a label only at `y`, while the editor asks about that resize.
 - Changing a raster never drops a channel's label or comments, or moves them to another frequency, in the block or in its partner.
-- A new raster is accepted exactly when it's no wider than the block, a new channel would begin wherever a labeled one does, and what's left over is whole channels of any partner, none of them labeled. The block then has that raster, its lower edge and as many channels as fit, and the partner keeps its own raster. The present raster leaves nothing to undo.
-- A block is deleted only at `y`, and then with its partner, exactly when another block would be left.
-- A split, merge, move, rename, resize, change of raster or deletion acts on the selected block, and a split falls at the selected channel. No edit changes any other block, apart from the one that's merged in and their partners, or the comments at the top or the bottom of the file. One that's refused changes nothing, and nor does choosing a block or a channel.
-- `m` is refused only if the selected block can merge with no block above it.
+- A new raster is accepted exactly when it's no wider than the block, a new channel would begin wherever a labeled one does, and any partner can give up what's left over as whole channels with no labels.
+- With a new raster, the block keeps its lower edge and gets as many channels as fit. The partner keeps its own raster, and gives up as much at the top as the block does. The present raster leaves nothing to undo.
+- A deletion is made only at `y`. It takes the block and its partner, and is accepted exactly when another block would be left.
+- `m` is refused only if the chosen block can merge with no block above it.
+- Every edit but adding acts on the chosen block, and a split falls at the chosen channel. No other block changes, except the one that's merged in, and the partners of those two. Adding changes no block that's already there.
+- No edit changes the comments after the file's last entry, or those at its top that have a blank line below them. Any other comment belongs to the block or channel below it, and is deleted with that.
+- An edit that's refused leaves the plan as it was, and so does choosing a block or a channel.
 
 **Undo**
-- Each edit is one step. Undo gives back exactly the plan from before it, all the way to the one that was opened, and redo gives back exactly the plan from after it.
+- Each edit is one step. Undo gives back exactly the plan from before it, all the way to the one that was opened, and redo gives back exactly the plan from after it. Redo doesn't ask again, even for a deletion or a resize that drops labels.
 
 **Writing**
 - The file is written only at `w`, or at `y` while the editor asks whether to overwrite it, and what's written is the plan that's being edited.
 - `w` replaces the file only if it holds the text that was opened, or one that the editor has written or tried to. That's checked just before the write, so a change that another program makes in that instant can still be lost.
 - The text that's written has every block, labeled channel and comment of that plan, and nothing else. No two blocks in that text overlap. What a text means is defined in src/plan_text.stet, and not by the program's own reader.
-- A plan counts as unmodified only if it's the one that was last written, or else opened. `q` quits only then, after a write, or at `d`.
+- A plan counts as unmodified only if it's the one that was last written, or else opened. With a modified plan, `q` quits only after a write, or at `d` for discard. It doesn't check whether something else has changed the file since.
 
 ## What's only tested
-- Reading: that the plan which is opened is all that the file says, and so that what's written reads back the same.
+- Reading: that the plan which is opened is all that the file says, and so that what's written reads back the same. There's one exception: if a block has become the first, its comments that have a blank line below them read back as the top of the file.
 - That the file is whole after a crash or a full disk, that `w` asks when someone else has changed the file and not otherwise, and that a failed write leaves nothing wrongly marked as saved.
-- That each key does its job, with the labels and amounts that were typed, and that the selected block is the highlighted one. Where the selection goes after a command, Ctrl-C, and that `d` quits only from the question.
+- That each key does its job, with the labels and amounts that were typed, and that the chosen block is the highlighted one. What's chosen after a command, Ctrl-C, and that `d` quits only from the question.
 - The suggestions in `a`, correcting an answer, and the reason and the block or channel that a refusal gives.
 - Reading the answer to `c`, the amount that it says was given up, and that its question and the help fit 80 by 24.
 - That `e` asks only when a label would be cut off, that a `y` deletes only in answer to `x`, the names and counts in those questions, and that they fit 80 by 24.
-- Which block `m` takes if several suit, the " (part N)" that a split adds to a label, and that "modified" goes away when undo or redo reaches the saved plan.
+- Which block `m` takes if several suit, the " (part N)" that a split adds to a label, and that the screen shows "modified", until undo or redo reaches the saved plan.
 - Finding and the order of its matches, the rulers, and the gaps and overlaps that they show.
 
 Random edits, undos and writes on random plans are compared with a plain model, src/model.tests, both through the editor and through its keys.
 
 ## What's checked as it runs
-- That the selected block and channel exist, that a resized block is still a whole number of channels, and that the label which a split makes up is a valid one.
+- That the chosen block and channel exist, that a resized block is still a whole number of channels, and that the label which a split makes up is a valid one.
