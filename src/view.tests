@@ -602,8 +602,8 @@ test "s after / splits a pair at the typed channel" {
   expect has_saved("block 936700000 959900000 200000 -45000000 GSM 900 downlink (part 2)")
 }
 
-fn listed(query: Str) -> List<Text> {
-  var screen = open(with_numbers)
+fn listed(query: Str, plan_text: Str = with_numbers) -> List<Text> {
+  var screen = open(plan_text)
   screen.press("/{query}")
   screen.app.matches.value.map(found => found.name)
 }
@@ -1102,4 +1102,70 @@ test "any number can be given to c, and what it makes is written and undone" (
   expect screen.shows("Written.") and screen.is_as_opened()
   screen.press("uw")
   expect saved() == original
+}
+
+const look_alikes = """
+  block 156012500 157437500 25000 - Marine VHF
+    channel 11 Ch 06 Intership
+  block 440000000 441000000 25000 - Band
+  block 442000000 443000000 25000 - Band 1
+  block 444000000 445000000 25000 - Band 2
+  block 446000000 447000000 25000 - Public safety
+    channel 3 Tac 1
+    channel 4 Tac 2
+    channel 5 Tac 3
+  block 450000000 451000000 25000 +10000000 PMR mobile to base
+  block 460000000 461000000 25000 -10000000 PMR base to mobile
+  block 470000000 471000000 25000 - PCS A
+  block 471000000 472000000 25000 - PCS C
+  block 703000000 748000000 5000000 - 3GPP Band 28
+  block 880000000 915000000 200000 - 3GPP Band 8
+  """
+
+// True if Enter after this query chooses the channel that has these edges, in megahertz.
+fn chooses(query: Str, edges: Str) -> Bool {
+  var screen = open(look_alikes)
+  screen.press("/{query}\r")
+  screen.app.dialog is none and screen.shows("Channel {edges} MHz")
+}
+
+test "a block's whole label and a number go to that block's channel" {
+  expect chooses(each("Band 2 21", "band 2 ch 21", "Band 2 021"), "444.5–444.525")
+  expect chooses("pcs c 5", "471.1–471.125")
+  expect chooses("Public safety 3", "446.05–446.075")
+  expect chooses("PMR base to mobile 7", "460.15–460.175")
+  expect chooses("3GPP Band 8 28", "885.4–885.6")
+  expect chooses("Band ch 2", "440.025–440.05")
+}
+
+test "s after a block's whole label and a number splits that block, and no other" {
+  run_as_written()
+  var screen = open(look_alikes)
+  screen.press("/Band 2 2\rsw")
+  expect has_saved("block 444000000 444025000 25000 - Band 2")
+  expect has_saved("block 444025000 445000000 25000 - Band 2 (part 2)")
+  expect has_saved("block 440000000 441000000 25000 - Band")
+  expect has_saved("block 442000000 443000000 25000 - Band 1")
+}
+
+test "a channel's whole label goes to that channel" {
+  expect chooses(each("Tac 3", "tac 3", "TAC  3", "Public safety Tac 3"), "446.1–446.125")
+  expect listed("Tac 3", look_alikes)[1] == "Public safety / ch 3 Tac 1"
+}
+
+test "a block's whole label goes to that block" {
+  (label, edges, second) = each(
+    ("PMR base to mobile", "460–460.025", "PMR mobile to base"),
+    ("3GPP Band 28", "703–708", "3GPP Band 8 / ch 28"),
+    ("Band 2", "444–444.025", "Band / ch 2"),
+  )
+  expect chooses(label, edges) and listed(label, look_alikes)[..2] == [label, second]
+  expect chooses("3GPP Band 8", "880–880.2")
+}
+
+test "typed zeros still favor a label that has them, and capitals count in part of a label" {
+  (labeled, numbered) = ("Marine VHF / ch 11 Ch 06 Intership", "Marine VHF / ch 6")
+  expect listed("Marine VHF 06", look_alikes) == [labeled, numbered]
+  expect listed("Marine VHF 6", look_alikes) == [numbered, labeled]
+  expect listed("MARINE", look_alikes).is_empty()
 }
