@@ -1,3 +1,4 @@
+import unicode
 import ./block { Label }
 import ./reading
 
@@ -218,4 +219,123 @@ test "a zero in a block's label doesn't favor its channels, but a typed 04 may m
 test "the letters that matched are known, with or without the zeros" {
   expect matched_offsets("rf 04", "RFID / ch 4") == [0, 1, 10]
   expect matched_offsets("rf 04", "RFID / ch 9 Gate 04") == [0, 1, 17, 18]
+}
+
+// These labels often differ only in their capitals, their spaces or the order of their words, and
+// one often begins with another.
+table Part | text: Str | folded: Str {
+  lower    | "sø"      | "sø"
+  upper    | "SØ"      | "sø"
+  ch       | "ch"      | "ch"
+  one      | "1"       | "1"
+  two      | "2"       | "2"
+  padded   | "02"      | "02"
+}
+
+type Parts = List<Part> where 1 <= it.size <= 3
+type Small = Int where 1 <= it <= 3
+
+// These blocks overlap, so their channels' frequencies needn't be in the order of the rows.
+data Alike { label: Parts, raster: Small, count: Small, labeled: Map<Small, Parts>, is_wide: Bool }
+
+type AlikePlan = List<Alike> where 1 <= it.size <= 5
+
+fn spaced(parts: [Part], is_wide: Bool) -> Text {
+  parts.map(part => part.text).join(if is_wide { " \u{a0}" } else { " " })
+}
+
+fn editor_of_alike(plan: AlikePlan) -> Editor {
+  var text = ""
+  for row, block in plan {
+    (high, label) = (row + block.count * block.raster, spaced(block.label, block.is_wide))
+    text.add("block {row} {high} {block.raster} - {label}\n")
+    for number, parts in block.labeled {
+      if number <= block.count {
+        text.add("channel {number} {spaced(parts, block.is_wide)}\n")
+      }
+    }
+  }
+
+  Editor.new(reading.parse(text))
+}
+
+// One way to type a block or a channel exactly, as README.md gives them, and what it has to list.
+data Spelling { kind: Int, parts: List<Part>, low: Int, listed: List<Match> }
+
+fn spellings(plan: AlikePlan) -> List<Spelling> {
+  var all = List<Spelling>()
+  for row, block in plan {
+    name = spaced(block.label, block.is_wide)
+    whole = Match { name, place: Place { row, channel: 0 } }
+    all.push(Spelling { kind: 1, parts: block.label, low: row, listed: [whole] })
+
+    channels = List.filled_by(block.count, channel => Match {
+      name: match block.labeled.get(channel + 1) {
+        some(parts) => "{name} / ch {channel + 1} {spaced(parts, block.is_wide)}"
+        none => "{name} / ch {channel + 1}"
+      },
+      place: Place { row, channel },
+    })
+
+    for channel, found in channels {
+      low = row + channel * block.raster
+      if block.labeled.get(channel + 1) is some(label) {
+        all.push(Spelling { kind: 2, parts: label, low, listed: [found] })
+        all.push(Spelling { kind: 2, parts: block.label + label, low, listed: [found] })
+      }
+
+      for number in [Part.one, :two, :padded].filter(part => part.text.to_int() == channel + 1) {
+        var listed = channels.filter(
+          other => number is :padded
+            and other != found
+            and block.labeled.get(other.place.channel + 1) is some(label)
+            and label.has(number)
+        )
+        listed.push(found)
+        all.push(Spelling { kind: 3, parts: block.label + [number], low, listed })
+        all.push(Spelling { kind: 3, parts: block.label + [Part.ch, number], low, listed })
+      }
+    }
+  }
+
+  all
+}
+
+fn exact_fits(plan: AlikePlan, typed: [Part]) -> List<Match> {
+  fitting = spellings(plan)
+    .filter(spelling => spelling.parts.map(part => part.folded) == typed.map(part => part.folded))
+
+  var listed = List<Match>()
+  for spelling in fitting.sorted_by(
+    each_one => (each_one.kind, each_one.parts != typed, each_one.low)
+  ) {
+    for found in spelling.listed { listed.push_unique(found) }
+  }
+
+  listed
+}
+
+test "whatever fits exactly is listed first, in order, and nothing is listed twice" (
+  plan: AlikePlan,
+  is_wide: Bool,
+) {
+  editor = editor_of_alike(plan)
+  for spelling in spellings(plan) {
+    shouted = spelling.parts.map(part => if part is :lower { Part.upper } else { part })
+    for typed in [spelling.parts, shouted] {
+      query = if is_wide { " {spaced(typed, is_wide)} " } else { spaced(typed, is_wide) }
+      (listed, exact) = (search(editor, query), exact_fits(plan, typed))
+      expect listed.first_items(exact.size) == exact
+      expect Set.of(listed).size == listed.size
+    }
+  }
+}
+
+test "any whole label goes to a block that has it" (labels: List<Label>) {
+  lines = labels.map(label => "block 0 1 1 - {label}\n")
+  editor = Editor.new(reading.parse("block 0 1 1 - A\n{lines.join("")}"))
+  for label in labels {
+    expect search(editor, label).first() is some(found)
+      and unicode.words(unicode.nfc(found.name)) == unicode.words(unicode.nfc(label))
+  }
 }
