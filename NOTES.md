@@ -16,6 +16,7 @@
 10. Adding, resizing or deleting never makes an overlap, or widens one.
 11. A resize leaves every channel's label on its frequency, and drops one only after I've answered `y`.
 12. Changing a raster never drops a channel's label, or moves it to another frequency.
+13. If anything fits what I typed exactly, Enter goes to something that does.
 
 ## Other rules
 - A raster starts at its block's lower edge. No edit takes a block off that grid, so a move, or the shift of an edge, has to be a whole number of channels.
@@ -30,8 +31,10 @@
 - Labels needn't be unique. They can't be blank or have control characters. Renaming a block doesn't rename its partner.
 - If several overlapping blocks begin at a block's upper edge, `m` takes the narrowest that can merge with it.
 - Pairs that lie on the very same frequencies are matched in the order of the file.
-- If what's typed after `/` ends with a number, a block that has to go below the channels with that number drops only to just below the last of them. The other channels are listed last, below every block.
-- With leading zeros, as in `rfid 04`, the channels that have the number but not those zeros are in the order that `rfid 4` gives them, below any block that keeps its place. Blocks and all other channels have to match the zeros too.
+- In an exact fit, missing spaces and accents do count, so `band2` is only part of a label. The space after `ch` may be left out. "ß" fits "SS", and an accent fits however it's encoded.
+- The channels whose labels have the typed zeros go just before the numbered channel, from the lowest up, even if its own label has them too. If the block has no channel of that number, they aren't exact fits.
+- Among the matches that aren't exact, if what's typed after `/` ends with a number, a block that has to go below the channels with that number drops only to just below the last of them. The other channels are listed last, below every block.
+- Among those matches, with leading zeros, as in `marine 04`, the channels that have the number but not those zeros are in the order that `marine 4` gives them, below any block that keeps its place. Blocks and all other channels have to match the zeros too.
 - A typed amount with no unit is in hertz. No edge can go below 0 Hz, or above 9,223,372,036,854,775,807 Hz, which is the most that a file can hold.
 - `a` and `e` are refused if a frequency that the block or its partner gains would be in another block afterwards, even its own partner. So a block may take what its partner gives up in the same resize. Touching is fine, and so is an overlap that's already there. A move may still overlap.
 - In `a` and `e`, an answer that can't be read is refused at its Enter, and the edit as a whole at the last one. The answers are kept, and one that's left empty follows its suggestion, so correcting the lower edge in `a` can change the upper one that's suggested.

@@ -47,7 +47,17 @@ A partner keeps its own raster. It has to stay just as wide, so it gives up what
 It's refused if the raster isn't above 0 Hz or is wider than the block, if no new channel would begin where a labeled one does, or if the partner would have to give up a labeled channel or part of a channel. Correct the amount, or cancel with Escape.
 
 ## Finding
-A number at the end of what's typed means a channel. So the channels that have that number, as their own or in their label, are listed above the blocks and the other channels that match.
+What fits exactly is listed first, in this order:
+1. A block whose whole label is what you typed.
+2. A channel whose whole label is what you typed, alone or after its block's whole label, as in `Tac 3` or `Public safety Tac 3`.
+3. The channel whose number you typed after its block's whole label, as in `Band 2 21` or `Band 2 ch 21`. If you typed leading zeros, that block's channels whose labels have the number just as typed come just before it.
+
+Capitals and extra spaces don't count in an exact fit. Within one kind, those with just your capitals come first, and then the lowest in frequency. The other matches follow, and nothing is listed twice.
+
+### Part of a label
+Part of a label can't settle what you meant, so look at the list before you press Enter. Its letters have to be in the label, but its words may be in any order. Once you type a capital, capitals have to match: `marine` and `Marine` find "Marine VHF", and `MARINE` doesn't.
+
+A number at the end of what's typed means a channel. So the channels that have that number, as their own or in their label, are listed above the blocks and the other channels that match in part.
 
 There's one exception: if it's the only number typed, a block keeps its place when a number in its label begins with those digits. So `gsm 18` goes to the block "GSM 1800 uplink", and `gsm up 9` to the block "GSM 900 uplink". To reach channel 9 of "GSM 900 uplink", type the 900 too: `gsm 900 up 9`.
 
@@ -110,7 +120,8 @@ These are about commands that finish. One that panics is dropped, and the screen
 - Reading the answer to `c`, the amount that it says was given up, and that its question and the help fit 80 by 24.
 - That `e` asks only when a label would be cut off, that a `y` deletes only in answer to `x`, the names and counts in those questions, and that they fit 80 by 24.
 - Which block `m` takes if several suit, the " (part N)" that a split adds to a label, and that the screen shows "modified", until undo or redo reaches the saved plan.
-- Finding and the order of its matches, the rulers, and the gaps and overlaps that they show.
+- Finding and the order of its matches, including that Enter goes to an exact fit if there is one.
+- The rulers, and the gaps and overlaps that they show.
 
 Random edits, undos and writes on random plans are compared with a plain model, src/model.tests, both through the editor and through its keys.
 

@@ -152,7 +152,7 @@ test "a number puts its channels first, loses no match, and reorders no more tha
 ) {
   query: Words = copy start.first_items(each(0, 1, 2)) + [each(Word.one, :two, :twelve, :glued)]
   by_match = ranked(offers(plan, query), spelled(query))
-  listed = search(editor_of(plan), spelled(query)).map(found => {
+  listed = fuzzy_matches(editor_of(plan), spelled(query)).map(found => {
     by_match.find_where(offer => offer.found == found) else panic("{found.name} doesn't match")
   })
 
@@ -186,7 +186,7 @@ test "leading zeros find the channels that the bare number does, below labels th
   channels = ranked(all, spelled(bare)).filter(offer => offer.role is :wanted_channel)
   as_typed = channels.filter(offer => has_in_label(plan, offer.found.place, typed))
   without_zeros = channels.filter(offer => not as_typed.has(offer))
-  listed = search(editor_of(plan), query).map(found => {
+  listed = fuzzy_matches(editor_of(plan), query).map(found => {
     all.first_where(offer => offer.found == found) else panic("{found.name} isn't on offer")
   })
 
@@ -216,8 +216,9 @@ test "a zero in a block's label doesn't favor its channels, but a typed 04 may m
     == ["Zone 04", "Zone 04 / ch 4"]
 }
 
-test "the letters that matched are known, with or without the zeros" {
+test "the letters that matched are known, with or without the zeros and the capitals" {
   expect matched_offsets("rf 04", "RFID / ch 4") == [0, 1, 10]
+  expect matched_offsets("Rfid 04", "RFID / ch 4") == [0, 1, 2, 3, 10]
   expect matched_offsets("rf 04", "RFID / ch 9 Gate 04") == [0, 1, 17, 18]
 }
 
@@ -338,4 +339,34 @@ test "any whole label goes to a block that has it" (labels: List<Label>) {
     expect search(editor, label).first() is some(found)
       and unicode.words(unicode.nfc(found.name)) == unicode.words(unicode.nfc(label))
   }
+}
+
+test "the other matches follow the exact ones in their own order, whatever is typed" (
+  plan: AlikePlan,
+  rest: List<Part>,
+) {
+  editor = editor_of_alike(plan)
+  typed = copy plan[0].label.first_items(each(0..=3)) + rest.first_items(each(0..=2))
+  (query, exact) = (spaced(typed, false), exact_fits(plan, typed))
+  expect search(editor, query)
+    == exact + fuzzy_matches(editor, query).filter(found => not exact.has(found))
+}
+
+fn first_found(plan_text: Str, query: Str) -> Text? {
+  search(Editor.new(reading.parse(plan_text)), query).first()?.name
+}
+
+test "an exact fit needs its spaces and its accents, however those are encoded" {
+  plan = "block 0 9 1 - Band\nblock 9 18 1 - Band 2\nblock 20 21 1 - Cafe\u{301} Straße"
+  expect first_found(plan, "Band2") == "Band 2"
+  expect first_found(plan, each("BAND 2 ch3", "BAND 2 CH 003")) == "Band 2 / ch 3"
+  expect first_found(plan, "CAFÉ STRASSE") == "Cafe\u{301} Straße"
+  expect first_found(plan, each("CAFE STRASSE", "BAND2", "BAND 2ch 3")) is none
+}
+
+test "a number that the block has no channel for is no exact fit" {
+  plan = "block 0 5 1 - Band\nchannel 2 Ch 06"
+  expect first_found(plan, "BAND {each("0", "00", "6", "06", "+1", "99999999999999999999")}")
+    is none
+  expect first_found(plan, "Band 06") == "Band / ch 2 Ch 06"
 }

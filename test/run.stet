@@ -74,6 +74,7 @@ fn check_large_plan() {
     ("/Call7000\rc10k\r", "of Call7000 at 700.025"),
     ("\x156.25k\r", "5 of 16"),
     ("pc37.5k\r", "25 kHz was given up at the top"),
+    ("/UP 12 ch 2\r", "1.2125–1.225 MHz"),
     ("w", "Written."),
   ])
   if not saved.contains("700075000    6250   +10000000000  Up 7000\n  channel  5") {
