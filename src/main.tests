@@ -71,3 +71,12 @@ test "a second Ctrl-C discards the changes, and leaves the file alone" {
   expect main() == 130 and Fs.files["plan.txt"] == sample
   expect Stdout.out.contains("discard")
 }
+
+test "Ctrl-C at q's question discards the changes only the second time, even after Escape" {
+  run_as_written()
+  start = Clock.monotonic()
+  keys: List<Str> = ["<", "q", "\x03", "\x1b", "q", "\x03", "\x03"]
+  for at, key in keys { Stdin.after(1s * (at + 1), key) }
+  expect main() == 130 and Fs.files["plan.txt"] == sample
+  expect Clock.monotonic() - start >= 1s * keys.size
+}

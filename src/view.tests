@@ -1169,3 +1169,24 @@ test "typed zeros still favor a label that has them, and capitals count in part 
   expect listed("Marine VHF 6", look_alikes) == [numbered, labeled]
   expect listed("MARINE", look_alikes).is_empty()
 }
+
+const ctrl_c = "\x03"
+const ctrl_c_warning = "Another Ctrl-C discards the changes."
+
+test "a first Ctrl-C at q's question stays there, and says what another would do" {
+  run_as_written()
+  var screen = open(look_alikes)
+  screen.press("<")
+  for _ in 0..2 {
+    screen.press("q")
+    expect screen.shows("changes that aren't written") and not screen.shows("Ctrl-C")
+    screen.press(ctrl_c)
+    expect not screen.session.has_quit()
+    expect screen.shows(ctrl_c_warning) and screen.shows("escape cancel")
+    screen.press(escape)
+    expect screen.shows("modified") and screen.app.dialog is none
+  }
+
+  screen.press("{each("", "q")}{ctrl_c}{ctrl_c}")
+  expect screen.session.has_quit() and saved() == look_alikes
+}
