@@ -1190,3 +1190,49 @@ test "a first Ctrl-C at q's question stays there, and says what another would do
   screen.press("{each("", "q")}{ctrl_c}{ctrl_c}")
   expect screen.session.has_quit() and saved() == look_alikes
 }
+
+// Enough keys to reach every dialog, and to leave it in every way but by d.
+table Stroke | keys: Str {
+  interrupt  | "\x03"
+  quit       | "q"
+  cancel     | "\x1b"
+  enter      | "\r"
+  move_down  | "<"
+  undo       | "u"
+  write      | "w"
+  yes        | "y"
+  find       | "/"
+  rename     | "r"
+  move       | "v"
+  add        | "a"
+  cut_off    | "e\r-50k\r"
+  rechannel  | "c"
+  delete     | "x"
+  help       | "?"
+}
+
+type Strokes = List<Stroke> where it.size <= 12
+
+test "after any keys, Ctrl-C discards changes only while the screen says so, and never the first" (
+  strokes: Strokes,
+  is_file_changed: Bool,
+) {
+  run_as_written()
+  var screen = open(sample)
+  if is_file_changed { Fs.files["plan.txt"] = copy "theirs".bytes }
+
+  // Whether Ctrl-C has been pressed, with nothing since that answers the question.
+  var is_warned = false
+  for stroke in [Stroke.move_down] + strokes + [Stroke.interrupt, :interrupt] {
+    is_modified = screen.app.editor.has_unsaved_changes()
+    screen.press(stroke.keys)
+    if stroke is :interrupt {
+      expect screen.session.has_quit() == (is_warned or not is_modified)
+      is_warned = true
+    }
+
+    if screen.session.has_quit() { return }
+    if stroke is :cancel | :write { is_warned = false }
+    expect screen.shows(ctrl_c_warning) == is_warned
+  }
+}
