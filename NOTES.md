@@ -17,6 +17,7 @@
 11. A resize leaves every channel's label on its frequency, and drops one only after I've answered `y`.
 12. Changing a raster never drops a channel's label, or moves it to another frequency.
 13. If anything fits what I typed exactly, Enter goes to something that does.
+14. A single Ctrl-C never discards my changes.
 
 ## Other rules
 - A raster starts at its block's lower edge. No edit takes a block off that grid, so a move, or the shift of an edge, has to be a whole number of channels.
@@ -47,6 +48,6 @@
 - If something else has changed or removed the file, `w` asks before it writes. A `y` is for that one write, so if it fails, `w` asks again. The editor's own failed write never counts as such a change.
 - A file that was removed, and is written again with `y`, can be read only by its writer.
 - A write that the disk fails may still have replaced the file. After one that had changes to write, the plan counts as modified, even if they're undone, until a write succeeds.
-- With changes that aren't written, `q` and Ctrl-C ask first. A second Ctrl-C, a signal or a closed terminal discards them.
+- A signal or a closed terminal discards changes that aren't written, without asking.
 - Undo still works after a write, back to the plan that was opened.
 - A small screen leaves out the lower ruler, and the Channels and Duplex columns.

@@ -28,6 +28,8 @@ To try it, type `/shunt` and Enter to go to the Shunting channel, `s` to split t
 
 On the rulers, `█` is a block, `·` a gap and `X` an overlap. `─` marks the chosen block, and `═` its partner.
 
+With changes that aren't written, `q` asks before it quits. A first Ctrl-C leads to the same question, even if that's already open, and it then says that another Ctrl-C discards the changes. Only while it says so does Ctrl-C do that, and exit with 130. After Escape, the next Ctrl-C is a first one again.
+
 ## Adding, resizing and deleting
 `a` asks for the lower edge, the upper edge, the raster, the duplex offset and the label, and then for the partner's label if there's an offset. End each with Enter, and type amounts as for `v`. Enter alone takes the suggestion that's shown: the first gap from the chosen block's upper edge up, on its raster, with no partner.
 
@@ -115,7 +117,7 @@ These are about commands that finish. One that panics is dropped, and the screen
 ## What's only tested
 - Reading: that the plan which is opened is all that the file says, and so that what's written reads back the same. There's one exception: if a block has become the first, its comments that have a blank line below them read back as the top of the file.
 - That the file is whole after a crash or a full disk, that `w` asks when someone else has changed the file and not otherwise, and that a failed write leaves nothing wrongly marked as saved.
-- That each key does its job, with the labels and amounts that were typed, and that the chosen block is the highlighted one. What's chosen after a command, Ctrl-C, and that `d` quits only from the question.
+- That each key does its job, with the labels and amounts that were typed, and that the chosen block is the highlighted one. What's chosen after a command, that a single Ctrl-C never discards changes, and that `d` quits only from the question.
 - The suggestions in `a`, correcting an answer, and the reason and the block or channel that a refusal gives.
 - Reading the answer to `c`, the amount that it says was given up, and that its question and the help fit 80 by 24.
 - That `e` asks only when a label would be cut off, that a `y` deletes only in answer to `x`, the names and counts in those questions, and that they fit 80 by 24.

@@ -19,7 +19,7 @@ pub type Dialog =
   | cut_off(shifts: Shifts, count: Int)  // asks before a resize drops labeled channels
   | delete
   | overwrite
-  | quit
+  | quit(after_ctrl_c: Bool)  // after one Ctrl-C, another discards the changes
   | help
 
 pub data App {

@@ -20,7 +20,7 @@ pub fn show(edit app: App) {
     some(:cut_off(shifts, count)) => cut_off_dialog(edit app, shifts, count)
     some(:delete) => delete_dialog(edit app)
     some(:overwrite) => overwrite_dialog(edit app)
-    some(:quit) => quit_dialog(edit app)
+    some(:quit(after_ctrl_c)) => quit_dialog(edit app, after_ctrl_c)
     some(:help) => help_dialog(edit app)
   }
 }
@@ -181,9 +181,10 @@ fn overwrite_dialog(edit app: App) {
   })
 }
 
-fn quit_dialog(edit app: App) {
+fn quit_dialog(edit app: App, after_ctrl_c: Bool) {
   ui.dialog("quit", "Quit", () => {
     ui.text("The plan has changes that aren't written.")
+    if after_ctrl_c { ui.text("Another Ctrl-C discards the changes.") }
     if ui.is_pressed(:char('w'), help: "write and quit") and app.write() { ui.quit() }
     if ui.is_pressed(:char('d'), help: "discard") { ui.quit() }
     cancel_key(edit app)

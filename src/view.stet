@@ -127,14 +127,15 @@ fn command_keys(edit app: App) {
   if ui.is_pressed(:char('w'), help: "write") { _ = app.write() }
   if ui.is_pressed(:char('?'), help: "help") { app.open(:help) }
   if ui.is_pressed(:char('q'), help: "quit") {
-    if app.editor.has_unsaved_changes() { app.open(:quit) } else { ui.quit() }
+    if app.editor.has_unsaved_changes() { app.open(:quit(after_ctrl_c: false)) } else { ui.quit() }
   }
 
   // Ctrl-C would throw the changes away, even from a dialog, so it has to be pressed twice.
   ui.intercept_keys(event => {
-    asks =
-      event is :key(:char('c'), :ctrl) and app.editor.has_unsaved_changes() and app.dialog != :quit
-    if asks { app.open(:quit) }
+    asks = event is :key(:char('c'), :ctrl)
+      and app.editor.has_unsaved_changes()
+      and app.dialog != :quit(after_ctrl_c: true)
+    if asks { app.open(:quit(after_ctrl_c: true)) }
     asks
   })
 }
