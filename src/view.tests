@@ -1236,3 +1236,38 @@ test "after any keys, Ctrl-C discards changes only while the screen says so, and
     expect screen.shows(ctrl_c_warning) == is_warned
   }
 }
+
+test "a merged block that's first still has both comments when the file is opened again" {
+  run_as_written()
+  var screen = open("""
+    # Licence 17
+    block 450000000 451000000 25000 - A
+
+    # Licence 18
+    block 451000000 452000000 25000 - B
+    block 460000000 461000000 25000 - C
+    """)
+  screen.press("mw")
+  expect saved().starts_with("# Licence 17\n# Licence 18\nblock  450000000  452000000")
+  var reopened = open(saved())
+  reopened.press("xyw")
+  expect single_spaced(saved()) == "block 460000000 461000000 25000 - C\n"
+}
+
+test "a block that becomes the first keeps its heading, and undo brings back the blank line" {
+  run_as_written()
+  (a, b) = ("block 450000000 451000000 25000 - A\n", "block 452000000 453000000 25000 - B\n")
+  moved_a = "block 460000000 461000000 25000 - A\n"
+  original = "# Draft plan\n\n{a}# Marine band\n\n{b}"
+  var screen = open(original)
+  screen.press("v+10M\rw")
+  expect single_spaced(saved()) == "# Draft plan\n\n# Marine band\n{b}{moved_a}"
+  if each(true, false) {
+    var reopened = open(saved())
+    reopened.press("xyw")
+    expect single_spaced(saved()) == "# Draft plan\n\n{moved_a}"
+  } else {
+    screen.press("uw")
+    expect single_spaced(saved()) == original
+  }
+}
