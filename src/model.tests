@@ -47,6 +47,17 @@ fn lines_of(comments: [Comment]) -> List<Text> { comments.map(line => "{line}") 
 
 fn by_label(blocks: Blocks) -> Blocks { blocks.sorted_by(block => block.label[..]) }
 
+// Leaves out the blank lines at the top and above each block.
+pub fn Model.without_blank_lines(self) -> Model {
+  Model {
+    ..self,
+    header: not_blank(@header),
+    blocks: @blocks.map(block => ModelBlock { ..block, comments: not_blank(block.comments) }),
+  }
+}
+
+fn not_blank(lines: [Text]) -> List<Text> { lines.filter(line => not line.is_blank()) }
+
 pub fn Model.has_overlap(self) -> Bool {
   @blocks.any(a => @blocks.any(b => a != b and a.low < b.high and b.low < a.high))
 }

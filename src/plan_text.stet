@@ -23,6 +23,20 @@ pub spec fn are_apart(lines: [Line]) -> Bool {
   }
 }
 
+// True if the top of the file, which is whatever a blank line parts from the first block, has no
+// comment after its first `count` lines.
+pub spec fn has_top_within(lines: [Line], count: Int) -> Bool {
+  every blank in count..lines.size {
+    if is_blank_line(lines[blank]) and (every above in count..blank { lines[above] is :other(_) }) {
+      every above in count..blank { is_blank_line(lines[above]) }
+    }
+  }
+}
+
+pub spec fn is_blank_line(line: Line) -> Bool {
+  line is :other(text) and every char in utf8_chars(text) { is_blank_char(char) }
+}
+
 pub spec fn read_line(text: [u8]) -> Line {
   opaque
   fields = unindented(text)

@@ -4,8 +4,8 @@ part proofs/writing
 import ./block { Block, Comment, Label }
 import ./plan { BlockId, Plan }
 import ./plan_text {
-  Line, after_word, are_apart, block_lines, channel_lines, comment_lines, is_duplex, line_for,
-  plan_lines, read_line, read_lines, unindented, word,
+  Line, after_word, are_apart, block_lines, channel_lines, comment_lines, has_top_within, is_duplex,
+  line_for, plan_lines, read_line, read_lines, unindented, word,
 }
 
 pub data Overlapping {}
@@ -15,6 +15,11 @@ pub fn to_text(plan: Plan) -> Text {
   claim succeeds == no_overlaps(plan.blocks.values)
   claim if succeeds { read_lines(result.bytes) == plan_lines(plan) }
   claim if succeeds { are_apart(read_lines(result.bytes)) }
+
+  // No comment but the header's reads back as the top of the file.
+  claim if succeeds and plan.blocks.size() > 0 {
+    has_top_within(read_lines(result.bytes), plan.header.size)
+  }
 
   if has_overlap(plan.blocks.values) { fail Overlapping {} }
   proof plan_lines_are_apart(plan)

@@ -1,4 +1,6 @@
+import arrays
 import ./block { Label, LabeledChannel }
+import ./model { Model }
 import ./span { Span }
 import ./reading
 
@@ -107,4 +109,30 @@ test "a file that's in order loses no line, however its lines are mixed" (kinds:
   }
 
   expect without_spacing(to_text(reading.parse(text))) == without_spacing(text)
+}
+
+table Remark | text: Str {
+  comment    | "# A comment"
+  empty      | ""
+  no_break   | "\u{a0}"
+}
+
+// The lines above the first block, above its channel, above the second and below that.
+test "whichever block becomes the first, every comment belongs to the same when it's read back" (
+  remarks: [List<Remark>; 4],
+) {
+  [top, channel, second, bottom] =
+    arrays.map(remarks, lines => lines.map(line => "{line.text}\n").join(""))
+  var plan =
+    reading.parse("{top}block 5 6 1 - A\n{channel}channel 1 a\n{second}block 6 7 1 - B\n{bottom}")
+  [a, b] = plan.in_order() else panic("expected two blocks")
+  match each(0..4) {
+    0 => plan.merge(a, b)
+    1 => plan.move(a, 2)
+    2 => plan.delete(a)
+    else => {}
+  }
+
+  expect Model.of(reading.parse(to_text(plan))).without_blank_lines()
+    == Model.of(plan).without_blank_lines()
 }
