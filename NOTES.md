@@ -18,6 +18,7 @@
 12. Changing a raster never drops a channel's label, or moves it to another frequency.
 13. If anything fits what I typed exactly, Enter goes to something that does.
 14. A single Ctrl-C never discards my changes.
+15. Writing the plan and opening it again never changes what a comment belongs to.
 
 ## Other rules
 - A raster starts at its block's lower edge. No edit takes a block off that grid, so a move, or the shift of an edge, has to be a whole number of channels.
@@ -44,7 +45,7 @@
 - `e` asks about the labeled channels that it would cut off, in both blocks, only once nothing else stands in its way. Their comments go with them. Redo doesn't ask again, after `e` or `x`.
 - In `c`, a `+` never makes the raster relative. A labeled channel that begins in what would be given up stops the change too. If several labels stand in the way, the refusal names one, and the block's own come before its partner's.
 - `x` is refused, without asking, if no block would be left. After it, the next remaining block in the list is chosen, or else the last.
-- Writing sorts the blocks by frequency and lines up the columns, with LF line endings. A comment stays with the line below it, but those above a blank line at the top of the file stay at the top.
+- Writing sorts the blocks by frequency and lines up the columns, with LF line endings. A comment stays with the line below it, but those above a blank line at the top of the file stay at the top. A blank line that's above all of the first block's comments parts none of them from it, so it's still written.
 - If something else has changed or removed the file, `w` asks before it writes. A `y` is for that one write, so if it fails, `w` asks again. The editor's own failed write never counts as such a change.
 - A file that was removed, and is written again with `y`, can be read only by its writer.
 - A write that the disk fails may still have replaced the file. After one that had changes to write, the plan counts as modified, even if they're undone, until a write succeeds.

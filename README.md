@@ -76,6 +76,7 @@ The number may have leading zeros, so `rfid 04` finds channel 4. A channel whose
 - A `block` line has the lower edge, the upper edge, the raster and the duplex offset, all in whole hertz, and then the label. The width has to be a whole number of channels.
 - The offset has a sign, or is `-` for a block with no partner. The partner is the block of the same width that lies that far away and has the opposite offset.
 - A `channel` line labels a channel of the block above it. Channels are numbered from 1, at the block's lower edge.
+- A comment belongs to the block or channel below it, except that those which a blank line parts from the first block are the top of the file. So a write leaves out any blank line that would part the first block from its own comments.
 
 ## Limits
 - A write replaces the file, so it breaks a hard link: the file's other names keep the old plan.
@@ -111,11 +112,11 @@ These are about commands that finish. One that panics is dropped, and the screen
 **Writing**
 - The file is written only at `w`, or at `y` while the editor asks whether to overwrite it, and what's written is the plan that's being edited.
 - `w` replaces the file only if it holds the text that was opened, or one that the editor has written or tried to. That's checked just before the write, so a change that another program makes in that instant can still be lost.
-- The text that's written has every block, labeled channel and comment of that plan, and nothing else. No two blocks in that text overlap. What a text means is defined in src/plan_text.stet, and not by the program's own reader.
+- The text that's written has every block, labeled channel and comment of that plan, and nothing else. It has every blank line too, but for those that would part the first block from its comments, so none of those comments is written as part of the top of the file. No two blocks in that text overlap. What a text means is defined in src/plan_text.stet, and not by the program's own reader.
 - A plan counts as unmodified only if it's the one that was last written, or else opened. With a modified plan, `q` quits only after a write, or at `d` for discard. It doesn't check whether something else has changed the file since.
 
 ## What's only tested
-- Reading: that the plan which is opened is all that the file says, and so that what's written reads back the same. There's one exception: if a block has become the first, its comments that have a blank line below them read back as the top of the file.
+- Reading: that the plan which is opened is all that the file says, and so that what's written reads back with the same blocks and channels, and each comment belonging to what it did.
 - That the file is whole after a crash or a full disk, that `w` asks when someone else has changed the file and not otherwise, and that a failed write leaves nothing wrongly marked as saved.
 - That each key does its job, with the labels and amounts that were typed, and that the chosen block is the highlighted one. What's chosen after a command, that a single Ctrl-C never discards changes, and that `d` quits only from the question.
 - The suggestions in `a`, correcting an answer, and the reason and the block or channel that a refusal gives.

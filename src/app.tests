@@ -55,7 +55,7 @@ fn check_steps(start: Model, steps: [Step]) {
     if outcome.has_overlap() {
       expect writing.to_text(app.editor.plan()) fails writing.Overlapping {}
     } else {
-      expect Model.of(reading.parse(writing.to_text(app.editor.plan()))) == outcome
+      expect Model.of(reading.parse(writing.to_text(app.editor.plan()))) == outcome.reopened()
     }
   }
 

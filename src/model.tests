@@ -62,10 +62,21 @@ pub fn Model.has_overlap(self) -> Bool {
   @blocks.any(a => @blocks.any(b => a != b and a.low < b.high and b.low < a.high))
 }
 
+// Returns the plan as it's written and read back. Blank lines above the first block's comments are
+// then the header's, and those among or below them are gone.
+pub fn Model.reopened(self) -> Model {
+  var model = copy self
+  edit first = model.blocks.min_by(block => block.low) else return model
+  while first.comments.first() == "" { model.header.push(first.comments.remove(0)) }
+  first.comments = not_blank(first.comments)
+  model
+}
+
 // Returns the plan's file, with one space between the words of a line.
 pub fn Model.text(self) -> Text {
-  var lines = copy @header
-  for block in @blocks.sorted_by(block => block.low) {
+  written = @reopened()
+  var lines = copy written.header
+  for block in written.blocks.sorted_by(block => block.low) {
     var duplex = "-"
     if block.partner is some(partner) {
       offset = @blocks[position(@blocks, partner)].low - block.low
@@ -137,7 +148,11 @@ pub fn Model.sketched(sketches: Sketches) -> Model {
     }
   }
 
-  Model { header: ["# The header", ""], blocks: by_label(blocks), footer: ["", "# The footer"] }
+  Model {
+    header: ["# The header", ""],
+    blocks: by_label(blocks),
+    footer: ["", "# The footer"],
+  }.reopened()
 }
 
 fn marked_block(label: Str, low: Int, width: Int, is_fine: Bool, marks: u8) -> ModelBlock {
@@ -150,7 +165,9 @@ fn marked_block(label: Str, low: Int, width: Int, is_fine: Bool, marks: u8) -> M
     channels.push(ModelChannel { low: low + index * raster, label: name, comments })
   }
 
-  comments: List<Text> = if marks & 0x40 == 0 { ["# About {label}"] } else { [] }
+  var comments: List<Text> = if marks & 0x40 == 0 { ["# About {label}"] } else { [] }
+  if marks & 0x20 != 0 { comments.insert(0, "") }
+  if marks & 0x10 != 0 { comments.push("") }
   ModelBlock { label, low, high: low + width, raster, partner: none, channels, comments }
 }
 

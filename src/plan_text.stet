@@ -73,17 +73,32 @@ pub spec fn word(text: [u8]) -> [u8] { text[..text.find_in(spaces) else text.siz
 
 pub spec fn after_word(text: [u8]) -> [u8] { unindented(text[word(text).size..]) }
 
-// What the file of a plan has to say: all of the plan, and nothing else.
+// What the file of a plan has to say: all of the plan but the blank lines that would part its first
+// block from its comments, and nothing else.
 pub spec fn plan_lines(plan: Plan) -> [Line] {
   comment_lines(plan.header)
-    + plan.in_order().flat_map(id => block_lines(plan.block(id)))
+    + plan.in_order().flat_map(id => block_lines(plan.block(id), id == plan.in_order()[0]))
     + comment_lines(plan.footer)
 }
 
-pub spec fn block_lines(block: Block) -> [Line] {
-  comment_lines(block.comments)
+pub spec fn block_lines(block: Block, is_first: Bool) -> [Line] {
+  comment_lines(if is_first { unparted(block.comments) } else { block.comments })
     + [line_for(block)]
     + channel_lines(block, block.labeled.keys().sorted())
+}
+
+// Leaves out each blank line that has a comment above it, since it would part that from its block.
+pub spec fn unparted(comments: [Comment]) -> [Comment] {
+  claim every j in 0..result.size {
+    every i in 0..j { result[i].is_blank() or not result[j].is_blank() }
+  }
+
+  claim every line in result { comments.has(line) }
+
+  last = comments.last() else return []
+  above = comments[..comments.size - 1]
+  is_parting = last.is_blank() and any line in above { not line.is_blank() }
+  if is_parting { unparted(above) } else { unparted(above) + [last] }
 }
 
 pub spec fn channel_lines(block: Block, indexes: [Int]) -> [Line] {

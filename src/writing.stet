@@ -1,11 +1,11 @@
 // Writes a plan as the text that reading.stet reads.
 part proofs/writing
 
-import ./block { Block, Comment, Label }
+import ./block { Block, Comment, Comments, Label }
 import ./plan { BlockId, Plan }
 import ./plan_text {
-  Line, after_word, are_apart, block_lines, channel_lines, comment_lines, has_top_within, is_duplex,
-  line_for, plan_lines, read_line, read_lines, unindented, word,
+  Line, after_word, are_apart, block_lines, channel_lines, comment_lines, has_top_within,
+  is_blank_line, is_duplex, line_for, plan_lines, read_line, read_lines, unindented, unparted, word,
 }
 
 pub data Overlapping {}
@@ -23,6 +23,7 @@ pub fn to_text(plan: Plan) -> Text {
 
   if has_overlap(plan.blocks.values) { fail Overlapping {} }
   proof plan_lines_are_apart(plan)
+  proof top_is_the_header(plan)
   render(plan)
 }
 
@@ -62,22 +63,39 @@ fn render(plan: Plan) -> Text {
   ids = plan.in_order()
   for at, id in ids {
     invariant read_lines(text.bytes)
-      == comment_lines(plan.header) + ids[..at].flat_map(done => block_lines(plan.block(done)))
+      == comment_lines(plan.header)
+        + ids[..at].flat_map(done => block_lines(plan.block(done), done == ids[0]))
 
-    add_block(edit text, plan.block(id), widths)
+    add_block(edit text, plan.block(id), at == 0, widths)
   }
 
   add_comments(edit text, plan.footer)
   text
 }
 
-fn add_block(edit text: Text, block: Block, widths: [Int; 4]) {
+fn add_block(edit text: Text, block: Block, is_first: Bool, widths: [Int; 4]) {
   proved require is_whole(text.bytes)
-  claim has_added(text.bytes, (old text).bytes, block_lines(block))
+  claim has_added(text.bytes, (old text).bytes, block_lines(block, is_first))
 
-  add_comments(edit text, block.comments)
+  add_comments(edit text, if is_first { attached(block.comments) } else { block.comments })
   add_line(edit text, block_line(block, widths))
   add_channels(edit text, block)
+}
+
+// Above the first block, a comment with a blank line below it would read back as the file's header.
+fn attached(comments: [Comment]) -> Comments {
+  claim result == unparted(comments)
+
+  var kept = Comments(), has_comment = false
+  for at, line in comments {
+    invariant kept == unparted(comments[..at])
+    invariant has_comment == any above in comments[..at] { not above.is_blank() }
+
+    if not line.is_blank() { has_comment = true }
+    if not (line.is_blank() and has_comment) { kept.push(line) }
+  }
+
+  kept
 }
 
 fn add_comments(edit text: Text, comments: [Comment]) {

@@ -110,23 +110,23 @@ spec fn lie_within(lines: [Line], low: Int, high: Int) -> Bool {
   }
 }
 
-proof fn block_has_one_line(block: Block) {
-  claim are_apart(block_lines(block))
-    and lie_within(block_lines(block), block.span.low, block.span.high)
+proof fn block_has_one_line(block: Block, is_first: Bool) {
+  claim are_apart(block_lines(block, is_first))
+    and lie_within(block_lines(block, is_first), block.span.low, block.span.high)
 }
 
 proof fn first_blocks_are_apart(plan: Plan, ids: [BlockId], count: Int) {
   require plan.is_order(ids) and no_overlaps(plan.blocks.values) and 0 <= count <= ids.size
   decreases count
 
-  spec lines = ids[..count].flat_map(id => block_lines(plan.block(id)))
+  spec lines = ids[..count].flat_map(id => block_lines(plan.block(id), id == ids[0]))
   claim are_apart(lines)
   claim if count > 0 { lie_within(lines, 0, plan.span(ids[count - 1]).high) }
 
   if count > 0 {
     block = plan.block(ids[count - 1])
     first_blocks_are_apart(plan, ids, count - 1)
-    block_has_one_line(block)
+    block_has_one_line(block, count == 1)
   }
 }
 
@@ -135,4 +135,23 @@ proof fn plan_lines_are_apart(plan: Plan) {
   claim are_apart(plan_lines(plan))
 
   first_blocks_are_apart(plan, plan.in_order(), plan.in_order().size)
+}
+
+proof fn top_is_the_header(plan: Plan) {
+  claim if plan.blocks.size() > 0 { has_top_within(plan_lines(plan), plan.header.size) }
+
+  if plan.blocks.size() == 0 { return }
+
+  // The header is followed by the first block's comments, and then by its own line.
+  spec ids = plan.in_order()
+  spec first = plan.block(ids[0])
+  spec comments = unparted(first.comments)
+  spec lines = plan_lines(plan)
+  spec start = plan.header.size
+  prove ids == [ids[0]] + ids[1..]
+  prove lines[start + comments.size] == line_for(first)
+  prove every at in 0..comments.size { lines[start + at] == :other(comments[at].bytes) }
+  prove every at in start..start + comments.size {
+    is_blank_line(lines[at]) == comments[at - start].is_blank()
+  }
 }
