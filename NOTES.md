@@ -1,8 +1,5 @@
 # Notes
 
-## Open question
-- What should `c` do when a paired block has some left over at the top? The ticket gives it up, but partners have to stay just as wide (rule 2). For now the partner gives up the same amount, on its own raster. If that isn't a whole number of the partner's channels, or one of those has a label, the change is refused. Would you rather that `c` never trimmed a partner, and refused all of these?
-
 ## Rules that must always hold
 1. A split gives two blocks whose edges are on the raster and whose widths add up to the original's, and the partner is split at the same offset.
 2. Every paired block has its partner, exactly the duplex offset away and just as wide.
@@ -43,6 +40,7 @@
 - In `a`, a sign never makes an edge relative, and an offset with no sign is upward. An offset of 0 is refused, and isn't taken for none.
 - A resize has to keep at least one of the block's channels. The chosen channel stays on its frequency, or else the nearest one left is chosen. If neither edge changes, there's nothing to undo.
 - `e` asks about the labeled channels that it would cut off, in both blocks, only once nothing else stands in its way. Their comments go with them. Redo doesn't ask again, after `e` or `x`.
+- When `c` gives up what's left over at the top of a paired block, the partner gives up the same amount, on its own raster, without asking. If that isn't a whole number of the partner's channels, or one of those has a label, the change is refused.
 - In `c`, a `+` never makes the raster relative. A labeled channel that begins in what would be given up stops the change too. If several labels stand in the way, the refusal names one, and the block's own come before its partner's.
 - `x` is refused, without asking, if no block would be left. After it, the next remaining block in the list is chosen, or else the last.
 - Writing sorts the blocks by frequency and lines up the columns, with LF line endings. A comment stays with the line below it, but those above a blank line at the top of the file stay at the top. A blank line that's above all of the first block's comments parts none of them from it, so it's still written.

@@ -80,6 +80,8 @@ The number may have leading zeros, so `rfid 04` finds channel 4. A channel whose
 
 ## Limits
 - A write replaces the file, so it breaks a hard link: the file's other names keep the old plan.
+- When `w` asks about a file that has changed, `y` overwrites whatever the file holds by then, even if it has changed again.
+- There's no way to write to another file.
 - A file that was removed, and is written again with `y`, can be read only by its writer.
 - The list of blocks needs a screen of at least 11 rows.
 
