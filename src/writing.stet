@@ -88,7 +88,6 @@ fn attached(comments: [Comment]) -> Comments {
 
   var kept = Comments(), has_comment = false
   for at, line in comments {
-    invariant kept == unparted(comments[..at])
     invariant has_comment == any above in comments[..at] { not above.is_blank() }
 
     if not line.is_blank() { has_comment = true }

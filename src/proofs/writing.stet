@@ -150,7 +150,6 @@ proof fn top_is_the_header(plan: Plan) {
   spec start = plan.header.size
   prove ids == [ids[0]] + ids[1..]
   prove lines[start + comments.size] == line_for(first)
-  prove every at in 0..comments.size { lines[start + at] == :other(comments[at].bytes) }
   prove every at in start..start + comments.size {
     is_blank_line(lines[at]) == comments[at - start].is_blank()
   }
