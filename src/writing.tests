@@ -1,4 +1,3 @@
-import arrays
 import ./block { Label, LabeledChannel }
 import ./model { Model }
 import ./span { Span }
@@ -121,8 +120,8 @@ table Remark | text: Str {
 test "whichever block becomes the first, every comment belongs to the same when it's read back" (
   remarks: [List<Remark>; 4],
 ) {
-  [top, channel, second, bottom] =
-    arrays.map(remarks, lines => lines.map(line => "{line.text}\n").join(""))
+  texts = remarks.map(lines => lines.map(line => "{line.text}\n").join(""))
+  [top, channel, second, bottom] = texts else panic("expected four places")
   var plan =
     reading.parse("{top}block 5 6 1 - A\n{channel}channel 1 a\n{second}block 6 7 1 - B\n{bottom}")
   [a, b] = plan.in_order() else panic("expected two blocks")
