@@ -13,6 +13,7 @@ const right = "\x1b[C"
 const left = "\x1b[D"
 const home = "\x1b[H"
 const escape = "\x1b"
+const ctrl_c = "\x03"
 const clear_line = "\x15"
 const shift_right = "\x1b[1;2C"
 
@@ -26,7 +27,7 @@ const sample = """
 type Screen { app: App, session: ui.Session, text: Text = "", highlighted: Text = "" }
 
 fn open(plan_text: Str) -> Screen {
-  Fs.files["plan.txt"] = copy plan_text.bytes
+  replace_file(plan_text)
   (file, plan) = plan_file.open("plan.txt")
   var screen = Screen {
     app: App { editor: Editor.new(plan), file },
@@ -44,9 +45,10 @@ fn Screen.press(edit self, keys: Str) {
   @highlighted = ui.highlighted_text(frame)
 }
 
-// Returns true if a line of the screen has these words, however they're spaced.
-fn Screen.shows(self, words: Str) -> Bool {
-  @text.lines().any(line => line.words().list().join(" ").contains(words))
+// Returns true if a line of the screen has these words, however they're spaced. A message that
+// `may_wrap` can go on to the next line.
+fn Screen.shows(self, words: Str, may_wrap: Bool = false) -> Bool {
+  single_spaced(if may_wrap { @text.replace("\n", " ") } else { @text }).contains(words)
 }
 
 test "the blocks are listed from the lowest frequency up" {
@@ -190,6 +192,8 @@ test "+ and - zoom the close-up, and each undoes the other at once" {
   expect not screen.shows("╵400")
 }
 
+fn replace_file(text: Str) { Fs.files["plan.txt"] = copy text.bytes }
+
 fn saved() -> Text { Fs.files["plan.txt"].utf8_lossy() }
 
 test "only w changes the file" {
@@ -226,7 +230,7 @@ test "a plan with an overlap isn't written, even on the way out" {
 test "someone else's change is overwritten only after y" {
   run_as_written()
   var screen = open(sample)
-  Fs.files["plan.txt"] = copy "theirs".bytes
+  replace_file("theirs")
   screen.press(">w{escape}")
   screen.press("w")
   expect screen.shows("The file has changed") and saved() == "theirs"
@@ -246,7 +250,7 @@ test "a full disk leaves the file and the changes as they were" {
 test "quitting with changes asks first, by q or by Ctrl-C" {
   run_as_written()
   var screen = open(sample)
-  screen.press(">{each("q", "\x03", "r\x03")}")
+  screen.press(">{each("q", ctrl_c, "r{ctrl_c}")}")
   expect screen.shows("changes that aren't written") and not screen.session.has_quit()
   key = each("d", "w")
   screen.press(key)
@@ -459,7 +463,7 @@ test "a file that was removed is written again only after y" {
 test "after a y that fails, w asks again before it overwrites someone else's change" {
   run_as_written()
   var screen = open(sample)
-  Fs.files["plan.txt"] = copy "theirs".bytes
+  replace_file("theirs")
   Fs.free_bytes = 0
   screen.press(">wy")
   expect screen.shows("Not written")
@@ -471,9 +475,9 @@ test "after a y that fails, w asks again before it overwrites someone else's cha
 test "w doesn't ask once someone else's change has been taken back" {
   run_as_written()
   var screen = open(sample)
-  Fs.files["plan.txt"] = copy "theirs".bytes
+  replace_file("theirs")
   screen.press(">w{escape}")
-  Fs.files["plan.txt"] = copy sample.bytes
+  replace_file(sample)
   screen.press("w")
   expect screen.shows("Written.") and saved().contains("156025000")
 }
@@ -493,7 +497,7 @@ test "a label of nothing but zero-width spaces is refused" {
 test "y and d do nothing unless they answer their own questions" {
   run_as_written()
   var screen = open(sample)
-  Fs.files["plan.txt"] = copy "theirs".bytes
+  replace_file("theirs")
   screen.press(">")
   screen.press(
     each("yd", "/yd", "ryd", "vyd", "ayd", "eyd", "cyd", "e\r-50k\rd", "xd", "?yd", "qy", "wd")
@@ -504,8 +508,8 @@ test "y and d do nothing unless they answer their own questions" {
 test "Ctrl-C asks first from every dialog, and Escape goes back to the changes" {
   run_as_written()
   var screen = open(sample)
-  Fs.files["plan.txt"] = copy "theirs".bytes
-  screen.press(">{each("", "/", "r", "v", "a", "e", "e\r-50k\r", "c", "x", "?", "w")}\x03")
+  replace_file("theirs")
+  screen.press(">{each("", "/", "r", "v", "a", "e", "e\r-50k\r", "c", "x", "?", "w")}{ctrl_c}")
   expect screen.shows("changes that aren't written") and not screen.session.has_quit()
   screen.press(escape)
   expect screen.app.dialog is none and screen.shows("modified") and not screen.session.has_quit()
@@ -515,7 +519,7 @@ test "w asks if someone has put back what the file held before it was written" {
   run_as_written()
   var screen = open(sample)
   screen.press(">w")
-  Fs.files["plan.txt"] = copy sample.bytes
+  replace_file(sample)
   screen.press("w")
   expect screen.shows("The file has changed") and saved() == sample
 }
@@ -860,7 +864,7 @@ test "e says why a resize is refused, and lets it be corrected" {
   )
   var screen = open(band)
   screen.press("e{answers([low, high])}")
-  expect screen.text.words().list().join(" ").contains("Can't resize Mobile: {reason}.")
+  expect screen.shows("Can't resize Mobile: {reason}.", may_wrap: true)
   expect screen.is_as_opened()
   screen.press("{clear_line}451.5M{up}{clear_line}\r\r")
   expect screen.shows("Mobile 450 451.5")
@@ -984,15 +988,13 @@ fn rechanneled(chosen: Str, answer: Str) -> Screen {
   screen
 }
 
-// Like `shows`, for a message that may take more than one line.
-fn Screen.says(self, words: Str) -> Bool { @text.words().list().join(" ").contains(words) }
-
 test "c renumbers the channels, keeps the chosen one, and leaves the partner's raster" {
   run_as_written()
   var screen = rechanneled("Dispatch", each("12.5k", " +12500 "))
   expect screen.shows("Mobile 450 451 80 × 12.5 kHz") and screen.shows("Base 460 461 20 × 50 kHz")
   expect screen.shows("Channel 450.05–450.0625 MHz 5 of 80 Dispatch")
-  expect screen.shows("Changed the raster of Mobile to 12.5 kHz.") and not screen.says("given up")
+  expect screen.shows("Changed the raster of Mobile to 12.5 kHz.")
+    and not screen.shows("given up", may_wrap: true)
   screen.press("w")
   expect single_spaced(saved()).contains("# Licensed until 2030.\nchannel 79 Harbor\n")
   expect screen.is_as_opened()
@@ -1026,14 +1028,18 @@ test "c chooses the channel that holds the chosen one's lower edge, or else the 
 test "c is refused, naming the label, if no new channel would begin there" {
   run_as_written()
   screen = rechanneled("Mobile", "50k")
-  expect screen.says("Can't change the raster of Mobile: no new channel would begin")
-  expect screen.says("at the lower edge of Harbor at 450.975–451 MHz.") and screen.is_as_opened()
+  expect screen.shows(
+    "Can't change the raster of Mobile: no new channel would begin",
+    may_wrap: true,
+  )
+  expect screen.shows("at the lower edge of Harbor at 450.975–451 MHz.", may_wrap: true)
+    and screen.is_as_opened()
 }
 
 test "a raster that's refused can be corrected" {
   run_as_written()
   var screen = rechanneled("Pumps", "20k")
-  expect screen.says("lower edge of Pumps") and screen.is_as_opened()
+  expect screen.shows("lower edge of Pumps", may_wrap: true) and screen.is_as_opened()
   screen.press("{clear_line}25k\r")
   expect screen.shows("7 of 40 Pumps") and screen.app.dialog is none
 }
@@ -1047,7 +1053,9 @@ test "c refuses what isn't a raster for the block, and one as wide as the block 
     ("wide", "Type a whole number of hertz"),
   )
   var screen = rechanneled("Paging", typed)
-  expect screen.says(reason) and screen.shows("The raster is 25 kHz.") and screen.is_as_opened()
+  expect screen.shows(reason, may_wrap: true)
+    and screen.shows("The raster is 25 kHz.")
+    and screen.is_as_opened()
   screen.press("{clear_line}1M\r")
   expect screen.shows("Paging 453 454 1 × 1 MHz")
   screen.press("uu")
@@ -1079,11 +1087,13 @@ test "the partner gives up what's left over too, or else c is refused" {
     "block 1000000 2000000 25000 +4000000 Up\nblock 5000000 6000000 50000 -4000000 Down\nchannel 18 Top"
   )
   screen.press("c75k\r")
-  expect screen.says("its partner would have to give up 25 kHz too") and screen.is_as_opened()
+  expect screen.shows("its partner would have to give up 25 kHz too", may_wrap: true)
+    and screen.is_as_opened()
   screen.press("{clear_line}400k\r")
-  expect screen.says("its partner would have to give up Top") and screen.is_as_opened()
+  expect screen.shows("its partner would have to give up Top", may_wrap: true)
+    and screen.is_as_opened()
   screen.press("{clear_line}300k\r")
-  expect screen.says("100 kHz was given up at the top, by its partner too.")
+  expect screen.shows("100 kHz was given up at the top, by its partner too.", may_wrap: true)
   expect screen.shows("Up 1 1.9 3 × 300 kHz") and screen.shows("Down 5 5.9 18 × 50 kHz")
   screen.press("w")
   expect has_saved("channel 18 Top") and screen.is_as_opened()
@@ -1170,7 +1180,6 @@ test "typed zeros still favor a label that has them, and capitals count in part 
   expect listed("MARINE", look_alikes).is_empty()
 }
 
-const ctrl_c = "\x03"
 const ctrl_c_warning = "Another Ctrl-C discards the changes."
 
 test "a first Ctrl-C at q's question stays there, and says what another would do" {
@@ -1193,9 +1202,9 @@ test "a first Ctrl-C at q's question stays there, and says what another would do
 
 // Enough keys to reach every dialog, and to leave it in every way but by d.
 table Stroke | keys: Str {
-  interrupt  | "\x03"
+  interrupt  | ctrl_c
   quit       | "q"
-  cancel     | "\x1b"
+  cancel     | escape
   enter      | "\r"
   move_down  | "<"
   undo       | "u"
@@ -1219,7 +1228,7 @@ test "after any keys, Ctrl-C discards changes only while the screen says so, and
 ) {
   run_as_written()
   var screen = open(sample)
-  if is_file_changed { Fs.files["plan.txt"] = copy "theirs".bytes }
+  if is_file_changed { replace_file("theirs") }
 
   // Whether Ctrl-C has been pressed, with nothing since that answers the question.
   var is_warned = false

@@ -1,5 +1,5 @@
 import ./block { Label, LabeledChannel }
-import ./model { Model }
+import ./model { Model, single_spaced }
 import ./span { Span }
 import ./reading
 
@@ -32,12 +32,8 @@ test "a plan is written in order and in columns" {
     """
 }
 
-fn without_spacing(text: Str) -> List<Text> {
-  text.lines().map(line => line.words().list().join(" "))
-}
-
 test "writing a plan back changes only its spacing" {
-  expect without_spacing(to_text(reading.parse(commented))) == without_spacing(commented)
+  expect single_spaced(to_text(reading.parse(commented))) == single_spaced(commented)
 }
 
 test "comments stay with their blocks and channels, and the header stays on top" {
@@ -45,7 +41,7 @@ test "comments stay with their blocks and channels, and the header stays on top"
   [up, alone, _] = plan.in_order() else panic("expected three blocks")
   _ = plan.split(up, 20)
   plan.move(alone, -100)
-  expect without_spacing(to_text(plan)).join("|")
+  expect single_spaced(to_text(plan)).lines().join("|")
     == "# The header|||# About Alone|block 40 60 10 - Alone # 2|# About Up|block 100 120 10 +900 Up|"
       + "channel 1 First|block 120 140 10 +900 Up (part 2)|# About Last|channel 2 Last|"
       + "block 1000 1020 10 -900 Down|block 1020 1040 10 -900 Down (part 2)|# The footer"
@@ -107,7 +103,7 @@ test "a file that's in order loses no line, however its lines are mixed" (kinds:
     }
   }
 
-  expect without_spacing(to_text(reading.parse(text))) == without_spacing(text)
+  expect single_spaced(to_text(reading.parse(text))) == single_spaced(text)
 }
 
 table Remark | text: Str {
