@@ -637,19 +637,21 @@ test "a label that has the zeros too comes first" {
 
 const band = """
   block 450000000 451000000 25000 +10000000 Mobile
-    channel 2 Dispatch
+    channel 3 Dispatch
     # Licensed until 2030.
     channel 40 Harbor
   block 452000000 453000000 12500 - Telemetry
+    channel 13 Pumps
   block 453000000 454000000 25000 - Paging
   block 460000000 461000000 50000 -10000000 Base
     channel 5 Repeater
   block 461500000 462000000 25000 - Cordless
   """
 
-fn open_at(label: Str) -> Screen {
+// Opens that plan, goes to a block or a channel, and presses any keys there.
+fn open_at(label: Str, keys: Str = "") -> Screen {
   var screen = open(band)
-  screen.press("/{label}\r")
+  screen.press("/{label}\r{keys}")
   screen
 }
 
@@ -707,6 +709,7 @@ test "x takes a block's comments with it, and leaves those at the top and the bo
     # Top
 
     block 452000000 453000000 12500 - Telemetry
+    channel 13 Pumps
     block 453000000 454000000 25000 - Paging
     block 461500000 462000000 25000 - Cordless
     # Bottom
@@ -844,7 +847,7 @@ test "e grows a pair with no question, and leaves the labels and the selection w
   expect screen.shows("The raster is 25 kHz, and the partner's is 50 kHz.")
   screen.press(answers(["-100k", each("451.5M", " +500k")]))
   expect screen.shows("Mobile 449.9 451.5") and screen.shows("Base 459.9 461.5")
-  expect screen.shows("Channel 450.025–450.05 MHz 6 of 64 Dispatch")
+  expect screen.shows("Channel 450.05–450.075 MHz 7 of 64 Dispatch")
   screen.press("w")
   expect has_saved("channel 44 Harbor") and has_saved("channel 7 Repeater")
   expect has_saved("# Licensed until 2030.")
@@ -880,7 +883,7 @@ test "e cuts off a labeled channel of the partner only after y" {
   expect screen.app.dialog is none and screen.is_as_opened()
   screen.press("{shrink}yw")
   expect screen.shows("Base 460 460.5") and screen.shows("Mobile 450 450.5")
-  expect has_saved("channel 2 Dispatch") and has_saved("channel 5 Repeater")
+  expect has_saved("channel 3 Dispatch") and has_saved("channel 5 Repeater")
   expect not saved().contains("Harbor") and not saved().contains("Licensed")
   screen.press("uw")
   expect single_spaced(saved()) == single_spaced("{band}\n")
@@ -969,28 +972,9 @@ test "the questions and the help fit 80 by 24, even with long labels" {
   expect screen.shows(if keys == "?" { "escape close" } else { "escape cancel" })
 }
 
-const to_rechannel = """
-  block 450000000 451000000 25000 +10000000 Mobile
-    channel 3 Dispatch
-    # Licensed until 2030.
-    channel 40 Harbor
-  block 452000000 453000000 12500 - Telemetry
-    channel 13 Pumps
-  block 453000000 454000000 25000 - Paging
-  block 460000000 461000000 50000 -10000000 Base
-    channel 5 Repeater
-  """
-
-// Opens that plan, goes to a block or a channel, and gives `c` this answer.
-fn rechanneled(chosen: Str, answer: Str) -> Screen {
-  var screen = open(to_rechannel)
-  screen.press("/{chosen}\rc{answer}\r")
-  screen
-}
-
 test "c renumbers the channels, keeps the chosen one, and leaves the partner's raster" {
   run_as_written()
-  var screen = rechanneled("Dispatch", each("12.5k", " +12500 "))
+  var screen = open_at("Dispatch", each("c12.5k\r", "c +12500 \r"))
   expect screen.shows("Mobile 450 451 80 × 12.5 kHz") and screen.shows("Base 460 461 20 × 50 kHz")
   expect screen.shows("Channel 450.05–450.0625 MHz 5 of 80 Dispatch")
   expect screen.shows("Changed the raster of Mobile to 12.5 kHz.")
@@ -1002,7 +986,7 @@ test "c renumbers the channels, keeps the chosen one, and leaves the partner's r
 
 test "c is one step for undo and redo" {
   run_as_written()
-  var screen = rechanneled("Repeater", "12.5 kHz")
+  var screen = open_at("Repeater", "c12.5 kHz\r")
   expect screen.shows("17 of 80 Repeater")
   changed = Model.of(screen.app.editor.plan())
   screen.press("u")
@@ -1012,7 +996,7 @@ test "c is one step for undo and redo" {
 }
 
 test "c gives up what's left over at the top, and says how much" {
-  var screen = rechanneled("Pumps", "30k")
+  var screen = open_at("Pumps", "c30k\r")
   expect screen.shows("Telemetry 452 452.99 33 × 30 kHz") and screen.shows("6 of 33 Pumps")
   expect screen.shows("10 kHz was given up at the top.")
   screen.press("u")
@@ -1021,13 +1005,13 @@ test "c gives up what's left over at the top, and says how much" {
 
 test "c chooses the channel that holds the chosen one's lower edge, or else the last" {
   (was, now) = each((12, 1), (13, 2), (24, 2), (36, 3), (37, 3), (40, 3))
-  screen = rechanneled("Paging {was}", "300k")
+  screen = open_at("Paging {was}", "c300k\r")
   expect screen.shows("Paging 453 453.9 3 × 300 kHz") and screen.shows("MHz {now} of 3")
 }
 
 test "c is refused, naming the label, if no new channel would begin there" {
   run_as_written()
-  screen = rechanneled("Mobile", "50k")
+  screen = open_at("Mobile", "c50k\r")
   expect screen.shows(
     "Can't change the raster of Mobile: no new channel would begin",
     may_wrap: true,
@@ -1038,7 +1022,7 @@ test "c is refused, naming the label, if no new channel would begin there" {
 
 test "a raster that's refused can be corrected" {
   run_as_written()
-  var screen = rechanneled("Pumps", "20k")
+  var screen = open_at("Pumps", "c20k\r")
   expect screen.shows("lower edge of Pumps", may_wrap: true) and screen.is_as_opened()
   screen.press("{clear_line}25k\r")
   expect screen.shows("7 of 40 Pumps") and screen.app.dialog is none
@@ -1052,7 +1036,7 @@ test "c refuses what isn't a raster for the block, and one as wide as the block 
     ("1.5M", "one channel would be wider than the block."),
     ("wide", "Type a whole number of hertz"),
   )
-  var screen = rechanneled("Paging", typed)
+  var screen = open_at("Paging", "c{typed}\r")
   expect screen.shows(reason, may_wrap: true)
     and screen.shows("The raster is 25 kHz.")
     and screen.is_as_opened()
@@ -1064,7 +1048,7 @@ test "c refuses what isn't a raster for the block, and one as wide as the block 
 
 test "Enter alone, the present raster and Escape leave nothing to undo, and keep what can be redone" {
   run_as_written()
-  var screen = rechanneled("Paging", "50k")
+  var screen = open_at("Paging", "c50k\r")
   screen.press("uc{each("\r", "25k\r", "0\r{clear_line}\r", "50k{escape}")}")
   expect screen.app.dialog is none and screen.app.editor.notice is :nothing
   screen.press("u")
@@ -1074,7 +1058,7 @@ test "Enter alone, the present raster and Escape leave nothing to undo, and keep
 }
 
 test "blocks merge once c has given them the same raster" {
-  var screen = open(to_rechannel)
+  var screen = open(band)
   screen.press("{down}m")
   expect screen.shows("their rasters differ")
   screen.press("{down}c12.5k\r{up}m")
