@@ -1,55 +1,14 @@
-// A Session runs the view with no terminal.
 import file_details
 import system { FakeDisk }
 import ./model { Addition, Expected, Model, Sketches, Step, single_spaced }
-import ./plan_file
 import ./span { Span }
+import ./view_tests/plans { band, look_alikes, sample, with_numbers }
+import ./view_tests/screen {
+  Screen, answers, clear_line, ctrl_c, down, escape, has_saved, home, left, open, open_at,
+  replace_file, right, saved, shift_right, up,
+}
 
 with Fs, Disk, FileInfo, FileControl = FakeDisk.new()
-
-const up = "\x1b[A"
-const down = "\x1b[B"
-const right = "\x1b[C"
-const left = "\x1b[D"
-const home = "\x1b[H"
-const escape = "\x1b"
-const ctrl_c = "\x03"
-const clear_line = "\x15"
-const shift_right = "\x1b[1;2C"
-
-const sample = """
-  block 446000000 446200000 12500 - PMR446
-  block 156000000 156100000 25000 +4600000 Ship
-  channel 3 Port operations
-  block 160600000 160700000 25000 -4600000 Coast
-  """
-
-type Screen { app: App, session: ui.Session, text: Text = "", highlighted: Text = "" }
-
-fn open(plan_text: Str) -> Screen {
-  replace_file(plan_text)
-  (file, plan) = plan_file.open("plan.txt")
-  var screen = Screen {
-    app: App { editor: Editor.new(plan), file },
-    session: ui.Session.new((80, 24)),
-  }
-
-  screen.press("")
-  screen
-}
-
-fn Screen.press(edit self, keys: Str) {
-  @session.send_keys(keys)
-  frame = @session.render((edit provider) => with ui.View = edit provider { show(edit @app) })
-  @text = frame.text()
-  @highlighted = ui.highlighted_text(frame)
-}
-
-// Returns true if a line of the screen has these words, however they're spaced. A message that
-// `may_wrap` can go on to the next line.
-fn Screen.shows(self, words: Str, may_wrap: Bool = false) -> Bool {
-  single_spaced(if may_wrap { @text.replace("\n", " ") } else { @text }).contains(words)
-}
 
 test "the blocks are listed from the lowest frequency up" {
   var screen = open(sample)
@@ -191,10 +150,6 @@ test "+ and - zoom the close-up, and each undoes the other at once" {
   screen.press("+")
   expect not screen.shows("╵400")
 }
-
-fn replace_file(text: Str) { Fs.files["plan.txt"] = copy text.bytes }
-
-fn saved() -> Text { Fs.files["plan.txt"].utf8_lossy() }
 
 test "only w changes the file" {
   run_as_written()
@@ -353,12 +308,6 @@ test "zooming out works at once on a block that has less room to zoom in" {
   before = copy screen.text
   screen.press("-")
   expect screen.text != before
-}
-
-// Returns the label in the list's highlighted row, which is a word and perhaps a part number.
-fn Screen.chosen_label(self) -> Text {
-  words = @highlighted.words().list()
-  if words[1] == "(part" { words[..3].join(" ") } else { words[0] }
 }
 
 fn Screen.take_step(edit self, step: Step, label_prefix: Str) {
@@ -551,23 +500,6 @@ test "the example works as README.md says, and is written back with every word" 
   expect screen.session.has_quit() and single_spaced(saved()) == single_spaced(example)
 }
 
-const with_numbers = """
-  block 156012500 157437500 25000 - Marine VHF
-    channel 11 Ch 06 Intership
-  block 791000000 821000000 1000000 +41000000 Band 20 downlink
-  block 832000000 862000000 1000000 -41000000 Band 20 uplink
-  block 865000000 868000000 200000 - RFID
-  block 868000000 870000000 25000 - Region (1)
-  block 890100000 914900000 200000 +45000000 GSM 900 uplink
-  block 935100000 959900000 200000 -45000000 GSM 900 downlink
-  block 1710100000 1784900000 200000 +95000000 GSM 1800 uplink
-  block 1805100000 1879900000 200000 -95000000 GSM 1800 downlink
-  block 1880000000 1900000000 1000000 - DECT licence (2019)
-  """
-
-// Returns true if the file has this line, however it's spaced.
-fn has_saved(line: Str) -> Bool { single_spaced(saved()).lines().has(line) }
-
 test "a split keeps a number in brackets" {
   run_as_written()
   var screen = open(with_numbers)
@@ -635,30 +567,6 @@ test "a label that has the zeros too comes first" {
   expect listed("marine 06") == ["Marine VHF / ch 11 Ch 06 Intership", "Marine VHF / ch 6"]
 }
 
-const band = """
-  block 450000000 451000000 25000 +10000000 Mobile
-    channel 3 Dispatch
-    # Licensed until 2030.
-    channel 40 Harbor
-  block 452000000 453000000 12500 - Telemetry
-    channel 13 Pumps
-  block 453000000 454000000 25000 - Paging
-  block 460000000 461000000 50000 -10000000 Base
-    channel 5 Repeater
-  block 461500000 462000000 25000 - Cordless
-  """
-
-// Opens that plan, goes to a block or a channel, and presses any keys there.
-fn open_at(label: Str, keys: Str = "") -> Screen {
-  var screen = open(band)
-  screen.press("/{label}\r{keys}")
-  screen
-}
-
-fn Screen.is_as_opened(self) -> Bool {
-  Model.of(@app.editor.plan()) == Model.of(plan_file.open("plan.txt").1) and not @shows("modified")
-}
-
 test "x deletes a pair after y, but never the last block, and u brings each back" {
   run_as_written()
   var screen = open_at("Base")
@@ -723,9 +631,6 @@ test "x deletes a comment on the file's first line, if it's directly above the b
   screen.press("xyw")
   expect single_spaced(saved()).starts_with("block 452000000") and not saved().contains("#")
 }
-
-// Returns the keys that give these answers in turn.
-fn answers(all: [Str]) -> Text { all.map(answer => "{answer}\r").join("") }
 
 test "a suggests the next gap, on the chosen block's raster" {
   (chosen, low, high, raster, count) =
@@ -1097,24 +1002,6 @@ test "any number can be given to c, and what it makes is written and undone" (
   screen.press("uw")
   expect saved() == original
 }
-
-const look_alikes = """
-  block 156012500 157437500 25000 - Marine VHF
-    channel 11 Ch 06 Intership
-  block 440000000 441000000 25000 - Band
-  block 442000000 443000000 25000 - Band 1
-  block 444000000 445000000 25000 - Band 2
-  block 446000000 447000000 25000 - Public safety
-    channel 3 Tac 1
-    channel 4 Tac 2
-    channel 5 Tac 3
-  block 450000000 451000000 25000 +10000000 PMR mobile to base
-  block 460000000 461000000 25000 -10000000 PMR base to mobile
-  block 470000000 471000000 25000 - PCS A
-  block 471000000 472000000 25000 - PCS C
-  block 703000000 748000000 5000000 - 3GPP Band 28
-  block 880000000 915000000 200000 - 3GPP Band 8
-  """
 
 // True if Enter after this query chooses the channel that has these edges, in megahertz.
 fn chooses(query: Str, edges: Str) -> Bool {
