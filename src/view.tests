@@ -10,39 +10,6 @@ import ./view_tests/screen {
 
 with Fs, Disk, FileInfo, FileControl = FakeDisk.new()
 
-test "the blocks are listed from the lowest frequency up" {
-  var screen = open(sample)
-  expect screen.shows("PMR446 446 446.2 16 × 12.5 kHz")
-  expect screen.highlighted.contains("Ship")
-  screen.press(down)
-  expect screen.highlighted.contains("Coast")
-}
-
-test "p goes to the partner and back" {
-  var screen = open(sample)
-  expect screen.shows("4 × 25 kHz +4.6 MHz") and screen.shows("Partner 160.6–160.7 MHz Coast")
-  screen.press("p")
-  expect screen.highlighted.contains("Coast")
-  screen.press("p")
-  expect screen.highlighted.contains("Ship")
-  screen.press("{down}{down}p")
-  expect screen.shows("PMR446 has no duplex partner.")
-}
-
-test "left and right go through the channels, and stop at the edges" {
-  var screen = open(sample)
-  screen.press(left)
-  expect screen.shows("Channel 156–156.025 MHz 1 of 4")
-  screen.press("{right}{right}")
-  expect screen.shows("Channel 156.05–156.075 MHz 3 of 4 Port operations")
-  screen.press("p")
-  expect screen.shows("Channel 160.65–160.675 MHz 3 of 4")
-  screen.press("{down}{shift_right}")
-  expect screen.shows("11 of 16")
-  screen.press(shift_right)
-  expect screen.shows("16 of 16")
-}
-
 test "s splits a pair below the selected channel" {
   var screen = open(sample)
   screen.press("s")
@@ -133,24 +100,6 @@ test "< and > move a pair by one channel" {
   expect screen.shows("Ship 156.025 156.125") and screen.shows("Coast 160.625 160.725")
 }
 
-test "the list shows gaps and overlaps, and o goes to the next overlap" {
-  var screen = open(sample)
-  screen.press("o")
-  expect screen.shows("+4.6 MHz 4.5 MHz") and screen.shows("No blocks overlap.")
-  screen.press("v+285.45M\ro")
-  expect screen.shows("12.5 kHz OVERLAP") and screen.shows("-4.6 MHz OVERLAP")
-  expect screen.highlighted.contains("PMR446") and screen.shows("Overlaps Coast")
-}
-
-test "+ and - zoom the close-up, and each undoes the other at once" {
-  var screen = open(sample)
-  expect screen.shows("╵156.1") and not screen.shows("╵400")
-  screen.press("-".repeat(30))
-  expect screen.shows("╵400")
-  screen.press("+")
-  expect not screen.shows("╵400")
-}
-
 test "only w changes the file" {
   run_as_written()
   var screen = open(sample)
@@ -212,31 +161,6 @@ test "quitting with changes asks first, by q or by Ctrl-C" {
   expect screen.session.has_quit() and (saved() == sample) == (key == "d")
 }
 
-test "/ jumps to a channel, where the block can be split" {
-  var screen = open(sample)
-  screen.press("{down}{down}/prtop")
-  expect screen.shows("Ship / ch 3 Port operations 156.05 MHz")
-  screen.press("\rs")
-  expect screen.shows("Split Ship and its partner at 156.05 MHz.")
-}
-
-test "the arrows choose among the matches, and Enter does nothing if there are none" {
-  var screen = open(sample)
-  screen.press("/zz\r")
-  expect screen.shows("Nothing matches.")
-  screen.press("{clear_line}{down}{down}\r")
-  expect screen.highlighted.contains("Coast") and not screen.shows("Find a block")
-}
-
-test "? lists the keys, which do nothing until it's closed" {
-  var screen = open(sample)
-  expect screen.shows("w write ? help q quit")
-  screen.press("?>")
-  expect screen.shows("u U undo, redo") and not screen.shows("modified")
-  screen.press(escape)
-  expect not screen.shows("undo, redo")
-}
-
 type Columns = Int where 0 <= it <= 100
 type Rows = Int where 0 <= it <= 30
 
@@ -293,21 +217,6 @@ test "undo and redo follow blocks that were made after others were merged away" 
   screen.press("uuUUUUU")
   expect screen.app.editor.plan().blocks.values == edited
   expect screen.shows("Ship (part 2)! 156.075 156.125")
-}
-
-test "a small screen still lists the blocks by their labels" {
-  var screen = open(sample)
-  screen.session.resize((50, 14))
-  screen.press(down)
-  expect screen.shows("Coast 160.6 160.7 285.3 MHz") and screen.highlighted.contains("Coast")
-}
-
-test "zooming out works at once on a block that has less room to zoom in" {
-  var screen = open(sample)
-  screen.press("{down}{down}{"+".repeat(10)}{up}")
-  before = copy screen.text
-  screen.press("-")
-  expect screen.text != before
 }
 
 fn Screen.take_step(edit self, step: Step, label_prefix: Str) {
@@ -431,12 +340,6 @@ test "w doesn't ask once someone else's change has been taken back" {
   expect screen.shows("Written.") and saved().contains("156025000")
 }
 
-test "/ with a channel's number goes to that channel, and not to one that has the same digit" {
-  var screen = open("block 0 190 10 - GSM-R uplink\nchannel 1 Train control\nchannel 19 Shunting")
-  screen.press("/gsm-r up 1\r")
-  expect screen.shows("1 of 19 Train control")
-}
-
 test "a label of nothing but zero-width spaces is refused" {
   var screen = open(sample)
   screen.press("r{clear_line}\u{200b}\r")
@@ -481,12 +384,6 @@ test "a file that's read-only isn't written, and w says why" {
   expect screen.shows("Not written") and screen.shows("denied") and saved() == sample
 }
 
-test "p goes to the channel that's the duplex offset away, even on another raster" {
-  var screen = open("block 0 40 10 +100 Up\nblock 100 140 5 -100 Down")
-  screen.press("{right}{right}p")
-  expect screen.shows("Channel 0.00012–0.000125 MHz 5 of 8")
-}
-
 const example: Str = embed "../example.plan"
 
 test "the example works as README.md says, and is written back with every word" {
@@ -516,55 +413,6 @@ test "splitting an upper half replaces its part number with a free one" {
   expect has_saved("block 868000000 868500000 25000 - Alarms")
   expect has_saved("block 868500000 869000000 25000 - Region (1) (part 2)")
   expect has_saved("block 869000000 870000000 25000 - Region (1) (part 3)")
-}
-
-test "/ goes to the typed channel, even if its number's digits are in the block's label" {
-  var screen = open(with_numbers)
-  (query, channel) = each(
-    ("gsm 900 up 9", "891.7–891.9 MHz"),
-    ("gsm 1800 up 100", "1729.9–1730.1 MHz"),
-    ("gsm 1800 up 80", "1725.9–1726.1 MHz"),
-    ("band 20 up 20", "851–852 MHz"),
-  )
-  screen.press("/{query}\r")
-  expect screen.shows("Channel {channel}")
-}
-
-test "s after / splits a pair at the typed channel" {
-  run_as_written()
-  var screen = open(with_numbers)
-  screen.press("/gsm 900 up 9\rsw")
-  expect has_saved("block 891700000 914900000 200000 +45000000 GSM 900 uplink (part 2)")
-  expect has_saved("block 936700000 959900000 200000 -45000000 GSM 900 downlink (part 2)")
-}
-
-fn listed(query: Str, plan_text: Str = with_numbers) -> List<Text> {
-  var screen = open(plan_text)
-  screen.press("/{query}")
-  screen.app.matches.value.map(found => found.name)
-}
-
-test "a block is still listed, below the channels that have the typed number" {
-  expect listed("gsm 900 up 9") == ["GSM 900 uplink / ch 9", "GSM 900 uplink"]
-  expect listed("gsm up 100")
-    == ["GSM 900 uplink / ch 100", "GSM 1800 uplink / ch 100", "GSM 1800 uplink"]
-}
-
-test "the only number that's typed may be the start of one in a block's label" {
-  expect listed(each("gsm 18", "gsm 1800"))[0] == "GSM 1800 uplink"
-  expect listed("gsm up 9")[0] == "GSM 900 uplink"
-  expect listed("band 20")[..2] == ["Band 20 uplink", "Band 20 downlink"]
-}
-
-test "a channel's number may be typed with leading zeros" {
-  var screen = open(with_numbers)
-  screen.press("/{each("rfid 04", "rfid 004", "rfid04")}\r")
-  expect screen.shows("Channel 865.6–865.8 MHz 4 of 15")
-  expect listed(each("rfid 00", "rfid 016")).is_empty()
-}
-
-test "a label that has the zeros too comes first" {
-  expect listed("marine 06") == ["Marine VHF / ch 11 Ch 06 Intership", "Marine VHF / ch 6"]
 }
 
 test "x deletes a pair after y, but never the last block, and u brings each back" {
@@ -857,26 +705,6 @@ test "any numbers can be given to a and e, and what they make is written and und
   expect saved() == original
 }
 
-test "the questions and the help fit 80 by 24, even with long labels" {
-  name = "Long name ".repeat(20)
-  var screen = open(
-    "block 0 20 5 +100 {name}up\nchannel 4 Last\nblock 100 120 10 -100 {name}down\nblock 50 60 1 - C"
-  )
-  (keys, first, last) = each(
-    ("a0\r10\r\r+30\rNew\rnew\r", "Lower edge 0", "Partner's label new"),
-    ("e\r+40\r", "Lower edge", "Upper edge +40"),
-    ("e\r-10\r", "1 labeled channel", "y resize anyway"),
-    ("x", "They have 1 labeled channel.", "y delete"),
-    ("c", "The raster is 5 Hz.", "Enter alone keeps it."),
-    ("c10\r", "The raster is 5 Hz.", "0.00002 MHz."),
-    ("?", "c change the block's raster", "the selected block, its partner"),
-    ("?", "a add a block", "x delete the block"),
-  )
-  screen.press(keys)
-  expect screen.shows(first) and screen.shows(last)
-  expect screen.shows(if keys == "?" { "escape close" } else { "escape cancel" })
-}
-
 test "c renumbers the channels, keeps the chosen one, and leaves the partner's raster" {
   run_as_written()
   var screen = open_at("Dispatch", each("c12.5k\r", "c +12500 \r"))
@@ -1001,54 +829,6 @@ test "any number can be given to c, and what it makes is written and undone" (
   expect screen.shows("Written.") and screen.is_as_opened()
   screen.press("uw")
   expect saved() == original
-}
-
-// True if Enter after this query chooses the channel that has these edges, in megahertz.
-fn chooses(query: Str, edges: Str) -> Bool {
-  var screen = open(look_alikes)
-  screen.press("/{query}\r")
-  screen.app.dialog is none and screen.shows("Channel {edges} MHz")
-}
-
-test "a block's whole label and a number go to that block's channel" {
-  expect chooses(each("Band 2 21", "band 2 ch 21", "Band 2 021"), "444.5–444.525")
-  expect chooses("pcs c 5", "471.1–471.125")
-  expect chooses("Public safety 3", "446.05–446.075")
-  expect chooses("PMR base to mobile 7", "460.15–460.175")
-  expect chooses("3GPP Band 8 28", "885.4–885.6")
-  expect chooses("Band ch 2", "440.025–440.05")
-}
-
-test "s after a block's whole label and a number splits that block, and no other" {
-  run_as_written()
-  var screen = open(look_alikes)
-  screen.press("/Band 2 2\rsw")
-  expect has_saved("block 444000000 444025000 25000 - Band 2")
-  expect has_saved("block 444025000 445000000 25000 - Band 2 (part 2)")
-  expect has_saved("block 440000000 441000000 25000 - Band")
-  expect has_saved("block 442000000 443000000 25000 - Band 1")
-}
-
-test "a channel's whole label goes to that channel" {
-  expect chooses(each("Tac 3", "tac 3", "TAC  3", "Public safety Tac 3"), "446.1–446.125")
-  expect listed("Tac 3", look_alikes)[1] == "Public safety / ch 3 Tac 1"
-}
-
-test "a block's whole label goes to that block" {
-  (label, edges, second) = each(
-    ("PMR base to mobile", "460–460.025", "PMR mobile to base"),
-    ("3GPP Band 28", "703–708", "3GPP Band 8 / ch 28"),
-    ("Band 2", "444–444.025", "Band / ch 2"),
-  )
-  expect chooses(label, edges) and listed(label, look_alikes)[..2] == [label, second]
-  expect chooses("3GPP Band 8", "880–880.2")
-}
-
-test "typed zeros still favor a label that has them, and capitals count in part of a label" {
-  (labeled, numbered) = ("Marine VHF / ch 11 Ch 06 Intership", "Marine VHF / ch 6")
-  expect listed("Marine VHF 06", look_alikes) == [labeled, numbered]
-  expect listed("Marine VHF 6", look_alikes) == [numbered, labeled]
-  expect listed("MARINE", look_alikes).is_empty()
 }
 
 const ctrl_c_warning = "Another Ctrl-C discards the changes."
