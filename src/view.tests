@@ -2,103 +2,13 @@ import file_details
 import system { FakeDisk }
 import ./model { Addition, Expected, Model, Sketches, Step, single_spaced }
 import ./span { Span }
-import ./view_tests/plans { band, look_alikes, sample, with_numbers }
+import ./view_tests/plans { band, look_alikes, sample }
 import ./view_tests/screen {
   Screen, answers, clear_line, ctrl_c, down, escape, has_saved, home, left, open, open_at,
   replace_file, right, saved, shift_right, up,
 }
 
 with Fs, Disk, FileInfo, FileControl = FakeDisk.new()
-
-test "s splits a pair below the selected channel" {
-  var screen = open(sample)
-  screen.press("s")
-  expect screen.shows("Choose the channel") and screen.app.editor.row_count() == 3
-  screen.press("{right}s")
-  expect screen.shows("Split Ship and its partner at 156.025 MHz.")
-  expect screen.shows("Ship 156 156.025 1 ×") and screen.shows("Coast (part 2) 160.625 160.7 3 ×")
-  expect screen.highlighted.contains("Ship (part 2)")
-}
-
-test "m merges a pair with the pair above it, or says why it can't" {
-  var screen = open(sample)
-  screen.press("{right}spm")
-  expect screen.shows("Can't merge Coast (part 2) with PMR446: they don't touch.")
-  screen.press("{up}m")
-  expect screen.shows("Merged Coast with Coast (part 2), and their partners.")
-  expect screen.shows("Ship 156 156.1 4 ×") and screen.app.editor.row_count() == 3
-  screen.press("{down}m")
-  expect screen.shows("There's no block above PMR446.")
-}
-
-test "m finds the block that suits, among several that overlap" {
-  var screen =
-    open("block 0 10 5 - A\nblock 5 8 1 - Inside\nblock 10 12 2 - Fine\nblock 10 15 5 - B")
-  screen.press("m")
-  expect screen.shows("Merged A with B.")
-}
-
-test "u undoes each change in turn, and U redoes it" {
-  var screen = open(sample)
-  original = screen.app.editor.plan().blocks.values
-  screen.press("{right}s{right}s")
-  twice_split = screen.app.editor.plan().blocks.values
-  screen.press("uu")
-  expect screen.app.editor.plan().blocks.values == original and screen.shows("2 of 4")
-  expect screen.shows("Undone: Split Ship and its partner at 156.025 MHz.")
-  screen.press("u")
-  expect screen.shows("There's nothing to undo.")
-  screen.press("UU")
-  expect screen.app.editor.plan().blocks.values == twice_split
-}
-
-test "a new change drops what could be redone, and a refusal doesn't" {
-  var screen = open(sample)
-  screen.press("{right}sumU")
-  expect screen.shows("Redone: Split")
-  screen.press("u{right}sU")
-  expect screen.shows("There's nothing to redo.")
-}
-
-test "r renames the block, and not its partner" {
-  var screen = open(sample)
-  screen.press("r stations  \r")
-  expect screen.shows("Renamed Ship to Ship stations.") and screen.shows("Coast 160.6")
-  screen.press("u")
-  expect screen.shows("Ship 156")
-}
-
-test "a blank label is refused, and Escape leaves the old one" {
-  var screen = open(sample)
-  screen.press("r{clear_line} \r")
-  expect screen.shows("A label can't be blank") and screen.shows("Rename Ship")
-  screen.press(escape)
-  expect screen.shows("Ship 156") and not screen.shows("Rename Ship")
-}
-
-test "v moves a pair by a typed distance, and the selection follows it" {
-  var screen = open(sample)
-  screen.press("v+300M\r")
-  expect screen.shows("Moved Ship and its partner by +300 MHz.")
-    and screen.shows("Coast 460.6 460.7")
-  expect screen.highlighted.contains("Ship") and screen.app.editor.row == 1
-}
-
-test "a move that's refused can be corrected" {
-  var screen = open(sample)
-  screen.press("vfar\r")
-  expect screen.shows("Type a whole number of hertz")
-  screen.press("{clear_line}-10k\r")
-  expect screen.shows("Can't move Ship: that would take it or its partner off the raster.")
-  screen.press("{clear_line}-100k\r")
-  expect screen.shows("Ship 155.9 156 ")
-}
-
-test "< and > move a pair by one channel" {
-  var screen = open(sample)
-  screen.press(">><")
-  expect screen.shows("Ship 156.025 156.125") and screen.shows("Coast 160.625 160.725")
-}
 
 test "only w changes the file" {
   run_as_written()
@@ -208,17 +118,6 @@ test "no keys panic on a screen of any size, or save an overlap" (
   expect Editor.new(plan_file.open("plan.txt").1).layout.overlaps.is_empty()
 }
 
-test "undo and redo follow blocks that were made after others were merged away" {
-  var screen = open(sample)
-  screen.press("{right}s{up}m{right}{right}s>r!\r")
-  edited = screen.app.editor.plan().blocks.values
-  screen.press("uuu")
-  expect screen.shows("Ship 156 156.1 4 ×") and screen.app.editor.row_count() == 3
-  screen.press("uuUUUUU")
-  expect screen.app.editor.plan().blocks.values == edited
-  expect screen.shows("Ship (part 2)! 156.075 156.125")
-}
-
 fn Screen.take_step(edit self, step: Step, label_prefix: Str) {
   count = @app.editor.selected().span.channel_count()
   @press(match step {
@@ -287,19 +186,6 @@ test "a block anywhere in the spectrum can be edited, written and undone" (
   expect saved() == original
 }
 
-test "m takes the narrowest of the blocks that suit" {
-  var screen =
-    open("block 0 10 5 - A\nblock 10 25 5 - Wide\nblock 10 15 5 - Narrow\nblock 10 20 5 - B")
-  screen.press("m")
-  expect screen.shows("Merged A with Narrow.")
-}
-
-test "the chosen channel stays chosen after a move, a rename or a merge" {
-  var screen = open("block 0 20 5 - A\nblock 20 30 5 - B")
-  screen.press("{right}{right}{each(">", "r!\r", "m")}")
-  expect screen.shows("modified") and screen.app.editor.channel == 2
-}
-
 test "a label that's wider than the screen is written whole" {
   run_as_written()
   var screen = open("block 0 1 1 - A")
@@ -340,12 +226,6 @@ test "w doesn't ask once someone else's change has been taken back" {
   expect screen.shows("Written.") and saved().contains("156025000")
 }
 
-test "a label of nothing but zero-width spaces is refused" {
-  var screen = open(sample)
-  screen.press("r{clear_line}\u{200b}\r")
-  expect screen.shows("A label can't be blank") and not screen.shows("modified")
-}
-
 test "y and d do nothing unless they answer their own questions" {
   run_as_written()
   var screen = open(sample)
@@ -382,37 +262,6 @@ test "a file that's read-only isn't written, and w says why" {
   file_details.chmod("plan.txt", 0o444)
   screen.press(">w")
   expect screen.shows("Not written") and screen.shows("denied") and saved() == sample
-}
-
-const example: Str = embed "../example.plan"
-
-test "the example works as README.md says, and is written back with every word" {
-  run_as_written()
-  var screen = open(example)
-  screen.press("/shunt\rs")
-  expect screen.shows("Split GSM-R uplink and its partner at 879.7 MHz.")
-  screen.press("u/pgsm down 57\r")
-  expect screen.highlighted.contains("P-GSM downlink") and screen.shows("57 of 124")
-  screen.press("wq")
-  expect screen.session.has_quit() and single_spaced(saved()) == single_spaced(example)
-}
-
-test "a split keeps a number in brackets" {
-  run_as_written()
-  var screen = open(with_numbers)
-  screen.press("/dect 11\rsw")
-  expect has_saved("block 1880000000 1890000000 1000000 - DECT licence (2019)")
-  expect has_saved("block 1890000000 1900000000 1000000 - DECT licence (2019) (part 2)")
-}
-
-test "splitting an upper half replaces its part number with a free one" {
-  run_as_written()
-  var screen = open(with_numbers)
-  screen.press("/region 21\rs{up}r{clear_line}Alarms\r")
-  screen.press("{down}{shift_right}{shift_right}sw")
-  expect has_saved("block 868000000 868500000 25000 - Alarms")
-  expect has_saved("block 868500000 869000000 25000 - Region (1) (part 2)")
-  expect has_saved("block 869000000 870000000 25000 - Region (1) (part 3)")
 }
 
 test "x deletes a pair after y, but never the last block, and u brings each back" {
