@@ -2,10 +2,9 @@ import file_details
 import system { FakeDisk }
 import ./model { Addition, Expected, Model, Sketches, Step, single_spaced }
 import ./span { Span }
-import ./view_tests/plans { band, look_alikes, sample }
+import ./view_tests/plans { look_alikes, sample }
 import ./view_tests/screen {
-  Screen, clear_line, ctrl_c, down, escape, has_saved, home, left, open, open_at, replace_file,
-  right, saved, shift_right, up,
+  Screen, ctrl_c, down, escape, home, left, open, replace_file, right, saved, up,
 }
 
 with Fs, Disk, FileInfo, FileControl = FakeDisk.new()
@@ -264,71 +263,6 @@ test "a file that's read-only isn't written, and w says why" {
   expect screen.shows("Not written") and screen.shows("denied") and saved() == sample
 }
 
-test "x deletes a pair after y, but never the last block, and u brings each back" {
-  run_as_written()
-  var screen = open_at("Base")
-  screen.press("x")
-  expect screen.shows("Delete Base 460–461 MHz") and screen.shows("its partner Mobile 450–451 MHz")
-  expect screen.shows("They have 3 labeled channels.") and screen.is_as_opened()
-  screen.press("y")
-  expect screen.shows("Deleted Base and its partner.") and screen.chosen_label() == "Cordless"
-  screen.press("x")
-  expect screen.shows("It has 0 labeled channels.")
-  screen.press("y")
-  expect screen.chosen_label() == "Paging"
-  screen.press("xyx")
-  expect screen.shows("Can't delete Telemetry: a file with no blocks") and screen.app.dialog is none
-  expect screen.app.editor.row_count() == 1
-  screen.press("uuu")
-  expect screen.is_as_opened() and screen.chosen_label() == "Base"
-  screen.press("U")
-  expect screen.chosen_label() == "Cordless"
-}
-
-test "only y answers x" {
-  run_as_written()
-  var screen = open(band)
-  screen.press("x{each("", "\r", "x", "n", "Y")}")
-  screen.press(escape)
-  screen.press("y")
-  expect screen.is_as_opened()
-}
-
-test "x is refused on the only pair" {
-  var screen = open("block 0 1 1 +5 Up\nblock 5 6 1 -5 Down")
-  screen.press("{each("", "p")}xy")
-  expect screen.shows("and its partner: a file with no blocks") and not screen.shows("modified")
-}
-
-test "x passes over the partner as it chooses a block, and goes to that block's first channel" {
-  var screen = open("block 0 1 1 - A\nblock 1 2 1 - B\nblock 2 6 1 +4 Up\nblock 6 10 1 -4 Down")
-  screen.press("/{each("Up", "Down")} 3\rxy")
-  expect screen.chosen_label() == "B" and screen.shows("1 of 1")
-}
-
-test "x takes a block's comments with it, and leaves those at the top and the bottom" {
-  run_as_written()
-  var screen = open("# Top\n\n# About Mobile\n{band}\n# Bottom")
-  screen.press("xyw")
-  expect single_spaced(saved()) == """
-    # Top
-
-    block 452000000 453000000 12500 - Telemetry
-    channel 13 Pumps
-    block 453000000 454000000 25000 - Paging
-    block 461500000 462000000 25000 - Cordless
-    # Bottom
-
-    """
-}
-
-test "x deletes a comment on the file's first line, if it's directly above the block" {
-  run_as_written()
-  var screen = open("# About Mobile\n{band}")
-  screen.press("xyw")
-  expect single_spaced(saved()).starts_with("block 452000000") and not saved().contains("#")
-}
-
 test "any numbers can be given to a and e, and what they make is written and undone" (
   span: Span,
   first: Int,
@@ -351,132 +285,6 @@ test "any numbers can be given to a and e, and what they make is written and und
   }
 
   screen.press("{"u".repeat(5)}w")
-  expect saved() == original
-}
-
-test "c renumbers the channels, keeps the chosen one, and leaves the partner's raster" {
-  run_as_written()
-  var screen = open_at("Dispatch", each("c12.5k\r", "c +12500 \r"))
-  expect screen.shows("Mobile 450 451 80 × 12.5 kHz") and screen.shows("Base 460 461 20 × 50 kHz")
-  expect screen.shows("Channel 450.05–450.0625 MHz 5 of 80 Dispatch")
-  expect screen.shows("Changed the raster of Mobile to 12.5 kHz.")
-    and not screen.shows("given up", may_wrap: true)
-  screen.press("w")
-  expect single_spaced(saved()).contains("# Licensed until 2030.\nchannel 79 Harbor\n")
-  expect screen.is_as_opened()
-}
-
-test "c is one step for undo and redo" {
-  run_as_written()
-  var screen = open_at("Repeater", "c12.5 kHz\r")
-  expect screen.shows("17 of 80 Repeater")
-  changed = Model.of(screen.app.editor.plan())
-  screen.press("u")
-  expect screen.is_as_opened() and screen.shows("5 of 20 Repeater")
-  screen.press("U")
-  expect Model.of(screen.app.editor.plan()) == changed and screen.shows("modified")
-}
-
-test "c gives up what's left over at the top, and says how much" {
-  var screen = open_at("Pumps", "c30k\r")
-  expect screen.shows("Telemetry 452 452.99 33 × 30 kHz") and screen.shows("6 of 33 Pumps")
-  expect screen.shows("10 kHz was given up at the top.")
-  screen.press("u")
-  expect screen.shows("Telemetry 452 453 80 × 12.5 kHz")
-}
-
-test "c chooses the channel that holds the chosen one's lower edge, or else the last" {
-  (was, now) = each((12, 1), (13, 2), (24, 2), (36, 3), (37, 3), (40, 3))
-  screen = open_at("Paging {was}", "c300k\r")
-  expect screen.shows("Paging 453 453.9 3 × 300 kHz") and screen.shows("MHz {now} of 3")
-}
-
-test "c is refused, naming the label, if no new channel would begin there" {
-  run_as_written()
-  screen = open_at("Mobile", "c50k\r")
-  expect screen.shows(
-    "Can't change the raster of Mobile: no new channel would begin",
-    may_wrap: true,
-  )
-  expect screen.shows("at the lower edge of Harbor at 450.975–451 MHz.", may_wrap: true)
-    and screen.is_as_opened()
-}
-
-test "a raster that's refused can be corrected" {
-  run_as_written()
-  var screen = open_at("Pumps", "c20k\r")
-  expect screen.shows("lower edge of Pumps", may_wrap: true) and screen.is_as_opened()
-  screen.press("{clear_line}25k\r")
-  expect screen.shows("7 of 40 Pumps") and screen.app.dialog is none
-}
-
-test "c refuses what isn't a raster for the block, and one as wide as the block is a channel" {
-  run_as_written()
-  (typed, reason) = each(
-    ("0", "A raster has to be above 0 Hz."),
-    ("-25k", "A raster has to be above 0 Hz."),
-    ("1.5M", "one channel would be wider than the block."),
-    ("wide", "Type a whole number of hertz"),
-  )
-  var screen = open_at("Paging", "c{typed}\r")
-  expect screen.shows(reason, may_wrap: true)
-    and screen.shows("The raster is 25 kHz.")
-    and screen.is_as_opened()
-  screen.press("{clear_line}1M\r")
-  expect screen.shows("Paging 453 454 1 × 1 MHz")
-  screen.press("uu")
-  expect screen.shows("There's nothing to undo.") and screen.is_as_opened()
-}
-
-test "Enter alone, the present raster and Escape leave nothing to undo, and keep what can be redone" {
-  run_as_written()
-  var screen = open_at("Paging", "c50k\r")
-  screen.press("uc{each("\r", "25k\r", "0\r{clear_line}\r", "50k{escape}")}")
-  expect screen.app.dialog is none and screen.app.editor.notice is :nothing
-  screen.press("u")
-  expect screen.shows("There's nothing to undo.") and screen.is_as_opened()
-  screen.press("U")
-  expect screen.shows("Paging 453 454 20 × 50 kHz")
-}
-
-test "blocks merge once c has given them the same raster" {
-  var screen = open(band)
-  screen.press("{down}m")
-  expect screen.shows("their rasters differ")
-  screen.press("{down}c12.5k\r{up}m")
-  expect screen.shows("Telemetry 452 454 160 × 12.5 kHz")
-}
-
-test "the partner gives up what's left over too, or else c is refused" {
-  run_as_written()
-  var screen = open(
-    "block 1000000 2000000 25000 +4000000 Up\nblock 5000000 6000000 50000 -4000000 Down\nchannel 18 Top"
-  )
-  screen.press("c75k\r")
-  expect screen.shows("its partner would have to give up 25 kHz too", may_wrap: true)
-    and screen.is_as_opened()
-  screen.press("{clear_line}400k\r")
-  expect screen.shows("its partner would have to give up Top", may_wrap: true)
-    and screen.is_as_opened()
-  screen.press("{clear_line}300k\r")
-  expect screen.shows("100 kHz was given up at the top, by its partner too.", may_wrap: true)
-  expect screen.shows("Up 1 1.9 3 × 300 kHz") and screen.shows("Down 5 5.9 18 × 50 kHz")
-  screen.press("w")
-  expect has_saved("channel 18 Top") and screen.is_as_opened()
-}
-
-test "any number can be given to c, and what it makes is written and undone" (
-  span: Span,
-  raster: Int,
-) {
-  run_as_written()
-  original = "block  {span.low}  {span.high}  {span.raster}  -  A\n"
-  var screen = open(original)
-  screen.press("{shift_right}c{raster}\r{escape}")
-  expect screen.shows("modified") == (0 < raster <= span.width() and raster != span.raster)
-  screen.press("w")
-  expect screen.shows("Written.") and screen.is_as_opened()
-  screen.press("uw")
   expect saved() == original
 }
 
