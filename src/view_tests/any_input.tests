@@ -1,8 +1,12 @@
+// Generated keys, plans and numbers, across the commands.
 import system { FakeDisk }
-import ./model { Addition, Expected, Model, Sketches, Step, single_spaced }
-import ./span { Span }
-import ./view_tests/plans { sample }
-import ./view_tests/screen { Screen, down, escape, home, left, open, right, saved, up }
+import ../editor { Editor }
+import ../model { Addition, Expected, Model, Sketches, Step, single_spaced }
+import ../plan_file
+import ../span { Span }
+import ../units
+import ./plans { sample }
+import ./screen { Screen, down, escape, home, left, open, right, saved, up }
 
 with Fs, Disk, FileInfo, FileControl = FakeDisk.new()
 
