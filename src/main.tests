@@ -2,6 +2,8 @@
 import sockets { FakeSignals }
 import system { FakeDisk, FakeEnv, FakeLog, FakeStdin, FakeStdout }
 import unix { FakeTerminal }
+import ./view_tests/plans { three_pagings }
+import ./view_tests/screen { ctrl_c, down, end, escape, home }
 
 const sample = "block 446000000 446200000 12500 - PMR446\n"
 
@@ -29,7 +31,7 @@ test "q quits, and the terminal is put back" {
 
 test "Ctrl-C isn't a success" {
   run_as_written()
-  Stdin.after(1s, "\x03")
+  Stdin.after(1s, ctrl_c)
   expect main() == 130
 }
 
@@ -66,17 +68,37 @@ test "a file with no blocks is reported" {
 
 test "a second Ctrl-C discards the changes, and leaves the file alone" {
   run_as_written()
-  Stdin.after(1s, ">\x03")
-  Stdin.after(2s, "\x03")
+  Stdin.after(1s, ">{ctrl_c}")
+  Stdin.after(2s, ctrl_c)
   expect main() == 130 and Fs.files["plan.txt"] == sample
   expect Stdout.out.contains("discard")
 }
 
+// Presses the keys a second apart, and returns the exit code. The program has to wait for the last.
+fn run_with(keys: [Str]) -> u8 {
+  start = Clock.monotonic()
+  for at, key in keys { Stdin.after(1s * (at + 1), key) }
+  code = main()
+  expect Clock.monotonic() - start >= 1s * keys.size
+  code
+}
+
 test "Ctrl-C at q's question discards the changes only the second time, even after Escape" {
   run_as_written()
-  start = Clock.monotonic()
-  keys: List<Str> = ["<", "q", "\x03", "\x1b", "q", "\x03", "\x03"]
-  for at, key in keys { Stdin.after(1s * (at + 1), key) }
-  expect main() == 130 and Fs.files["plan.txt"] == sample
-  expect Clock.monotonic() - start >= 1s * keys.size
+  expect run_with(["<", "q", ctrl_c, escape, "q", ctrl_c, ctrl_c]) == 130
+  expect Fs.files["plan.txt"] == sample
+}
+
+test "after Ctrl-C and a w that's refused, it takes two more to exit with 130" {
+  run_as_written()
+  Fs.files["plan.txt"] = copy three_pagings.bytes
+  expect run_with([down, "v+500k\r", home, ctrl_c, "w", ctrl_c, ctrl_c]) == 130
+  expect Fs.files["plan.txt"] == three_pagings
+}
+
+test "w after Ctrl-C writes the changes, and exits with 0" {
+  run_as_written()
+  Fs.files["plan.txt"] = copy three_pagings.bytes
+  expect run_with([end, ">", ctrl_c, "w"]) == 0
+  expect Fs.files["plan.txt"].ends_with("block  480025000  481025000  25000  -          Paging\n")
 }

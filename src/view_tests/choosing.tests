@@ -1,7 +1,9 @@
 // The list, the rulers and the help, and the keys that choose a block or a channel.
 import system { FakeDisk }
-import ./plans { sample }
-import ./screen { down, escape, left, open, right, shift_right, up }
+import ./plans { sample, three_pagings }
+import ./screen {
+  down, end, escape, home, left, open, page_down, page_up, right, shift_left, shift_right, up,
+}
 
 with Fs, Disk, FileInfo, FileControl = FakeDisk.new()
 
@@ -29,6 +31,23 @@ test "a small screen still lists the blocks by their labels" {
   expect screen.shows("Coast 160.6 160.7 285.3 MHz") and screen.highlighted.contains("Coast")
 }
 
+test "a narrow screen leaves out the Channels column first, and then Duplex" {
+  (columns, has_channels, has_duplex) =
+    each((76, true, true), (75, false, true), (60, false, true), (59, false, false))
+  var screen = open(three_pagings)
+  screen.session.resize((columns, 24))
+  screen.press("")
+  expect screen.shows("Channels") == has_channels and screen.shows("Duplex") == has_duplex
+}
+
+test "End and Page Down go down the list, and Home and Page Up go back" {
+  var screen = open(three_pagings)
+  screen.press(each(end, page_down))
+  expect screen.shows("Channel 480–480.025 MHz") and screen.chosen_label() == "Paging"
+  screen.press(each(home, page_up))
+  expect screen.chosen_label() == "Mobile"
+}
+
 test "left and right go through the channels, and stop at the edges" {
   var screen = open(sample)
   screen.press(left)
@@ -41,6 +60,16 @@ test "left and right go through the channels, and stop at the edges" {
   expect screen.shows("11 of 16")
   screen.press(shift_right)
   expect screen.shows("16 of 16")
+}
+
+test "Shift and left go back ten channels, and stop at the first" {
+  var screen = open(three_pagings)
+  screen.press(right.repeat(14))
+  expect screen.shows("MHz 15 of 40")
+  screen.press(shift_left)
+  expect screen.shows("MHz 5 of 40")
+  screen.press(shift_left)
+  expect screen.shows("MHz 1 of 40")
 }
 
 test "p goes to the partner and back" {

@@ -1,6 +1,7 @@
 // Finding a block or a channel with /.
 import system { FakeDisk }
-import ./plans { look_alikes, sample, with_numbers }
+import ../model { single_spaced }
+import ./plans { look_alikes, sample, three_pagings, with_numbers }
 import ./screen { clear_line, down, has_saved, open }
 
 with Fs, Disk, FileInfo, FileControl = FakeDisk.new()
@@ -66,6 +67,32 @@ test "s after a block's whole label and a number splits that block, and no other
   expect has_saved("block 444025000 445000000 25000 - Band 2 (part 2)")
   expect has_saved("block 440000000 441000000 25000 - Band")
   expect has_saved("block 442000000 443000000 25000 - Band 1")
+}
+
+test "exact fits with the typed capitals come first, and then the lowest in frequency" {
+  (query, expected) = each(
+    ("Paging", "453 480 470"),
+    ("PAGING", "470 453 480"),
+    ("paging", "453 470 480"),
+    ("PAGING 2", "470.025 453.025 480.025"),
+  )
+  var screen = open(three_pagings)
+  screen.press("/{query}")
+
+  // A match's line has its frequency just before the dialog's border.
+  lines = single_spaced(screen.text).lines()
+  listed_edges = lines.filter_map(line => match line.cut_text(" MHz │") {
+    (before, some(_)) => before.words().last()
+    else => none
+  })
+
+  expect listed_edges.join(" ") == expected
+}
+
+test "the label that a split made up can be typed, with a channel's number" {
+  var screen = open(three_pagings)
+  screen.press("/Telemetry 41\rs/telemetry (part 2) 3\r")
+  expect screen.shows("Channel 452.525–452.5375 MHz")
 }
 
 test "typed zeros still favor a label that has them, and capitals count in part of a label" {

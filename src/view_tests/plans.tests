@@ -55,3 +55,14 @@ pub const look_alikes = """
   block 703000000 748000000 5000000 - 3GPP Band 28
   block 880000000 915000000 200000 - 3GPP Band 8
   """
+
+// Blocks whose labels are the same, or differ only in their capitals.
+pub const three_pagings = """
+  block 450000000 451000000 25000 +10000000 Mobile
+    channel 3 Dispatch
+  block 452000000 453000000 12500 - Telemetry
+  block 453000000 454000000 25000 - Paging
+  block 460000000 461000000 50000 -10000000 Base
+  block 470000000 471000000 25000 - PAGING
+  block 480000000 481000000 25000 - Paging
+  """

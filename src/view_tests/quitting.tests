@@ -1,7 +1,7 @@
 // Quitting with q and Ctrl-C.
 import system { FakeDisk }
-import ./plans { look_alikes, sample }
-import ./screen { ctrl_c, escape, open, replace_file, saved }
+import ./plans { look_alikes, sample, three_pagings }
+import ./screen { ctrl_c, down, escape, home, open, replace_file, saved }
 
 with Fs, Disk, FileInfo, FileControl = FakeDisk.new()
 
@@ -15,6 +15,18 @@ test "quitting with changes asks first, by q or by Ctrl-C" {
   key = each("d", "w")
   screen.press(key)
   expect screen.session.has_quit() and (saved() == sample) == (key == "d")
+}
+
+test "after Ctrl-C and a w that's refused, the next Ctrl-C is a first one again" {
+  run_as_written()
+  var screen = open(three_pagings)
+  screen.press("{down}v+500k\r{home}{ctrl_c}w")
+  expect screen.shows("Not written: Telemetry overlaps another block.")
+  expect screen.chosen_label() == "Telemetry" and not screen.session.has_quit()
+  screen.press(ctrl_c)
+  expect screen.shows(ctrl_c_warning) and not screen.session.has_quit()
+  screen.press(ctrl_c)
+  expect screen.session.has_quit() and saved() == three_pagings
 }
 
 test "y and d do nothing unless they answer their own questions" {
