@@ -50,7 +50,7 @@ pub fn App.search(edit self) {
 
 pub fn App.go_to_match(edit self) {
   found = @matches.value.get(@selected_match) else return
-  @editor.go_to(found.place.row, found.place.channel)
+  @editor.go_to(found.place.row, found.place.chosen_channel())
   @dialog = none
 }
 

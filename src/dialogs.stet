@@ -62,7 +62,7 @@ fn match_line(app: App, found: Match) {
     offset += char.utf8_size()
   }
 
-  low = app.editor.block_at(found.place.row).span.channel(found.place.channel).low
+  low = found.place.lower_edge(app.editor)
   ui.row(gap: 2, () => {
     ui.styled_text(runs, wraps: false, width: :fill)
     ui.label("{units.megahertz(low)} MHz")

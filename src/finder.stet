@@ -3,9 +3,27 @@ import unicode
 import extra/fuzzy
 import ./block { Block }
 import ./editor { Editor }
+import ./span { Hertz }
 
-// A block, or one of its channels.
-pub data Place { row: Size, channel: Int }
+// A block, or with a channel's index, one of its channels.
+pub data Place { row: Size, channel: Int? = none }
+
+// The channel that's chosen on going to this place.
+pub fn Place.chosen_channel(self) -> Int { @channel else 0 }
+
+pub fn Place.lower_edge(self, editor: Editor) -> Hertz {
+  editor.block_at(@row).span.channel(@chosen_channel()).low
+}
+
+// What's listed for this place, and what part of a label is matched against.
+fn Place.name(self, editor: Editor) -> Text {
+  block = editor.block_at(@row)
+  index = @channel else return block.label
+  match block.labeled.get(index) {
+    some(channel) => "{block.label} / ch {index + 1} {channel.label}"
+    none => "{block.label} / ch {index + 1}"
+  }
+}
 
 pub data Match { name: Text, place: Place }
 
@@ -19,6 +37,11 @@ fn TypedNumber.has_zeros(self) -> Bool { @text.size > 1 and @text.starts_with("0
 // True if the label has this number just as it was typed.
 fn TypedNumber.is_in(self, label: Str) -> Bool { has_number(label, run => run == @text.bytes) }
 
+// Returns the index of the block's channel that has this number, if there is one.
+fn TypedNumber.channel_in(self, block: Block) -> Int? {
+  if 1 <= @value <= block.span.channel_count() { @value - 1 } else { none }
+}
+
 fn TypedNumber.query_without_zeros(self) -> fuzzy.Query { fuzzy.query("{@before}{@value}") }
 
 // What a typed number does to a match's place in the list. Channel 19 matches a typed 1 as well as
@@ -30,63 +53,84 @@ type Standing =
   | other_block    // goes below those channels
   | other_channel  // goes last
 
-// The ways to fit a query exactly, in the order that they're listed.
-type FitKind = block_label | channel_label | channel_number
-
-// `label` is the whole label that the query begins with, and `low` is the frequency to sort by.
-data Fit { found: Match, kind: FitKind, label: Text, low: Int }
-
 // Returns the matches, each once, with the best first.
 pub fn search(editor: Editor, query: Str) -> List<Match> {
-  exact = Set.of(exact_matches(editor, query))
-  var others = fuzzy_matches(editor, query)
-  if exact.is_empty() { return others }
-
-  others.retain(found => not exact.has(found))
-  exact.keys() + others
+  exact = Set.of(exact_fits(editor, query))
+  others = fuzzy_matches(editor, query).filter(place => not exact.has(place))
+  (exact.keys() + others).map(place => Match { name: place.name(editor), place })
 }
 
-// A channel that fits in two ways is in the result twice.
-fn exact_matches(editor: Editor, query: Str) -> List<Match> {
-  key = fit_key(query)
-  var fits = List<Fit>()
-  for row in 0..editor.row_count() { add_fits(edit fits, editor.block_at(row), row, key) }
+// Exact fits.
 
-  typed = with_capitals(query)
-  ranks = fits.map(fit => (Int(fit.kind), not typed.starts_with(with_capitals(fit.label)), fit.low))
-  List.filled_by(fits.size, at => at).sorted_by(at => ranks[at]).map(at => fits[at].found)
+// A query, in the two forms that whole labels are compared with.
+data Typed { key: Text, with_capitals: Text }
+
+// True if these labels, which the query begins with, were typed with just their own capitals.
+fn Typed.has_capitals_of(self, labels: Str) -> Bool {
+  @with_capitals.starts_with(with_capitals(labels))
 }
 
-fn add_fits(edit fits: List<Fit>, block: Block, row: Size, key: Str) {
-  after_block = after_label(key, block.label)
-  if after_block == "" {
-    found = Match { name: block.label, place: Place { row, channel: 0 } }
-    fits.push(Fit { found, kind: :block_label, label: block.label, low: block.span.low })
+// A place that fits exactly, and any others that are listed just before it.
+data Fit { place: Place, has_typed_capitals: Bool, preceded_by: List<Place> = [] }
+
+// Returns the three kinds of exact fit in turn. A channel that fits in two ways is there twice.
+fn exact_fits(editor: Editor, query: Str) -> List<Place> {
+  typed = Typed { key: fit_key(query), with_capitals: with_capitals(query) }
+  var blocks = List<Fit>(), labeled = List<Fit>(), numbered = List<Fit>()
+  for row in 0..editor.row_count() {
+    block = editor.block_at(row)
+    after_block = after_label(typed.key, block.label)
+    if block_fit(block, row, typed, after_block) is some(fit) { blocks.push(fit) }
+    labeled.append(labeled_channel_fits(block, row, typed, after_block))
+    if numbered_channel_fit(block, row, typed, after_block) is some(fit) { numbered.push(fit) }
   }
 
-  for index, channel in block.labeled {
-    is_alone = after_label(key, channel.label) == ""
+  in_order(editor, blocks) + in_order(editor, labeled) + in_order(editor, numbered)
+}
+
+// Within one kind, those with just the typed capitals come first, and then the lowest in frequency.
+fn in_order(editor: Editor, fits: [Fit]) -> List<Place> {
+  fits
+    .sorted_by(fit => (not fit.has_typed_capitals, fit.place.lower_edge(editor)))
+    .flat_map(fit => fit.preceded_by + [fit.place])
+}
+
+// Each of the next three finds one kind in a block. `after_block` is what's typed after the block's
+// whole label, or none if the query doesn't begin with that.
+
+// 1. A block whose whole label is the query.
+fn block_fit(block: Block, row: Size, typed: Typed, after_block: Str?) -> Fit? {
+  if after_block != "" { return none }
+  Fit { place: Place { row }, has_typed_capitals: typed.has_capitals_of(block.label) }
+}
+
+// 2. A channel whose whole label is the query, alone or after its block's.
+fn labeled_channel_fits(block: Block, row: Size, typed: Typed, after_block: Str?) -> List<Fit> {
+  block.labeled.filter_map((index, channel) => {
+    is_alone = after_label(typed.key, channel.label) == ""
     is_after_block = after_block is some(rest) and after_label(rest, channel.label) == ""
-    if not is_alone and not is_after_block { continue }
+    if not is_alone and not is_after_block { return none }
 
-    label = if is_alone { "{channel.label}" } else { "{block.label} {channel.label}" }
-    low = block.span.channel(index).low
-    fits.push(Fit { found: channel_match(block, row, index), kind: :channel_label, label, low })
-  }
+    labels = if is_alone { "{channel.label}" } else { "{block.label} {channel.label}" }
+    Fit { place: Place { row, channel: index }, has_typed_capitals: typed.has_capitals_of(labels) }
+  })
+}
 
-  number = trailing_number(after_block else return) else return
-  if number.before.trim() is not "" | "ch" { return }
-  if not 1 <= number.value <= block.span.channel_count() { return }
+// 3. The channel whose number is typed after its block's whole label. If that has leading zeros,
+//    the
+// channels whose labels have it just as it was typed come just before.
+fn numbered_channel_fit(block: Block, row: Size, typed: Typed, after_block: Str?) -> Fit? {
+  number = try trailing_number(try after_block)
+  if number.before.trim() is not "" | "ch" { return none }
 
-  // They all sort by the numbered channel's frequency, so that they stay together.
-  numbered = number.value - 1
-  low = block.span.channel(numbered).low
+  numbered = try number.channel_in(block)
   with_zeros = block.labeled.keys().filter(
     index => number.has_zeros() and index != numbered and number.is_in(block.labeled[index].label)
   )
-  for index in with_zeros.sorted() + [numbered] {
-    found = channel_match(block, row, index)
-    fits.push(Fit { found, kind: :channel_number, label: block.label, low })
+  Fit {
+    place: Place { row, channel: numbered },
+    has_typed_capitals: typed.has_capitals_of(block.label),
+    preceded_by: with_zeros.sorted().map(index => Place { row, channel: index }),
   }
 }
 
@@ -112,28 +156,22 @@ fn begins_with_words(key: Str, label: Str) -> Bool {
 // Like a key, but capitals count.
 fn with_capitals(text: Str) -> Text { unicode.nfc(unicode.words(text).join(" ")) }
 
-fn channel_match(block: Block, row: Size, channel: Int) -> Match {
-  Match { name: channel_name(block, channel), place: Place { row, channel } }
-}
-
 // Returns what has the query's letters, with the best first. A block may have billions of channels,
 // so one with no label is offered only when the query ends with its number.
-fn fuzzy_matches(editor: Editor, query: Str) -> List<Match> {
+fn fuzzy_matches(editor: Editor, query: Str) -> List<Place> {
   typed = trailing_number(query)
   var names = List<Text>(), places = List<Place>(), standings = List<Standing>()
   for row in 0..editor.row_count() {
     block = editor.block_at(row)
     names.push(block.label)
-    places.push(Place { row, channel: 0 })
+    places.push(Place { row })
     standings.push(block_standing(block, typed))
 
     var channels = block.labeled.keys()
-    if typed is some(number) and 1 <= number.value <= block.span.channel_count() {
-      channels.push_unique(number.value - 1)
-    }
+    if typed?.channel_in(block) is some(numbered) { channels.push_unique(numbered) }
 
     for channel in channels.sorted() {
-      names.push(channel_name(block, channel))
+      names.push(Place { row, channel }.name(editor))
       places.push(Place { row, channel })
       standings.push(channel_standing(block, channel, typed))
     }
@@ -152,7 +190,7 @@ fn fuzzy_matches(editor: Editor, query: Str) -> List<Match> {
     found[..=last].sort_by(at => standings[at] is :other_block)
   }
 
-  found.map(at => Match { name: names[at], place: places[at] })
+  found.map(at => places[at])
 }
 
 // Returns the byte offsets of the characters that the query matched in a Match's name.
@@ -199,9 +237,4 @@ fn channel_standing(block: Block, index: Int, typed: TypedNumber?) -> Standing {
 // True if one of the label's whole runs of digits suits.
 fn has_number(label: Str, suits: fn([u8]) -> Bool) -> Bool {
   label.bytes.split_where(byte => not digits.has(byte)).any(suits)
-}
-
-fn channel_name(block: Block, index: Int) -> Text {
-  name = "{block.label} / ch {index + 1}"
-  if block.labeled.get(index) is some(channel) { "{name} {channel.label}" } else { name }
 }

@@ -55,7 +55,7 @@ test "a number in a label still finds its block or its channel first" {
     block 9 20 1 - Band 3
     """))
   expect search(editor, "band 3")[0].name == "Band 3"
-  expect search(editor, "track 2").map(each_match => each_match.place.channel) == [6, 8]
+  expect search(editor, "track 2").map(each_match => each_match.place.chosen_channel()) == [6, 8]
 }
 
 test "a block's whole label and a number list that channel, and never the block above it" (
@@ -97,6 +97,11 @@ fn editor_of(plan: DrawnPlan) -> Editor {
   Editor.new(reading.parse(text))
 }
 
+// Returns the matches of part of a label, as if nothing fitted exactly.
+fn listed_in_part(editor: Editor, query: Str) -> List<Match> {
+  fuzzy_matches(editor, query).map(place => Match { name: place.name(editor), place })
+}
+
 // What README.md makes of a block or a channel, when the query ends with a number.
 type Role = wanted_channel | other_channel | wanted_block | other_block
 
@@ -110,7 +115,7 @@ fn offers(plan: DrawnPlan, query: Words) -> List<Offer> {
   for row, block in plan {
     is_wanted = is_only_number and block.label.any(word => word.digits.starts_with(typed))
     all.push(Offer {
-      found: Match { name: spelled(block.label), place: Place { row, channel: 0 } },
+      found: Match { name: spelled(block.label), place: Place { row } },
       role: if is_wanted { :wanted_block } else { :other_block },
     })
 
@@ -152,7 +157,7 @@ test "a number puts its channels first, loses no match, and reorders no more tha
 ) {
   query: Words = copy start.first_items(each(0, 1, 2)) + [each(Word.one, :two, :twelve, :glued)]
   by_match = ranked(offers(plan, query), spelled(query))
-  listed = fuzzy_matches(editor_of(plan), spelled(query)).map(found => {
+  listed = listed_in_part(editor_of(plan), spelled(query)).map(found => {
     by_match.find_where(offer => offer.found == found) else panic("{found.name} doesn't match")
   })
 
@@ -170,7 +175,7 @@ test "a number puts its channels first, loses no match, and reorders no more tha
 }
 
 fn has_in_label(plan: DrawnPlan, place: Place, typed: Str) -> Bool {
-  plan[place.row].labeled.get(place.channel + 1) is some(label)
+  plan[place.row].labeled.get(place.chosen_channel() + 1) is some(label)
     and label.any(word => word.digits == typed)
 }
 
@@ -186,7 +191,7 @@ test "leading zeros find the channels that the bare number does, below labels th
   channels = ranked(all, spelled(bare)).filter(offer => offer.role is :wanted_channel)
   as_typed = channels.filter(offer => has_in_label(plan, offer.found.place, typed))
   without_zeros = channels.filter(offer => not as_typed.has(offer))
-  listed = fuzzy_matches(editor_of(plan), query).map(found => {
+  listed = listed_in_part(editor_of(plan), query).map(found => {
     all.first_where(offer => offer.found == found) else panic("{found.name} isn't on offer")
   })
 
@@ -267,7 +272,7 @@ fn spellings(plan: AlikePlan) -> List<Spelling> {
   var all = List<Spelling>()
   for row, block in plan {
     name = spaced(block.label, block.is_wide)
-    whole = Match { name, place: Place { row, channel: 0 } }
+    whole = Match { name, place: Place { row } }
     all.push(Spelling { kind: 1, parts: block.label, low: row, listed: [whole] })
 
     channels = List.filled_by(block.count, channel => Match {
@@ -289,7 +294,7 @@ fn spellings(plan: AlikePlan) -> List<Spelling> {
         var listed = channels.filter(
           other => number is :padded
             and other != found
-            and block.labeled.get(other.place.channel + 1) is some(label)
+            and block.labeled.get(other.place.chosen_channel() + 1) is some(label)
             and label.has(number)
         )
         listed.push(found)
@@ -302,7 +307,7 @@ fn spellings(plan: AlikePlan) -> List<Spelling> {
   all
 }
 
-fn exact_fits(plan: AlikePlan, typed: [Part]) -> List<Match> {
+fn expected_fits(plan: AlikePlan, typed: [Part]) -> List<Match> {
   fitting = spellings(plan)
     .filter(spelling => spelling.parts.map(part => part.folded) == typed.map(part => part.folded))
 
@@ -325,7 +330,7 @@ test "whatever fits exactly is listed first, in order, and nothing is listed twi
     shouted = spelling.parts.map(part => if part is :lower { Part.upper } else { part })
     for typed in [spelling.parts, shouted] {
       query = if is_wide { " {spaced(typed, is_wide)} " } else { spaced(typed, is_wide) }
-      (listed, exact) = (search(editor, query), exact_fits(plan, typed))
+      (listed, exact) = (search(editor, query), expected_fits(plan, typed))
       expect listed.first_items(exact.size) == exact
       expect Set.of(listed).size == listed.size
     }
@@ -347,9 +352,9 @@ test "the other matches follow the exact ones in their own order, whatever is ty
 ) {
   editor = editor_of_alike(plan)
   typed = copy plan[0].label.first_items(each(0..=3)) + rest.first_items(each(0..=2))
-  (query, exact) = (spaced(typed, false), exact_fits(plan, typed))
+  (query, exact) = (spaced(typed, false), expected_fits(plan, typed))
   expect search(editor, query)
-    == exact + fuzzy_matches(editor, query).filter(found => not exact.has(found))
+    == exact + listed_in_part(editor, query).filter(found => not exact.has(found))
 }
 
 fn first_found(plan_text: Str, query: Str) -> Text? {
