@@ -2,7 +2,7 @@
 import io
 import ./block { Shifts }
 import ./editor { Editor }
-import ./finder { Match }
+import ./finder { Place }
 import ./form { Form, Purpose, Question }
 import ./plan_file { PlanFile }
 import ./ruler
@@ -29,7 +29,7 @@ pub data App {
   typed: Text = "",
   form: Form = Form { purpose: :add },
   zoom: Int = 0,
-  matches: Frozen<List<Match>> = Frozen.of([]),
+  matches: Frozen<List<Place>> = Frozen.of([]),
   selected_match: Size = 0,
 }
 
@@ -49,8 +49,8 @@ pub fn App.search(edit self) {
 }
 
 pub fn App.go_to_match(edit self) {
-  found = @matches.value.get(@selected_match) else return
-  @editor.go_to(found.place.row, found.place.chosen_channel())
+  place = @matches.value.get(@selected_match) else return
+  @editor.go_to(place.row, place.chosen_channel())
   @dialog = none
 }
 

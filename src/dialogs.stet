@@ -3,7 +3,7 @@ import extra/term_ui as ui
 import extra/tui { Run, Style }
 import ./app { App }
 import ./block { Block, Shifts }
-import ./finder { Match }
+import ./finder { Place }
 import ./units
 
 pub fn show(edit app: App) {
@@ -53,16 +53,17 @@ fn find_dialog(edit app: App) {
 }
 
 // Shows the letters that matched, and the frequency, since labels needn't be unique.
-fn match_line(app: App, found: Match) {
-  offsets = finder.matched_offsets(app.typed, found.name)
+fn match_line(app: App, place: Place) {
+  name = place.name(app.editor)
+  offsets = finder.matched_offsets(app.typed, name)
   var runs = List<Run>(), offset = 0
-  for char in found.name.chars {
+  for char in name.chars {
     style = if offsets.has(offset) { Style { color: :cyan, bold: true } } else { Style {} }
     runs.push(Run { text: "{char}", style })
     offset += char.utf8_size()
   }
 
-  low = found.place.lower_edge(app.editor)
+  low = place.lower_edge(app.editor)
   ui.row(gap: 2, () => {
     ui.styled_text(runs, wraps: false, width: :fill)
     ui.label("{units.megahertz(low)} MHz")

@@ -1,4 +1,5 @@
-// Finds blocks and channels by their whole labels, or by a few letters of them.
+// Finds blocks and channels by their whole labels, or by a few letters of them, in the order that
+// "Finding" in README.md gives.
 import unicode
 import extra/fuzzy
 import ./block { Block }
@@ -16,8 +17,9 @@ pub fn Place.lower_edge(self, editor: Editor) -> Hertz {
 }
 
 // What's listed for this place, and what part of a label is matched against.
-fn Place.name(self, editor: Editor) -> Text {
-  block = editor.block_at(@row)
+pub fn Place.name(self, editor: Editor) -> Text { @name_in(editor.block_at(@row)) }
+
+fn Place.name_in(self, block: Block) -> Text {
   index = @channel else return block.label
   match block.labeled.get(index) {
     some(channel) => "{block.label} / ch {index + 1} {channel.label}"
@@ -25,39 +27,29 @@ fn Place.name(self, editor: Editor) -> Text {
   }
 }
 
-pub data Match { name: Text, place: Place }
+// Returns the matches, each once, with the best first.
+pub fn search(editor: Editor, query: Str) -> List<Place> {
+  exact = Set.of(exact_fits(editor, query))
+  var others = partial_matches(editor, query)
+  if exact.is_empty() { return others }
 
-const digits = ascii_set("0123456789")
-
-// The number at the end of a query, and what's typed before it.
-data TypedNumber { before: Str, text: Str, value: Int }
-
-fn TypedNumber.has_zeros(self) -> Bool { @text.size > 1 and @text.starts_with("0") }
-
-// True if the label has this number just as it was typed.
-fn TypedNumber.is_in(self, label: Str) -> Bool { has_number(label, run => run == @text.bytes) }
-
-// Returns the index of the block's channel that has this number, if there is one.
-fn TypedNumber.channel_in(self, block: Block) -> Int? {
-  if 1 <= @value <= block.span.channel_count() { @value - 1 } else { none }
+  others.retain(place => not exact.has(place))
+  exact.keys() + others
 }
 
-fn TypedNumber.query_without_zeros(self) -> fuzzy.Query { fuzzy.query("{@before}{@value}") }
+// Returns the byte offsets of the characters that the query matched in a place's name.
+pub fn matched_offsets(query: Str, name: Str) -> List<Size> {
+  // An exact fit may have other capitals, which a query in lower case ignores.
+  for typed in [query, unicode.lower(query)[..]] {
+    var offsets = fuzzy.query(typed).match_offsets(name)
+    if offsets.is_empty() and trailing_number(typed) is some(number) {
+      offsets = number.query_without_zeros().match_offsets(name)
+    }
 
-// What a typed number does to a match's place in the list. Channel 19 matches a typed 1 as well as
-// channel 1 does, and so does the block "GSM 1800", but they're seldom what was meant.
-type Standing =
-  | unaffected
-  | numbered       // a channel that has the number
-  | without_zeros  // one that has it, but not with the zeros that were typed
-  | other_block    // goes below those channels
-  | other_channel  // goes last
+    if not offsets.is_empty() { return offsets }
+  }
 
-// Returns the matches, each once, with the best first.
-pub fn search(editor: Editor, query: Str) -> List<Match> {
-  exact = Set.of(exact_fits(editor, query))
-  others = fuzzy_matches(editor, query).filter(place => not exact.has(place))
-  (exact.keys() + others).map(place => Match { name: place.name(editor), place })
+  []
 }
 
 // Exact fits.
@@ -156,74 +148,80 @@ fn begins_with_words(key: Str, label: Str) -> Bool {
 // Like a key, but capitals count.
 fn with_capitals(text: Str) -> Text { unicode.nfc(unicode.words(text).join(" ")) }
 
-// Returns what has the query's letters, with the best first. A block may have billions of channels,
-// so one with no label is offered only when the query ends with its number.
-fn fuzzy_matches(editor: Editor, query: Str) -> List<Place> {
+// Part of a label.
+
+// Returns the places whose names have the query's letters, with the best first.
+fn partial_matches(editor: Editor, query: Str) -> List<Place> {
   typed = trailing_number(query)
-  var names = List<Text>(), places = List<Place>(), standings = List<Standing>()
+  all = Candidates.of(editor, typed)
+  var found = all.matching(fuzzy.query(query))
+  number = typed else return found.map(candidate => candidate.place)
+
+  if number.has_zeros() {
+    // A channel that lacks the typed zeros is matched by the bare number instead, and follows the
+    // others. If it matched at all as typed, that was by a chance zero in its block's label.
+    by_bare = all.matching(number.query_without_zeros())
+    found.retain(candidate => candidate.standing is not :without_zeros)
+    found.append(by_bare.filter(candidate => candidate.standing is :without_zeros))
+  }
+
+  // This comes last, since the channels that were just added have the number too.
+  with_numbered_first(found)
+}
+
+data Candidate { place: Place, standing: Standing }
+
+// All that a query could find. Each name is at its item's index, since fuzzy needs them in one
+// list.
+type Candidates { items: List<Candidate> = [], names: List<Text> = [] }
+
+// Returns every block and labeled channel, in the order of the plan. A block may have billions of
+// channels, so one with no label is among them only when the query ends with its number.
+fn Candidates.of(editor: Editor, typed: TypedNumber?) -> Candidates {
+  var all = Candidates {}
   for row in 0..editor.row_count() {
     block = editor.block_at(row)
-    names.push(block.label)
-    places.push(Place { row })
-    standings.push(block_standing(block, typed))
+    all.add(block, Place { row }, block_standing(block, typed))
 
     var channels = block.labeled.keys()
     if typed?.channel_in(block) is some(numbered) { channels.push_unique(numbered) }
-
     for channel in channels.sorted() {
-      names.push(Place { row, channel }.name(editor))
-      places.push(Place { row, channel })
-      standings.push(channel_standing(block, channel, typed))
+      all.add(block, Place { row, channel }, channel_standing(block, channel, typed))
     }
   }
 
-  var found = fuzzy.query(query).best_match_indexes(names, names.size)
-  if typed is some(number) and number.has_zeros() {
-    // A typed zero may match one in a block's label by chance, which mustn't decide the order.
-    found.retain(at => standings[at] is not :without_zeros)
-    bare = number.query_without_zeros().best_match_indexes(names, names.size)
-    found.append(bare.filter(at => standings[at] is :without_zeros))
-  }
-
-  found.sort_by(at => standings[at] is :other_channel)
-  if found.find_last_where(at => standings[at] is :numbered | :without_zeros) is some(last) {
-    found[..=last].sort_by(at => standings[at] is :other_block)
-  }
-
-  found.map(at => places[at])
+  all
 }
 
-// Returns the byte offsets of the characters that the query matched in a Match's name.
-pub fn matched_offsets(query: Str, name: Str) -> List<Size> {
-  // An exact fit may have other capitals, which a query in lower case ignores.
-  for typed in [query, unicode.lower(query)[..]] {
-    var offsets = fuzzy.query(typed).match_offsets(name)
-    if offsets.is_empty() and trailing_number(typed) is some(number) {
-      offsets = number.query_without_zeros().match_offsets(name)
-    }
-
-    if not offsets.is_empty() { return offsets }
-  }
-
-  []
+fn Candidates.add(edit self, block: Block, place: Place, standing: Standing) {
+  @items.push(Candidate { place, standing })
+  @names.push(place.name_in(block))
 }
 
-fn trailing_number(query: Str) -> TypedNumber? {
-  trimmed = query.trim_end()
-  before = trimmed.trim_end_chars(digits)
-  text = trimmed[before.size..]
-  TypedNumber { before, text, value: try text.parse_digits(10) }
+// Returns those whose names match, with the best first.
+fn Candidates.matching(self, query: fuzzy.Query) -> List<Candidate> {
+  query.best_match_indexes(@names, @names.size).map(at => @items[at])
 }
+
+// What a typed number makes of a match. Channel 19 matches a typed 1 as well as channel 1 does, and
+// so does the block "GSM 1800", but they're seldom what was meant.
+type Standing =
+  | no_number      // the query doesn't end with one
+  | numbered       // a channel that has the number, as its own or in its label
+  | without_zeros  // one that has it, but not with the zeros that were typed
+  | other_channel
+  | begun_block  // the only number that's typed begins one in this block's label
+  | other_block
 
 fn block_standing(block: Block, typed: TypedNumber?) -> Standing {
-  number = typed else return :unaffected
+  number = typed else return :no_number
   is_only_number = number.before.find_in(digits) is none
   is_begun = is_only_number and has_number(block.label, run => run.starts_with(number.text))
-  if is_begun { :unaffected } else { :other_block }
+  if is_begun { :begun_block } else { :other_block }
 }
 
 fn channel_standing(block: Block, index: Int, typed: TypedNumber?) -> Standing {
-  number = typed else return :unaffected
+  number = typed else return :no_number
   label = if block.labeled.get(index) is some(channel) { channel.label[..] } else { "" }
   if index + 1 != number.value
       and not has_number(label, run => run.parse_digits(10) == number.value) {
@@ -234,7 +232,57 @@ fn channel_standing(block: Block, index: Int, typed: TypedNumber?) -> Standing {
   if lacks_zeros { :without_zeros } else { :numbered }
 }
 
+// A block drops to just below the last channel that has the number, unless the number begins one in
+// its label. The other channels go last. Otherwise, the candidates stay in their order.
+fn with_numbered_first(candidates: [Candidate]) -> List<Place> {
+  last = candidates.find_last_where(candidate => candidate.standing is :numbered | :without_zeros)
+  var first = List<Place>(), blocks = List<Place>(), channels = List<Place>()
+  for at, candidate in candidates {
+    match candidate.standing {
+      :no_number | :numbered | :without_zeros => first.push(candidate.place)
+      :begun_block if last is some(end) and at < end => first.push(candidate.place)
+      :begun_block | :other_block => blocks.push(candidate.place)
+      :other_channel => channels.push(candidate.place)
+    }
+  }
+
+  first + blocks + channels
+}
+
+// A typed number, which both rankings use.
+
+const digits = ascii_set("0123456789")
+
+// The number at the end of a query, and what's typed before it.
+data TypedNumber { before: Str, text: Str, value: Int }
+
+fn trailing_number(query: Str) -> TypedNumber? {
+  trimmed = query.trim_end()
+  before = trimmed.trim_end_chars(digits)
+  text = trimmed[before.size..]
+  TypedNumber { before, text, value: try text.parse_digits(10) }
+}
+
+fn TypedNumber.has_zeros(self) -> Bool { @text.size > 1 and @text.starts_with("0") }
+
+// True if the label has this number just as it was typed.
+fn TypedNumber.is_in(self, label: Str) -> Bool { has_number(label, run => run == @text.bytes) }
+
+// Returns the index of the block's channel that has this number, if there is one.
+fn TypedNumber.channel_in(self, block: Block) -> Int? {
+  if 1 <= @value <= block.span.channel_count() { @value - 1 } else { none }
+}
+
+fn TypedNumber.query_without_zeros(self) -> fuzzy.Query { fuzzy.query("{@before}{@value}") }
+
 // True if one of the label's whole runs of digits suits.
 fn has_number(label: Str, suits: fn([u8]) -> Bool) -> Bool {
-  label.bytes.split_where(byte => not digits.has(byte)).any(suits)
+  var rest = label.bytes
+  while rest.find_in(digits) is some(start) {
+    end = rest.skip(start, digits)
+    if suits(rest[start..end]) { return true }
+    rest = rest[end..]
+  }
+
+  false
 }

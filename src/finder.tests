@@ -9,8 +9,17 @@ const sample = """
   block 7000 9000000007000 1 - Søfart
   """
 
+// A line in the list of matches.
+data Match { name: Text, place: Place }
+
+fn named(editor: Editor, places: [Place]) -> List<Match> {
+  places.map(place => Match { name: place.name(editor), place })
+}
+
+fn matches(editor: Editor, query: Str) -> List<Match> { named(editor, search(editor, query)) }
+
 fn found(query: Str) -> List<Text> {
-  search(Editor.new(reading.parse(sample)), query).map(each_match => each_match.name)
+  matches(Editor.new(reading.parse(sample)), query).map(each_match => each_match.name)
 }
 
 test "a few letters find a block or a labeled channel" {
@@ -42,7 +51,7 @@ test "the channel whose number is typed comes before the block's others, whateve
   lines = labeled.map((number, size) => "channel {number} {"x".repeat(size)}\n")
   editor = Editor.new(reading.parse("block 0 120 1 - {label}\n{lines.join("")}"))
   for number in labeled.keys() + [unlabeled] {
-    channels = search(editor, "{label} {number}").filter(each_match => each_match.name != label)
+    channels = matches(editor, "{label} {number}").filter(each_match => each_match.name != label)
     expect channels[0].place.channel == number - 1
   }
 }
@@ -54,8 +63,8 @@ test "a number in a label still finds its block or its channel first" {
     channel 9 Track 21
     block 9 20 1 - Band 3
     """))
-  expect search(editor, "band 3")[0].name == "Band 3"
-  expect search(editor, "track 2").map(each_match => each_match.place.chosen_channel()) == [6, 8]
+  expect matches(editor, "band 3")[0].name == "Band 3"
+  expect matches(editor, "track 2").map(each_match => each_match.place.chosen_channel()) == [6, 8]
 }
 
 test "a block's whole label and a number list that channel, and never the block above it" (
@@ -65,7 +74,7 @@ test "a block's whole label and a number list that channel, and never the block 
 ) {
   label = each("{name}", "{name} {other}", "{name} {number}", "{number}0{name}", "{number}")
   editor = Editor.new(reading.parse("block 0 120 1 - {label}"))
-  expect search(editor, "{label} {number}").first()?.name == "{label} / ch {number}"
+  expect matches(editor, "{label} {number}").first()?.name == "{label} / ch {number}"
 }
 
 // Labels and queries are made of these few words, so that they often share digits.
@@ -95,11 +104,6 @@ fn editor_of(plan: DrawnPlan) -> Editor {
   }
 
   Editor.new(reading.parse(text))
-}
-
-// Returns the matches of part of a label, as if nothing fitted exactly.
-fn listed_in_part(editor: Editor, query: Str) -> List<Match> {
-  fuzzy_matches(editor, query).map(place => Match { name: place.name(editor), place })
 }
 
 // What README.md makes of a block or a channel, when the query ends with a number.
@@ -157,7 +161,8 @@ test "a number puts its channels first, loses no match, and reorders no more tha
 ) {
   query: Words = copy start.first_items(each(0, 1, 2)) + [each(Word.one, :two, :twelve, :glued)]
   by_match = ranked(offers(plan, query), spelled(query))
-  listed = listed_in_part(editor_of(plan), spelled(query)).map(found => {
+  editor = editor_of(plan)
+  listed = named(editor, partial_matches(editor, spelled(query))).map(found => {
     by_match.find_where(offer => offer.found == found) else panic("{found.name} doesn't match")
   })
 
@@ -191,7 +196,8 @@ test "leading zeros find the channels that the bare number does, below labels th
   channels = ranked(all, spelled(bare)).filter(offer => offer.role is :wanted_channel)
   as_typed = channels.filter(offer => has_in_label(plan, offer.found.place, typed))
   without_zeros = channels.filter(offer => not as_typed.has(offer))
-  listed = listed_in_part(editor_of(plan), query).map(found => {
+  editor = editor_of(plan)
+  listed = named(editor, partial_matches(editor, query)).map(found => {
     all.first_where(offer => offer.found == found) else panic("{found.name} isn't on offer")
   })
 
@@ -215,9 +221,9 @@ test "a zero in a block's label doesn't favor its channels, but a typed 04 may m
   editor = Editor.new(
     reading.parse("block 0 9 1 - RFID 2400\nblock 9 20 1 - RFID\nblock 20 30 1 - Zone 04")
   )
-  expect search(editor, "rfid 04").map(each_match => each_match.name)
+  expect matches(editor, "rfid 04").map(each_match => each_match.name)
     == ["RFID / ch 4", "RFID 2400 / ch 4"]
-  expect search(editor, "zone 04").map(each_match => each_match.name)
+  expect matches(editor, "zone 04").map(each_match => each_match.name)
     == ["Zone 04", "Zone 04 / ch 4"]
 }
 
@@ -330,7 +336,7 @@ test "whatever fits exactly is listed first, in order, and nothing is listed twi
     shouted = spelling.parts.map(part => if part is :lower { Part.upper } else { part })
     for typed in [spelling.parts, shouted] {
       query = if is_wide { " {spaced(typed, is_wide)} " } else { spaced(typed, is_wide) }
-      (listed, exact) = (search(editor, query), expected_fits(plan, typed))
+      (listed, exact) = (matches(editor, query), expected_fits(plan, typed))
       expect listed.first_items(exact.size) == exact
       expect Set.of(listed).size == listed.size
     }
@@ -341,7 +347,7 @@ test "any whole label goes to a block that has it" (labels: List<Label>) {
   lines = labels.map(label => "block 0 1 1 - {label}\n")
   editor = Editor.new(reading.parse("block 0 1 1 - A\n{lines.join("")}"))
   for label in labels {
-    expect search(editor, label).first() is some(found)
+    expect matches(editor, label).first() is some(found)
       and unicode.words(unicode.nfc(found.name)) == unicode.words(unicode.nfc(label))
   }
 }
@@ -353,12 +359,12 @@ test "the other matches follow the exact ones in their own order, whatever is ty
   editor = editor_of_alike(plan)
   typed = copy plan[0].label.first_items(each(0..=3)) + rest.first_items(each(0..=2))
   (query, exact) = (spaced(typed, false), expected_fits(plan, typed))
-  expect search(editor, query)
-    == exact + listed_in_part(editor, query).filter(found => not exact.has(found))
+  expect matches(editor, query)
+    == exact + named(editor, partial_matches(editor, query)).filter(found => not exact.has(found))
 }
 
 fn first_found(plan_text: Str, query: Str) -> Text? {
-  search(Editor.new(reading.parse(plan_text)), query).first()?.name
+  matches(Editor.new(reading.parse(plan_text)), query).first()?.name
 }
 
 test "an exact fit needs its spaces and its accents, however those are encoded" {

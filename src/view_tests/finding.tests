@@ -25,7 +25,7 @@ test "the arrows choose among the matches, and Enter does nothing if there are n
 fn listed(query: Str, plan_text: Str = with_numbers) -> List<Text> {
   var screen = open(plan_text)
   screen.press("/{query}")
-  screen.app.matches.value.map(found => found.name)
+  screen.app.matches.value.map(place => place.name(screen.app.editor))
 }
 
 // True if Enter after this query chooses the channel that has these edges, in megahertz.
