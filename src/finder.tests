@@ -18,8 +18,8 @@ fn named(editor: Editor, places: [Place]) -> List<Match> {
 
 fn matches(editor: Editor, query: Str) -> List<Match> { named(editor, search(editor, query)) }
 
-fn found(query: Str) -> List<Text> {
-  matches(Editor.new(reading.parse(sample)), query).map(each_match => each_match.name)
+fn found(query: Str, plan_text: Str = sample) -> List<Text> {
+  matches(Editor.new(reading.parse(plan_text)), query).map(each_match => each_match.name)
 }
 
 test "a few letters find a block or a labeled channel" {
@@ -77,26 +77,63 @@ test "a block's whole label and a number list that channel, and never the block 
   expect matches(editor, "{label} {number}").first()?.name == "{label} / ch {number}"
 }
 
-// Labels and queries are made of these few words, so that they often share digits.
-table Word | text: Str | digits: Str {
-  gsm      | "gsm"     | ""
-  up       | "up"      | ""
-  one      | "1"       | "1"
-  two      | "2"       | "2"
-  twelve   | "12"      | "12"
-  long     | "120"     | "120"
-  padded   | "02"      | "02"
-  glued    | "g21"     | "21"
+test "a zero in a block's label doesn't favor its channels, but a typed 04 may mean the block" {
+  plan = "block 0 9 1 - RFID 2400\nblock 9 20 1 - RFID\nblock 20 30 1 - Zone 04"
+  expect found("rfid 04", plan) == ["RFID / ch 4", "RFID 2400 / ch 4"]
+  expect found("zone 04", plan) == ["Zone 04", "Zone 04 / ch 4"]
 }
 
-type Words = List<Word> where 1 <= it.size <= 3
+test "the letters that matched are known, with or without the zeros and the capitals" {
+  expect matched_offsets("rf 04", "RFID / ch 4") == [0, 1, 10]
+  expect matched_offsets("Rfid 04", "RFID / ch 4") == [0, 1, 2, 3, 10]
+  expect matched_offsets("rf 04", "RFID / ch 9 Gate 04") == [0, 1, 17, 18]
+}
+
+test "any whole label goes to a block that has it" (labels: List<Label>) {
+  lines = labels.map(label => "block 0 1 1 - {label}\n")
+  editor = Editor.new(reading.parse("block 0 1 1 - A\n{lines.join("")}"))
+  for label in labels {
+    expect matches(editor, label).first() is some(found)
+      and unicode.words(unicode.nfc(found.name)) == unicode.words(unicode.nfc(label))
+  }
+}
+
+test "an exact fit needs its spaces and its accents, however those are encoded" {
+  plan = "block 0 9 1 - Band\nblock 9 18 1 - Band 2\nblock 20 21 1 - Cafe\u{301} Straße"
+  expect found("Band2", plan).first() == "Band 2"
+  expect found(each("BAND 2 ch3", "BAND 2 CH 003"), plan).first() == "Band 2 / ch 3"
+  expect found("CAFÉ STRASSE", plan).first() == "Cafe\u{301} Straße"
+  expect found(each("CAFE STRASSE", "BAND2", "BAND 2ch 3"), plan).is_empty()
+}
+
+test "a number that the block has no channel for is no exact fit" {
+  plan = "block 0 5 1 - Band\nchannel 2 Ch 06"
+  expect found("BAND {each("0", "00", "6", "06", "+1", "99999999999999999999")}", plan).is_empty()
+  expect found("Band 06", plan).first() == "Band / ch 2 Ch 06"
+}
+
+// Drawn plans and a model for the matches of part of a label.
+
+// Labels and queries are made of these few words, so that they often share digits.
+table PartialWord | text: Str | digits: Str {
+  gsm             | "gsm"     | ""
+  up              | "up"      | ""
+  one             | "1"       | "1"
+  two             | "2"       | "2"
+  twelve          | "12"      | "12"
+  long            | "120"     | "120"
+  padded          | "02"      | "02"
+  glued           | "g21"     | "21"
+}
+
+type PartialLabel = List<PartialWord> where 1 <= it.size <= 3
 type Channel = Int where 1 <= it <= 21
-data Drawn { label: Words, labeled: Map<Channel, Words> }
-type DrawnPlan = List<Drawn> where 1 <= it.size <= 4
+data PartialBlock { label: PartialLabel, labeled: Map<Channel, PartialLabel> }
+type PartialPlan = List<PartialBlock> where 1 <= it.size <= 4
 
-fn spelled(words: [Word]) -> Text { words.map(word => word.text).join(" ") }
+fn spelled(words: [PartialWord]) -> Text { words.map(word => word.text).join(" ") }
 
-fn editor_of(plan: DrawnPlan) -> Editor {
+fn editor_for_partial(plan: PartialPlan) -> Editor {
   var text = ""
   for row, block in plan {
     text.add("block {row * 21} {row * 21 + 21} 1 - {spelled(block.label)}\n")
@@ -112,7 +149,7 @@ type Role = wanted_channel | other_channel | wanted_block | other_block
 data Offer { found: Match, role: Role }
 
 // Returns all that the query could find, in the order of the plan.
-fn offers(plan: DrawnPlan, query: Words) -> List<Offer> {
+fn offers(plan: PartialPlan, query: PartialLabel) -> List<Offer> {
   typed = query[query.size - 1].digits
   is_only_number = query.count(word => word.digits != "") == 1
   var all = List<Offer>()
@@ -156,12 +193,13 @@ fn ranked(all: [Offer], query: Str) -> List<Offer> {
 }
 
 test "a number puts its channels first, loses no match, and reorders no more than it has to" (
-  plan: DrawnPlan,
-  start: List<Word>,
+  plan: PartialPlan,
+  start: List<PartialWord>,
 ) {
-  query: Words = copy start.first_items(each(0, 1, 2)) + [each(Word.one, :two, :twelve, :glued)]
+  query: PartialLabel =
+    copy start.first_items(each(0, 1, 2)) + [each(PartialWord.one, :two, :twelve, :glued)]
   by_match = ranked(offers(plan, query), spelled(query))
-  editor = editor_of(plan)
+  editor = editor_for_partial(plan)
   listed = named(editor, partial_matches(editor, spelled(query))).map(found => {
     by_match.find_where(offer => offer.found == found) else panic("{found.name} doesn't match")
   })
@@ -179,24 +217,25 @@ test "a number puts its channels first, loses no match, and reorders no more tha
   }
 }
 
-fn has_in_label(plan: DrawnPlan, place: Place, typed: Str) -> Bool {
+fn has_in_label(plan: PartialPlan, place: Place, typed: Str) -> Bool {
   plan[place.row].labeled.get(place.chosen_channel() + 1) is some(label)
     and label.any(word => word.digits == typed)
 }
 
 test "leading zeros find the channels that the bare number does, below labels that have them too" (
-  plan: DrawnPlan,
-  start: List<Word>,
+  plan: PartialPlan,
+  start: List<PartialWord>,
 ) {
   words = start.first_items(each(0, 1, 2))
-  (word, typed) = each((Word.two, "02"), (Word.two, "002"), (Word.twelve, "012"))
-  bare: Words = copy words + [word]
+  (word, typed) =
+    each((PartialWord.two, "02"), (PartialWord.two, "002"), (PartialWord.twelve, "012"))
+  bare: PartialLabel = copy words + [word]
   query = "{spelled(words)} {typed}"
   all = offers(plan, bare)
   channels = ranked(all, spelled(bare)).filter(offer => offer.role is :wanted_channel)
   as_typed = channels.filter(offer => has_in_label(plan, offer.found.place, typed))
   without_zeros = channels.filter(offer => not as_typed.has(offer))
-  editor = editor_of(plan)
+  editor = editor_for_partial(plan)
   listed = named(editor, partial_matches(editor, query)).map(found => {
     all.first_where(offer => offer.found == found) else panic("{found.name} isn't on offer")
   })
@@ -217,53 +256,45 @@ test "leading zeros find the channels that the bare number does, below labels th
   }
 }
 
-test "a zero in a block's label doesn't favor its channels, but a typed 04 may mean the block" {
-  editor = Editor.new(
-    reading.parse("block 0 9 1 - RFID 2400\nblock 9 20 1 - RFID\nblock 20 30 1 - Zone 04")
-  )
-  expect matches(editor, "rfid 04").map(each_match => each_match.name)
-    == ["RFID / ch 4", "RFID 2400 / ch 4"]
-  expect matches(editor, "zone 04").map(each_match => each_match.name)
-    == ["Zone 04", "Zone 04 / ch 4"]
-}
-
-test "the letters that matched are known, with or without the zeros and the capitals" {
-  expect matched_offsets("rf 04", "RFID / ch 4") == [0, 1, 10]
-  expect matched_offsets("Rfid 04", "RFID / ch 4") == [0, 1, 2, 3, 10]
-  expect matched_offsets("rf 04", "RFID / ch 9 Gate 04") == [0, 1, 17, 18]
-}
+// Drawn plans and a model for the exact fits.
 
 // These labels often differ only in their capitals, their spaces or the order of their words, and
 // one often begins with another.
-table Part | text: Str | folded: Str {
-  lower    | "sø"      | "sø"
-  upper    | "SØ"      | "sø"
-  ch       | "ch"      | "ch"
-  one      | "1"       | "1"
-  two      | "2"       | "2"
-  padded   | "02"      | "02"
+table ExactWord | text: Str | folded: Str {
+  lower         | "sø"      | "sø"
+  upper         | "SØ"      | "sø"
+  ch            | "ch"      | "ch"
+  one           | "1"       | "1"
+  two           | "2"       | "2"
+  padded        | "02"      | "02"
 }
 
-type Parts = List<Part> where 1 <= it.size <= 3
+type ExactLabel = List<ExactWord> where 1 <= it.size <= 3
 type Small = Int where 1 <= it <= 3
 
 // These blocks overlap, so their channels' frequencies needn't be in the order of the rows.
-data Alike { label: Parts, raster: Small, count: Small, labeled: Map<Small, Parts>, is_wide: Bool }
-
-type AlikePlan = List<Alike> where 1 <= it.size <= 5
-
-fn spaced(parts: [Part], is_wide: Bool) -> Text {
-  parts.map(part => part.text).join(if is_wide { " \u{a0}" } else { " " })
+data ExactBlock {
+  label: ExactLabel,
+  raster: Small,
+  count: Small,
+  labeled: Map<Small, ExactLabel>,
+  is_wide: Bool,
 }
 
-fn editor_of_alike(plan: AlikePlan) -> Editor {
+type ExactPlan = List<ExactBlock> where 1 <= it.size <= 5
+
+fn spaced(words: [ExactWord], is_wide: Bool) -> Text {
+  words.map(word => word.text).join(if is_wide { " \u{a0}" } else { " " })
+}
+
+fn editor_for_exact(plan: ExactPlan) -> Editor {
   var text = ""
   for row, block in plan {
     (high, label) = (row + block.count * block.raster, spaced(block.label, block.is_wide))
     text.add("block {row} {high} {block.raster} - {label}\n")
-    for number, parts in block.labeled {
+    for number, words in block.labeled {
       if number <= block.count {
-        text.add("channel {number} {spaced(parts, block.is_wide)}\n")
+        text.add("channel {number} {spaced(words, block.is_wide)}\n")
       }
     }
   }
@@ -272,18 +303,18 @@ fn editor_of_alike(plan: AlikePlan) -> Editor {
 }
 
 // One way to type a block or a channel exactly, as README.md gives them, and what it has to list.
-data Spelling { kind: Int, parts: List<Part>, low: Int, listed: List<Match> }
+data Spelling { kind: Int, words: List<ExactWord>, low: Int, listed: List<Match> }
 
-fn spellings(plan: AlikePlan) -> List<Spelling> {
+fn spellings(plan: ExactPlan) -> List<Spelling> {
   var all = List<Spelling>()
   for row, block in plan {
     name = spaced(block.label, block.is_wide)
     whole = Match { name, place: Place { row } }
-    all.push(Spelling { kind: 1, parts: block.label, low: row, listed: [whole] })
+    all.push(Spelling { kind: 1, words: block.label, low: row, listed: [whole] })
 
     channels = List.filled_by(block.count, channel => Match {
       name: match block.labeled.get(channel + 1) {
-        some(parts) => "{name} / ch {channel + 1} {spaced(parts, block.is_wide)}"
+        some(words) => "{name} / ch {channel + 1} {spaced(words, block.is_wide)}"
         none => "{name} / ch {channel + 1}"
       },
       place: Place { row, channel },
@@ -292,11 +323,13 @@ fn spellings(plan: AlikePlan) -> List<Spelling> {
     for channel, found in channels {
       low = row + channel * block.raster
       if block.labeled.get(channel + 1) is some(label) {
-        all.push(Spelling { kind: 2, parts: label, low, listed: [found] })
-        all.push(Spelling { kind: 2, parts: block.label + label, low, listed: [found] })
+        all.push(Spelling { kind: 2, words: label, low, listed: [found] })
+        all.push(Spelling { kind: 2, words: block.label + label, low, listed: [found] })
       }
 
-      for number in [Part.one, :two, :padded].filter(part => part.text.to_int() == channel + 1) {
+      for number in [ExactWord.one, :two, :padded].filter(
+        word => word.text.to_int() == channel + 1
+      ) {
         var listed = channels.filter(
           other => number is :padded
             and other != found
@@ -304,8 +337,8 @@ fn spellings(plan: AlikePlan) -> List<Spelling> {
             and label.has(number)
         )
         listed.push(found)
-        all.push(Spelling { kind: 3, parts: block.label + [number], low, listed })
-        all.push(Spelling { kind: 3, parts: block.label + [Part.ch, number], low, listed })
+        all.push(Spelling { kind: 3, words: block.label + [number], low, listed })
+        all.push(Spelling { kind: 3, words: block.label + [ExactWord.ch, number], low, listed })
       }
     }
   }
@@ -313,13 +346,13 @@ fn spellings(plan: AlikePlan) -> List<Spelling> {
   all
 }
 
-fn expected_fits(plan: AlikePlan, typed: [Part]) -> List<Match> {
+fn expected_fits(plan: ExactPlan, typed: [ExactWord]) -> List<Match> {
   fitting = spellings(plan)
-    .filter(spelling => spelling.parts.map(part => part.folded) == typed.map(part => part.folded))
+    .filter(spelling => spelling.words.map(word => word.folded) == typed.map(word => word.folded))
 
   var listed = List<Match>()
   for spelling in fitting.sorted_by(
-    each_one => (each_one.kind, each_one.parts != typed, each_one.low)
+    each_one => (each_one.kind, each_one.words != typed, each_one.low)
   ) {
     for found in spelling.listed { listed.push_unique(found) }
   }
@@ -328,13 +361,13 @@ fn expected_fits(plan: AlikePlan, typed: [Part]) -> List<Match> {
 }
 
 test "whatever fits exactly is listed first, in order, and nothing is listed twice" (
-  plan: AlikePlan,
+  plan: ExactPlan,
   is_wide: Bool,
 ) {
-  editor = editor_of_alike(plan)
+  editor = editor_for_exact(plan)
   for spelling in spellings(plan) {
-    shouted = spelling.parts.map(part => if part is :lower { Part.upper } else { part })
-    for typed in [spelling.parts, shouted] {
+    shouted = spelling.words.map(word => if word is :lower { ExactWord.upper } else { word })
+    for typed in [spelling.words, shouted] {
       query = if is_wide { " {spaced(typed, is_wide)} " } else { spaced(typed, is_wide) }
       (listed, exact) = (matches(editor, query), expected_fits(plan, typed))
       expect listed.first_items(exact.size) == exact
@@ -343,41 +376,13 @@ test "whatever fits exactly is listed first, in order, and nothing is listed twi
   }
 }
 
-test "any whole label goes to a block that has it" (labels: List<Label>) {
-  lines = labels.map(label => "block 0 1 1 - {label}\n")
-  editor = Editor.new(reading.parse("block 0 1 1 - A\n{lines.join("")}"))
-  for label in labels {
-    expect matches(editor, label).first() is some(found)
-      and unicode.words(unicode.nfc(found.name)) == unicode.words(unicode.nfc(label))
-  }
-}
-
 test "the other matches follow the exact ones in their own order, whatever is typed" (
-  plan: AlikePlan,
-  rest: List<Part>,
+  plan: ExactPlan,
+  rest: List<ExactWord>,
 ) {
-  editor = editor_of_alike(plan)
+  editor = editor_for_exact(plan)
   typed = copy plan[0].label.first_items(each(0..=3)) + rest.first_items(each(0..=2))
   (query, exact) = (spaced(typed, false), expected_fits(plan, typed))
   expect matches(editor, query)
     == exact + named(editor, partial_matches(editor, query)).filter(found => not exact.has(found))
-}
-
-fn first_found(plan_text: Str, query: Str) -> Text? {
-  matches(Editor.new(reading.parse(plan_text)), query).first()?.name
-}
-
-test "an exact fit needs its spaces and its accents, however those are encoded" {
-  plan = "block 0 9 1 - Band\nblock 9 18 1 - Band 2\nblock 20 21 1 - Cafe\u{301} Straße"
-  expect first_found(plan, "Band2") == "Band 2"
-  expect first_found(plan, each("BAND 2 ch3", "BAND 2 CH 003")) == "Band 2 / ch 3"
-  expect first_found(plan, "CAFÉ STRASSE") == "Cafe\u{301} Straße"
-  expect first_found(plan, each("CAFE STRASSE", "BAND2", "BAND 2ch 3")) is none
-}
-
-test "a number that the block has no channel for is no exact fit" {
-  plan = "block 0 5 1 - Band\nchannel 2 Ch 06"
-  expect first_found(plan, "BAND {each("0", "00", "6", "06", "+1", "99999999999999999999")}")
-    is none
-  expect first_found(plan, "Band 06") == "Band / ch 2 Ch 06"
 }
