@@ -6,7 +6,7 @@ import ./block { Block }
 import ./editor { Editor }
 import ./span { Hertz }
 
-// A block, or with a channel's index, one of its channels.
+// The block in a row, or the channel that has this index in it.
 pub data Place { row: Size, channel: Int? = none }
 
 // The channel that's chosen on going to this place.
@@ -16,7 +16,7 @@ pub fn Place.lower_edge(self, editor: Editor) -> Hertz {
   editor.block_at(@row).span.channel(@chosen_channel()).low
 }
 
-// What's listed for this place, and what part of a label is matched against.
+// The text that's listed for this place. Part of a label is matched against this too.
 pub fn Place.name(self, editor: Editor) -> Text { @name_in(editor.block_at(@row)) }
 
 fn Place.name_in(self, block: Block) -> Text {
@@ -108,9 +108,8 @@ fn labeled_channel_fits(block: Block, row: Size, typed: Typed, after_block: Str?
   })
 }
 
-// 3. The channel whose number is typed after its block's whole label. If that has leading zeros,
-//    the
-// channels whose labels have it just as it was typed come just before.
+// 3. The channel whose number is typed after its block's whole label. With leading zeros, the
+//    channels whose labels have the number just as it was typed come just before it.
 fn numbered_channel_fit(block: Block, row: Size, typed: Typed, after_block: Str?) -> Fit? {
   number = try trailing_number(try after_block)
   if number.before.trim() is not "" | "ch" { return none }
@@ -171,8 +170,7 @@ fn partial_matches(editor: Editor, query: Str) -> List<Place> {
 
 data Candidate { place: Place, standing: Standing }
 
-// All that a query could find. Each name is at its item's index, since fuzzy needs them in one
-// list.
+// All that a query could find. fuzzy needs the names in a list of their own, in the same order.
 type Candidates { items: List<Candidate> = [], names: List<Text> = [] }
 
 // Returns every block and labeled channel, in the order of the plan. A block may have billions of
@@ -209,8 +207,8 @@ type Standing =
   | no_number      // the query doesn't end with one
   | numbered       // a channel that has the number, as its own or in its label
   | without_zeros  // one that has it, but not with the zeros that were typed
-  | other_channel
-  | begun_block  // the only number that's typed begins one in this block's label
+  | other_channel  // one that doesn't have it
+  | begun_block    // the only number that's typed begins one in this block's label
   | other_block
 
 fn block_standing(block: Block, typed: TypedNumber?) -> Standing {
