@@ -82,19 +82,26 @@ pub fn App.resize(edit self, shifts: Shifts, drops_labels: Bool = false) {
   }
 }
 
+// Takes the distance that's typed for a move. The question stays open if it's refused.
+pub fn App.take_distance(edit self) {
+  match units.read_amount(@typed) {
+    :hertz(distance) => if @editor.move(distance) { @dialog = none }
+    :blank | :unreadable =>
+      @editor.refuse("Type a whole number of hertz, such as +200 kHz or -1.5M.")
+  }
+}
+
 // Takes the raster that's typed. The question stays open if it's refused.
 pub fn App.take_raster(edit self) {
   @editor.clear_notice()
-  typed = @typed.trim()
-  if typed.is_empty() {
-    @dialog = none
-    return
+  match units.read_amount(@typed) {
+    :hertz(amount) => {
+      raster = Raster.of(amount) else return @editor.refuse(raster_rule)
+      if @editor.rechannel(raster) { @dialog = none }
+    }
+    :blank => @dialog = none
+    :unreadable => @editor.refuse("Type a whole number of hertz, such as 12.5 kHz or 200k.")
   }
-
-  amount = units.parse_distance(typed)
-    else return @editor.refuse("Type a whole number of hertz, such as 12.5 kHz or 200k.")
-  raster = Raster.of(amount) else return @editor.refuse(raster_rule)
-  if @editor.rechannel(raster) { @dialog = none }
 }
 
 // Steps that wouldn't change the picture aren't counted, so that the opposite key works at once.

@@ -63,10 +63,9 @@ fn match_line(app: App, place: Place) {
     offset += char.utf8_size()
   }
 
-  low = place.lower_edge(app.editor)
   ui.row(gap: 2, () => {
     ui.styled_text(runs, wraps: false, width: :fill)
-    ui.label("{units.megahertz(low)} MHz")
+    ui.label(units.in_megahertz(place.lower_edge(app.editor)))
   })
 }
 
@@ -81,10 +80,7 @@ fn move_dialog(edit app: App) {
   ui.dialog("move", "Move {app.editor.subject()}", () => {
     ui.label("By how much? The raster is {units.with_unit(app.editor.selected().span.raster)}.")
     if ui.text_input("distance", edit app.typed, placeholder: "+200 kHz, -1.5M") {
-      match units.parse_distance(app.typed.trim()) {
-        some(distance) => if app.editor.move(distance) { app.dialog = none }
-        none => app.editor.refuse("Type a whole number of hertz, such as +200 kHz or -1.5M.")
-      }
+      app.take_distance()
     }
 
     cancel_key(edit app)

@@ -196,7 +196,7 @@ pub fn Editor.split(edit self) {
     return @refuse("Choose the channel that's to begin the upper half, with → or /.")
   }
 
-  description = "Split {@subject()} at {units.megahertz(@selected_channel().low)} MHz."
+  description = "Split {@subject()} at {units.in_megahertz(@selected_channel().low)}."
   @make(:split(@selected_id(), @channel_offset()), description) catch refusal {
     @refuse("Can't split {@selected().label}: {refusal.reason()}.")
   }

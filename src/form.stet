@@ -4,7 +4,7 @@ import ./block { Label, Offset, Shifts, label_rule }
 import ./editor { Editor }
 import ./plan { NewBlock, NewPartner }
 import ./span { Hertz, Raster, raster_rule }
-import ./units
+import ./units { in_megahertz }
 
 // In the order that they're asked.
 pub table Question | title: Str {
@@ -55,8 +55,6 @@ pub fn Form.suggestion(self, question: Question, editor: Editor) -> Text {
   }
 }
 
-fn in_megahertz(amount: Hertz) -> Text { "{units.megahertz(amount)} MHz" }
-
 fn suggested_low(editor: Editor) -> Hertz { editor.layout.first_free(editor.selected().span.high) }
 
 // Fails at the first answer that's bad.
@@ -94,13 +92,14 @@ fn Form.low(self, editor: Editor) -> Hertz { @edge(:low) else suggested_low(edit
 // Each of these returns none if nothing is typed.
 
 fn Form.amount(self, question: Question) -> Int? {
-  if @is_blank(question) { return none }
-  amount = units.parse_distance(@answer(question).trim()) else fail BadAnswer {
-    question,
-    reason: "Type a whole number of hertz that a file can hold, such as 12.5k or 451 MHz.",
+  match units.read_amount(@answer(question)) {
+    :hertz(amount) => amount
+    :blank => none
+    :unreadable => fail BadAnswer {
+      question,
+      reason: "Type a whole number of hertz that a file can hold, such as 12.5k or 451 MHz.",
+    }
   }
-
-  amount
 }
 
 fn Form.edge(self, question: Question) -> Hertz? {

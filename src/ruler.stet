@@ -41,7 +41,7 @@ fn Scale.column_of(self, hertz: Hertz, rounding: Round) -> Int {
 // Draws the whole plan, between its lowest and highest frequencies.
 pub fn draw_overview(edit frame: Frame, editor: Editor) {
   extent = editor.layout.extent
-  (before, after) = ("{units.megahertz(extent.low)} ", " {units.megahertz(extent.high)} MHz")
+  (before, after) = ("{units.megahertz(extent.low)} ", " {units.in_megahertz(extent.high)}")
   columns = frame.columns - before.size - after.size
   if columns <= 0 { return }
 

@@ -23,7 +23,9 @@ fn number_in(unit: Unit, amount: Hertz) -> Text {
 // Returns the number of megahertz, without the unit.
 pub fn megahertz(amount: Hertz) -> Text { number_in(:megahertz, amount) }
 
-pub fn range(span: Span) -> Text { "{megahertz(span.low)}–{megahertz(span.high)} MHz" }
+pub fn in_megahertz(amount: Hertz) -> Text { "{megahertz(amount)} MHz" }
+
+pub fn range(span: Span) -> Text { "{megahertz(span.low)}–{in_megahertz(span.high)}" }
 
 // Returns the amount in the largest unit that it has at least one of.
 pub fn with_unit(amount: Hertz) -> Text {
@@ -37,9 +39,20 @@ pub fn with_sign(distance: Int) -> Text {
   if distance < 0 { "-{with_unit(-distance)}" } else { "+{with_unit(distance)}" }
 }
 
-// Reads an amount such as "12.5 kHz", "1.2M" or "600", which is in hertz. Returns none if it isn't
-// a whole number of hertz.
-pub fn parse_amount(text: Str) -> Hertz? {
+// What was typed for a distance, a raster, an edge or an offset. Each dialog decides what a blank
+// means, and has its own words for an amount that isn't a whole number of hertz.
+pub type TypedAmount = hertz(Int) | blank | unreadable
+
+// Reads an amount such as "12.5 kHz", "-1.2M" or "600", which is in hertz.
+pub fn read_amount(typed: Str) -> TypedAmount {
+  text = typed.trim()
+  if text.is_empty() { return :blank }
+
+  amount = parse_unsigned(text.strip_prefix("-") else text.trim_prefix("+")) else return :unreadable
+  :hertz(if text.starts_with("-") { -amount } else { amount })
+}
+
+fn parse_unsigned(text: Str) -> Hertz? {
   number_end = text.bytes.skip(0, number_characters)
   unit = try unit_named(text[number_end..].trim())
   (whole, after_point) = text[..number_end].cut('.')
@@ -60,21 +73,17 @@ fn unit_named(name: Str) -> Unit? {
   )
 }
 
-// Reads an amount that may have a sign.
-pub fn parse_distance(text: Str) -> Int? {
-  if text.strip_prefix("-") is some(amount) { return -(try parse_amount(amount)) }
-  parse_amount(text.trim_prefix("+"))
+test "an amount can be typed in any unit" {
+  expect read_amount(each("12500", " +12.5k ", "12.5 kHz", ".0125mhz", "12.50000 K"))
+    == :hertz(12_500)
+  expect read_amount("-1.2G") == :hertz(-1_200_000_000)
+  expect read_amount(each("", " ")) is :blank
+  expect read_amount(each(".", "k", "+", "0.5", "1.2.3M", "1 mile", "--1", "1e3", "9999999999G"))
+    is :unreadable
 }
 
-test "a distance can be typed in any unit" {
-  expect parse_distance(each("12500", "+12.5k", "12.5 kHz", ".0125mhz", "12.50000 K")) == 12_500
-  expect parse_distance("-1.2G") == -1_200_000_000
-  expect parse_distance(each("", ".", "k", "0.5", "1.2.3M", "1 mile", "--1", "1e3", "9999999999G"))
-    is none
-}
-
-test "a distance reads back as it's shown" (distance: Int) {
-  if distance > Int.min_value() { expect parse_distance(with_sign(distance)) == distance }
+test "an amount reads back as it's shown" (amount: Int) {
+  if amount > Int.min_value() { expect read_amount(with_sign(amount)) == :hertz(amount) }
 }
 
 test "a frequency is shown exactly, with no trailing zeros" {
