@@ -62,6 +62,16 @@ pub spec fn Block.labeled_at(self, hertz: Int) -> LabeledChannel? {
   @labeled.get(offset / @span.raster)
 }
 
+// True if a block still has all that's neither its span nor its channels.
+pub spec fn keeps_details(now: Block, was: Block) -> Bool {
+  now.label == was.label and now.duplex == was.duplex and now.comments == was.comments
+}
+
+// True if a block has this label, and nothing else has changed.
+pub spec fn is_renamed(now: Block, was: Block, label: Label) -> Bool {
+  identical(now, Block { ..was, label })
+}
+
 // True if `whole` has just the labeled channels of the two parts, each on the same frequency.
 pub spec fn has_channels_of(whole: Block, lower: Block, upper: Block) -> Bool {
   opaque
@@ -76,11 +86,9 @@ pub fn Block.split(self, offset: Int, upper_label: Label) -> (Block, Block)? {
   claim if result is some((a, b)) {
     has_channels_of(self, a, b)
       and @span.split(offset) == (a.span, b.span)
-      and a.duplex == @duplex
+      and keeps_details(a, self)
       and b.duplex == @duplex
-      and a.label == @label
       and b.label == upper_label
-      and a.comments == @comments
       and b.comments.is_empty()
   }
 
@@ -194,9 +202,7 @@ pub spec fn is_resized(now: Block, was: Block, shifts: Shifts) -> Bool {
   now.span.low == was.span.low + shifts.low
     and now.span.high == was.span.high + shifts.high
     and now.span.raster == was.span.raster
-    and now.duplex == was.duplex
-    and now.label == was.label
-    and now.comments == was.comments
+    and keeps_details(now, was)
     and has_channels_within(now, was)
 }
 
@@ -259,10 +265,7 @@ pub spec fn Block.labels_fit(self, high: Int, raster: Raster) -> Bool {
 
 // True if two blocks are alike but for their spans, with the same labels on the same frequencies.
 pub spec fn differs_only_in_span(now: Block, was: Block) -> Bool {
-  now.duplex == was.duplex
-    and now.label == was.label
-    and now.comments == was.comments
-    and every hertz: Int { now.labeled_at(hertz) == was.labeled_at(hertz) }
+  keeps_details(now, was) and every hertz: Int { now.labeled_at(hertz) == was.labeled_at(hertz) }
 }
 
 // Returns the channels whose indexes are in `first..end`, with `shift` added to those indexes.

@@ -4,7 +4,7 @@ part replanning
 import idmap { Id, IdMap, Pairs }
 import ./block {
   Block, Comments, Label, Offset, Shifts, can_resize_span, differs_only_in_span, has_channels_of,
-  is_resized, keeps_label, numbered_label,
+  is_renamed, is_resized, keeps_details, keeps_label, numbered_label,
 }
 import ./refusal { Obstacle, Refusal }
 import ./span { Hertz, Raster, Span, covers, is_in }
@@ -136,7 +136,7 @@ pub spec fn Plan.is_split_of(self, before: Plan, id: BlockId, offset: Int, upper
       @partner_of(upper) is some(b) and @has_split(before, a, b, offset)
     })
     and @blocks.size() == before.blocks.size() + before.group_size(id)
-    and every other: BlockId { other == id or other == partner or @keeps(before, other) }
+    and @keeps_all_but(before, id)
 }
 
 spec fn is_boundary(span: Span, offset: Int) -> Bool {
@@ -155,11 +155,9 @@ spec fn Plan.has_split(self, before: Plan, lower: BlockId, upper: BlockId, offse
     and b.span.high == whole.span.high
     and a.span.raster == whole.span.raster
     and b.span.raster == whole.span.raster
-    and a.duplex == whole.duplex
+    and keeps_details(a, whole)
     and b.duplex == whole.duplex
-    and a.label == whole.label
     and keeps_label(whole.label, b.label)
-    and a.comments == whole.comments
     and b.comments.is_empty()
     and has_channels_of(whole, a, b)
 }
@@ -258,7 +256,7 @@ pub spec fn Plan.is_move_of(self, before: Plan, id: BlockId, distance: Int) -> B
     and @partner_of(id) == partner
     and (if partner is some(other) { @has_moved(before, other, distance) })
     and @blocks.size() == before.blocks.size()
-    and every other: BlockId { other == id or other == partner or @keeps(before, other) }
+    and @keeps_all_but(before, id)
 }
 
 spec fn can_shift(span: Span, distance: Int) -> Bool {
@@ -274,8 +272,8 @@ spec fn Plan.has_moved(self, before: Plan, id: BlockId, distance: Int) -> Bool {
   now.span.low == was.span.low + distance
     and now.span.high == was.span.high + distance
     and now.span.raster == was.span.raster
-    and now.label == was.label
-    and have_same_details(now, was)
+    and keeps_details(now, was)
+    and identical(now.labeled, was.labeled)
 }
 
 pub fn Plan.rename(edit self, id: BlockId, label: Label) {
@@ -289,18 +287,10 @@ pub fn Plan.rename(edit self, id: BlockId, label: Label) {
 pub spec fn Plan.is_rename_of(self, before: Plan, id: BlockId, label: Label) -> Bool {
   if not (before.blocks.has(id) and @blocks.has(id)) { return false }
 
-  (was, now) = (before.blocks.at(id), @blocks.at(id))
-  now.label == label
-    and now.span == was.span
-    and have_same_details(now, was)
+  is_renamed(@blocks.at(id), before.blocks.at(id), label)
     and @partner_of(id) == before.partner_of(id)
     and @blocks.size() == before.blocks.size()
     and every other: BlockId { other == id or @keeps(before, other) }
-}
-
-// True if two blocks are the same but for their labels and spans.
-spec fn have_same_details(a: Block, b: Block) -> Bool {
-  a.duplex == b.duplex and identical(a.labeled, b.labeled) and a.comments == b.comments
 }
 
 // Edits that change a span are made of the steps below, which take a block and its partner
@@ -331,9 +321,7 @@ fn Plan.overwrite(edit self, id: BlockId, take block: Block, take partner: Block
   claim @holds(id, old block, old partner) and identical(@partners, before.partners)
   claim @blocks.size() == before.blocks.size()
   claim every other: BlockId { @blocks.has(other) == before.blocks.has(other) }
-  claim every other: BlockId {
-    other == id or other == @partner_of(id) or @keeps(before, other)
-  }
+  claim @keeps_all_but(before, id)
 
   @blocks.at(id) = block
   if @partners.right_of(id) is some(partner_id) and take partner is some(other) {
@@ -347,7 +335,7 @@ fn Plan.remove(edit self, id: BlockId) {
   spec partner = before.partner_of(id)
   claim not @blocks.has(id) and (if partner is some(other) { not @blocks.has(other) })
   claim @blocks.size() == before.blocks.size() - before.group_size(id)
-  claim every other: BlockId { other == id or other == partner or @keeps(before, other) }
+  claim @keeps_all_but(before, id)
 
   if @partners.remove_left(id) is some(partner_id) {
     _ = @partners.remove_left(partner_id)
@@ -376,6 +364,13 @@ spec fn Plan.keeps(self, before: Plan, id: BlockId) -> Bool {
     @blocks.has(id)
       and identical(@blocks.at(id), before.blocks.at(id))
       and @partner_of(id) == before.partner_of(id)
+  }
+}
+
+// True if every block of `before` is kept, except perhaps this one and its partner.
+spec fn Plan.keeps_all_but(self, before: Plan, id: BlockId) -> Bool {
+  every other: BlockId {
+    other == id or other == before.partner_of(id) or @keeps(before, other)
   }
 }
 

@@ -10,6 +10,15 @@ pub spec fn Plan.has_no_new_overlap(self, before: Plan) -> Bool {
   }
 }
 
+// True if every labeled channel of `before` is still in its block, on the same frequency.
+pub spec fn Plan.has_every_label_of(self, before: Plan) -> Bool {
+  every id: BlockId, hertz: Int {
+    if before.blocks.has(id) and before.block(id).labeled_at(hertz) is some(channel) {
+      @blocks.has(id) and @block(id).labeled_at(hertz) == channel
+    }
+  }
+}
+
 spec fn Plan.occupies(self, id: BlockId, hertz: Int) -> Bool {
   @blocks.has(id) and covers(@blocks.at(id).span, hertz)
 }
@@ -204,7 +213,7 @@ pub spec fn Plan.is_resize_of(self, before: Plan, id: BlockId, shifts: Shifts) -
     and (if partner is some(other) { @has_resized(before, other, shifts) })
     and @blocks.size() == before.blocks.size()
     and @has_no_new_overlap(before)
-    and every other: BlockId { other == id or other == partner or @keeps(before, other) }
+    and @keeps_all_but(before, id)
 }
 
 spec fn Plan.has_resized(self, before: Plan, id: BlockId, shifts: Shifts) -> Bool {
@@ -261,7 +270,7 @@ pub spec fn Plan.is_rechanneling_of(self, before: Plan, id: BlockId, raster: Ras
     })
     and @blocks.size() == before.blocks.size()
     and @has_no_new_overlap(before)
-    and every other: BlockId { other == id or other == partner or @keeps(before, other) }
+    and @keeps_all_but(before, id)
 }
 
 // True if the block has lost less than `limit` from its top, and has all else but maybe its raster.
@@ -272,15 +281,6 @@ spec fn Plan.has_trimmed(self, before: Plan, id: BlockId, limit: Int) -> Bool {
   now.span.low == was.span.low
     and 0 <= was.span.high - now.span.high < limit
     and differs_only_in_span(now, was)
-}
-
-// True if every labeled channel of `before` is still in its block, on the same frequency.
-pub spec fn Plan.has_every_label_of(self, before: Plan) -> Bool {
-  every id: BlockId, hertz: Int {
-    if before.blocks.has(id) and before.block(id).labeled_at(hertz) is some(channel) {
-      @blocks.has(id) and @block(id).labeled_at(hertz) == channel
-    }
-  }
 }
 
 // Deletes a block and its partner, with their channels and comments.
@@ -298,5 +298,5 @@ pub spec fn Plan.is_deletion_of(self, before: Plan, id: BlockId) -> Bool {
     and (if partner is some(other) { not @blocks.has(other) })
     and @blocks.size() == before.blocks.size() - before.group_size(id)
     and @has_no_new_overlap(before)
-    and every other: BlockId { other == id or other == partner or @keeps(before, other) }
+    and @keeps_all_but(before, id)
 }
