@@ -23,40 +23,41 @@ spec fn Plan.occupies(self, id: BlockId, hertz: Int) -> Bool {
   @blocks.has(id) and covers(@blocks.at(id).span, hertz)
 }
 
-// Fails if a block, or its partner, would gain a frequency that another block has afterwards. They
-// take the place of the block with this id and its partner, or else they're new.
-fn Plan.check_free(self, id: BlockId?, block: Block, partner: Block?) {
-  had = id.map(own => @span(own))
-  if @in_the_way(id, block.span, had) is some(other) { fail Refusal.overlaps(other) }
+// What an edit would give the block with this label: the frequencies of its new span that aren't in
+// its old one. A block that's being added has no old span.
+data Gain { label: Str, new_span: Span, old_span: Span? = none }
 
-  other_half = partner else return
-  partner_had = (if id is some(own) { @partner_of(own) } else { none }).map(own => @span(own))
-  if @in_the_way(id, other_half.span, partner_had) is some(other) {
-    fail Refusal.partner_overlaps(other)
-  }
+fn Gain.reaches_into(self, other: Span) -> Bool {
+  @new_span.first_shared(other, except: @old_span) is not none
+}
 
-  if block.span.first_shared(other_half.span, except: had) is not none
-      or other_half.span.first_shared(block.span, except: partner_had) is not none {
-    fail Refusal.overlaps_partner(Obstacle { label: other_half.label, span: other_half.span })
+// Fails if a block, or its partner, would gain a frequency that another block has afterwards. The
+// blocks that they replace aren't in the way.
+fn Plan.check_free(self, own: Gain, partner_gain: Gain?, replaced: [BlockId]) {
+  if @in_the_way(own, replaced) is some(other) { fail Refusal.overlaps(other) }
+
+  partner = partner_gain else return
+  if @in_the_way(partner, replaced) is some(other) { fail Refusal.partner_overlaps(other) }
+  if own.reaches_into(partner.new_span) or partner.reaches_into(own.new_span) {
+    fail Refusal.overlaps_partner(Obstacle { label: partner.label, span: partner.new_span })
   }
 }
 
-// Returns a block that has a frequency which is in `wanted` and not in `had`. The block with this
-// id and its partner don't count.
-fn Plan.in_the_way(self, id: BlockId?, wanted: Span, had: Span?) -> Obstacle? {
+// Returns a block that has one of the frequencies that would be gained, and isn't being replaced.
+fn Plan.in_the_way(self, gain: Gain, replaced: [BlockId]) -> Obstacle? {
   claim (result is none) == every other: BlockId, hertz: Int {
-    if @occupies(other, hertz) and covers(wanted, hertz) {
-      is_in(had, hertz) or (id is some(own) and @goes_with(own, other))
+    if @occupies(other, hertz) and covers(gain.new_span, hertz) {
+      is_in(gain.old_span, hertz) or replaced.has(other)
     }
   }
 
-  claim if id is none and had is none { (result is none) == @is_free(wanted.low, wanted.high) }
+  claim if replaced.is_empty() and gain.old_span is none {
+    (result is none) == @is_free(gain.new_span.low, gain.new_span.high)
+  }
 
   for other in @blocks.ids() {
-    if id is some(own) and @goes_with(own, other) { continue }
-
     block = @block(other)
-    if wanted.first_shared(block.span, except: had) is not none {
+    if gain.reaches_into(block.span) and not replaced.has(other) {
       return Obstacle { label: block.label, span: block.span }
     }
   }
@@ -78,14 +79,15 @@ pub fn Plan.add(edit self, wanted: NewBlock) -> BlockId {
   if wanted.high <= wanted.low { fail Refusal.no_width }
   span = Span.of(wanted.low, wanted.high, wanted.raster) else fail Refusal.partial_channel
   block = Block(wanted.label, span, wanted.partner?.offset)
-  var partner: Block? = none
-  if wanted.partner is some(other) {
-    partner_span = span.shifted(other.offset) else fail Refusal.out_of_range
-    partner = Block(other.label, partner_span, -other.offset)
+  gain = Gain { label: wanted.label, new_span: span }
+  some(other) = wanted.partner else {
+    @check_free(gain, none, replaced: [])
+    return @insert(block, none)
   }
 
-  @check_free(none, block, partner)
-  @insert(block, partner)
+  partner_span = span.shifted(other.offset) else fail Refusal.out_of_range
+  @check_free(gain, Gain { label: other.label, new_span: partner_span }, replaced: [])
+  @insert(block, Block(other.label, partner_span, -other.offset))
 }
 
 pub spec fn Plan.can_add(self, wanted: NewBlock) -> Bool {
@@ -177,14 +179,19 @@ fn Plan.resized(self, id: BlockId, shifts: Shifts) -> (Block, Block?) {
   }
 
   block = @block(id).resized(shifts)
-  var partner: Block? = none
-  if @partner_of(id) is some(other) {
-    if not shifts.suit(@span(other).raster) { fail Refusal.partial_partner_shift }
-    partner = @block(other).resized(shifts)
+  some(other) = @partner_of(id) else {
+    @check_free(@gain(id, block.span), none, replaced: [id])
+    return (block, none)
   }
 
-  @check_free(id, block, partner)
+  if not shifts.suit(@span(other).raster) { fail Refusal.partial_partner_shift }
+  partner = @block(other).resized(shifts)
+  @check_free(@gain(id, block.span), @gain(other, partner.span), replaced: [id, other])
   (block, partner)
+}
+
+fn Plan.gain(self, id: BlockId, new_span: Span) -> Gain {
+  Gain { label: @block(id).label, new_span, old_span: @span(id) }
 }
 
 pub spec fn Plan.can_resize(self, id: BlockId, shifts: Shifts) -> Bool {
