@@ -104,6 +104,10 @@ pub fn App.take_raster(edit self) {
   }
 }
 
+pub fn App.ask_to_delete(edit self) {
+  if @editor.can_delete() { @open(:delete) } else { @editor.refuse_deletion() }
+}
+
 // Steps that wouldn't change the picture aren't counted, so that the opposite key works at once.
 pub fn App.change_zoom(edit self, step: Int) {
   shown = ruler.window(@editor, @zoom)

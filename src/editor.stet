@@ -366,12 +366,10 @@ fn Editor.successor(self) -> BlockId? {
   next?.id else @layout.rows[..@row].last_where(row => not @plan().goes_with(id, row.id))?.id
 }
 
-// Returns false, and says why, if the selected block can't be deleted.
-pub fn Editor.check_deletion(edit self) -> Bool {
-  if @successor() is not none { return true }
+pub fn Editor.can_delete(self) -> Bool { @successor() is not none }
 
+pub fn Editor.refuse_deletion(edit self) {
   @refuse("Can't delete {@subject()}: a file with no blocks couldn't be opened again.")
-  false
 }
 
 pub fn Editor.delete(edit self) {
@@ -387,9 +385,7 @@ pub fn Editor.delete(edit self) {
     identical(@history, before.history)
   }
 
-  if not @check_deletion() { return }
-
-  next = @successor() else panic("a block is left")
+  next = @successor() else return @refuse_deletion()
   @make(:delete(@selected_id(), next), "Deleted {@subject()}.") catch _ {
     panic("any block can be deleted")
   }

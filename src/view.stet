@@ -42,7 +42,8 @@ pub fn show(edit app: App) {
     not drops_labels or (asker.dialog is some(:cut_off(asked, _)) and asked == shifts)
   }
 
-  // It quits only if there was nothing to write, after a write, or at d.
+  // It calls quit only if there was nothing to write, after a write, or at d. A second Ctrl-C ends
+  // the program too, but without that call, so `ask_at_first_ctrl_c` is only tested.
   claim before ui.quit() {
     last Editor.has_unsaved_changes(_) returned false
       or last App.write(_, _) returned true
@@ -71,6 +72,7 @@ pub fn show(edit app: App) {
   notice_line(app.editor)
   channel_keys(edit app.editor)
   command_keys(edit app)
+  ask_at_first_ctrl_c(edit app)
   ui.key_help()
   dialogs.show(edit app)
 }
@@ -119,7 +121,7 @@ fn command_keys(edit app: App) {
   if ui.is_pressed(:char('a')) { app.open_form(:add) }
   if ui.is_pressed(:char('e')) { app.open_form(:resize) }
   if ui.is_pressed(:char('c')) { app.open(:rechannel) }
-  if ui.is_pressed(:char('x')) and app.editor.check_deletion() { app.open(:delete) }
+  if ui.is_pressed(:char('x')) { app.ask_to_delete() }
   if ui.is_pressed(:char('u'), help: "undo") { app.editor.undo() }
   if ui.is_pressed(:char('U')) { app.editor.redo() }
   if ui.is_pressed(:char('p')) { app.editor.go_to_partner() }
@@ -129,8 +131,11 @@ fn command_keys(edit app: App) {
   if ui.is_pressed(:char('q'), help: "quit") {
     if app.editor.has_unsaved_changes() { app.open(:quit(after_ctrl_c: false)) } else { ui.quit() }
   }
+}
 
-  // Ctrl-C would throw the changes away, even from a dialog, so it has to be pressed twice.
+// term_ui ends the program at any Ctrl-C that isn't intercepted, even in a dialog. That would throw
+// the changes away, so the first one asks, and only a second one is let through.
+fn ask_at_first_ctrl_c(edit app: App) {
   ui.intercept_keys(event => {
     asks = event is :key(:char('c'), :ctrl)
       and app.editor.has_unsaved_changes()
