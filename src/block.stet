@@ -221,9 +221,9 @@ pub fn Block.count_labeled_outside(self, span: Span) -> Size {
   @labeled.count((index, _) => not span.low <= @span.channel(index).low < span.high)
 }
 
-// Returns the block with this span's channels, and each label on the one that begins where its own
-// did. If there's no such channel for a label, it fails with that label as an Obstacle.
-pub fn Block.rechanneled(self, span: Span) -> Block {
+// Returns the block with a new raster, a new upper edge or both. Each label goes to the channel
+// that begins where its own did. If there's none, it fails with that label as an Obstacle.
+pub fn Block.with_span(self, span: Span) -> Block {
   proved require span.low == @span.low
   claim succeeds == @labels_fit(span.high, span.raster)
   claim if succeeds { result.span == span and differs_only_in_span(result, self) }

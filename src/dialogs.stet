@@ -149,8 +149,8 @@ fn delete_dialog(edit app: App) {
   ui.dialog("delete", "Delete", width: :fixed(72), () => {
     (block, partner) = (app.editor.selected(), app.editor.partner())
     count = labeled_channels(block.labeled.size + (partner?.labeled.size else 0))
-    block_line("Delete", block)
-    if partner is some(other) { block_line("and its partner", other) }
+    deletion_row("Delete", block)
+    if partner is some(other) { deletion_row("and its partner", other) }
     ui.text(if partner is none { "It has {count}." } else { "They have {count}." })
     if ui.is_pressed(:char('y'), help: "delete") {
       app.editor.delete()
@@ -161,7 +161,7 @@ fn delete_dialog(edit app: App) {
   })
 }
 
-fn block_line(before: Str, block: Block) {
+fn deletion_row(before: Str, block: Block) {
   ui.row(gap: 2, () => {
     ui.label("{before} {block.label}", width: :fill)
     ui.label(units.range(block.span))

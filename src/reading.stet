@@ -60,7 +60,7 @@ fn Fields.block(edit self) -> Block {
 // A block, and the number of the line that it's on.
 type Entry { line: Size, block: Block }
 
-fn add_line(edit entries: List<Entry>, number: Size, line: Str, take comments: Comments) {
+fn add_entry(edit entries: List<Entry>, number: Size, line: Str, take comments: Comments) {
   var fields = Fields { rest: line }
   match fields.word() {
     "block" => {
@@ -130,7 +130,7 @@ pub fn parse(text: Str) -> Plan {
     }
 
     number = index + 1
-    add_line(edit entries, number, line.trim(), replace(edit comments, [])) catch problem {
+    add_entry(edit entries, number, line.trim(), replace(edit comments, [])) catch problem {
       fail BadLine { number, problem }
     }
   }

@@ -111,11 +111,11 @@ spec fn Plan.is_free(self, low: Int, high: Int) -> Bool {
 
 // True if this is `before` with just the block and the partner that were asked for.
 pub spec fn Plan.is_addition_to(self, before: Plan, wanted: NewBlock, id: BlockId) -> Bool {
-  @has_added(before, id, wanted, 0, wanted.label)
+  @has_new_block(before, id, wanted, 0, wanted.label)
     and @block(id).duplex == wanted.partner?.offset
     and (if wanted.partner is some(partner) {
       @partner_of(id) is some(other)
-        and @has_added(before, other, wanted, partner.offset, partner.label)
+        and @has_new_block(before, other, wanted, partner.offset, partner.label)
     })
     and @blocks.size() == before.blocks.size() + @group_size(id)
     and @has_no_new_overlap(before)
@@ -123,7 +123,7 @@ pub spec fn Plan.is_addition_to(self, before: Plan, wanted: NewBlock, id: BlockI
 }
 
 // True if there's a new block with this id and this label, `offset` above the one that's wanted.
-spec fn Plan.has_added(
+spec fn Plan.has_new_block(
   self,
   before: Plan,
   id: BlockId,
@@ -238,13 +238,13 @@ pub fn Plan.rechannel(edit self, id: BlockId, raster: Raster) {
   left_over = @span(id).left_over(raster)
   span =
     Span.of(@span(id).low, @span(id).high - left_over, raster) else fail Refusal.raster_too_wide
-  block = @block(id).rechanneled(span) catch channel { fail Refusal.loses_label(channel) }
+  block = @block(id).with_span(span) catch channel { fail Refusal.loses_label(channel) }
   var partner: Block? = none
   if @partner_of(id) is some(other) {
     had = @span(other)
     trimmed = Span.of(had.low, had.high - left_over, had.raster)
       else fail Refusal.partial_partner_trim(left_over)
-    partner = @block(other).rechanneled(trimmed) catch channel {
+    partner = @block(other).with_span(trimmed) catch channel {
       fail Refusal.loses_partner_label(channel)
     }
   }

@@ -75,7 +75,7 @@ fn render(plan: Plan) -> Text {
 
 fn add_block(edit text: Text, block: Block, is_first: Bool, widths: [Int; 4]) {
   proved require is_whole(text.bytes)
-  claim has_added(text.bytes, (old text).bytes, block_lines(block, is_first))
+  claim has_appended(text.bytes, (old text).bytes, block_lines(block, is_first))
 
   add_comments(edit text, if is_first { attached(block.comments) } else { block.comments })
   add_line(edit text, block_line(block, widths))
@@ -99,7 +99,7 @@ fn attached(comments: [Comment]) -> Comments {
 
 fn add_comments(edit text: Text, comments: [Comment]) {
   proved require is_whole(text.bytes)
-  claim has_added(text.bytes, (old text).bytes, comment_lines(comments))
+  claim has_appended(text.bytes, (old text).bytes, comment_lines(comments))
 
   for comment in comments {
     proof comment_is_no_entry(comment)
@@ -109,7 +109,7 @@ fn add_comments(edit text: Text, comments: [Comment]) {
 
 fn add_line(edit text: Text, line: Str) {
   proved require is_whole(text.bytes) and is_one_line(line.bytes)
-  claim has_added(text.bytes, (old text).bytes, [read_line(line.bytes)])
+  claim has_appended(text.bytes, (old text).bytes, [read_line(line.bytes)])
 
   proof one_more_line(text.bytes, line.bytes)
   text.add("{line}\n")
@@ -144,13 +144,17 @@ fn channel_line(number: Int, width: Int, label: Label) -> Text {
 
 fn add_channels(edit text: Text, block: Block) {
   proved require is_whole(text.bytes)
-  claim has_added(text.bytes, (old text).bytes, channel_lines(block, block.labeled.keys().sorted()))
+  claim has_appended(
+    text.bytes,
+    (old text).bytes,
+    channel_lines(block, block.labeled.keys().sorted()),
+  )
 
   indexes = block.labeled.keys().sorted()
   last = indexes.last() else return
   width = "{last + 1}".size
   for at, index in indexes {
-    invariant has_added(text.bytes, (old text).bytes, channel_lines(block, indexes[..at]))
+    invariant has_appended(text.bytes, (old text).bytes, channel_lines(block, indexes[..at]))
 
     channel = block.labeled[index]
     add_comments(edit text, channel.comments)

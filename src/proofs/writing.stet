@@ -9,7 +9,7 @@ spec fn is_one_line(text: [u8]) -> Bool {
 // True if the text doesn't stop partway through a line.
 spec fn is_whole(text: [u8]) -> Bool { text.size == 0 or text[text.size - 1] == '\n' }
 
-spec fn has_added(text: [u8], before: [u8], lines: [Line]) -> Bool {
+spec fn has_appended(text: [u8], before: [u8], lines: [Line]) -> Bool {
   is_whole(text) and read_lines(text) == read_lines(before) + lines
 }
 
