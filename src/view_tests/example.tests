@@ -6,8 +6,19 @@ import ./screen { open, saved }
 with Fs, Disk, FileInfo, FileControl = FakeDisk.new()
 
 const example: Str = embed "../../example.plan"
+const readme: Str = embed "../../README.md"
 
-test "the example works as README.md says, and is written back with every word" {
+test "the keys under Try it leave the lines that README.md shows" {
+  run_as_written()
+  var screen = open(example)
+  screen.press("/carrier\r")
+  expect screen.shows("Channel 902.3–902.5 MHz 62 of 124 Test carrier")
+  screen.press("s/e-gsm uplink\rmwq")
+  shown = saved().lines().last_items(6).map(line => "    {line}\n").join("")
+  expect screen.session.has_quit() and readme.contains("ends with these lines:\n\n{shown}\n")
+}
+
+test "after a split that's undone, the example is written back with every word" {
   run_as_written()
   var screen = open(example)
   screen.press("/shunt\rs")
