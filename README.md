@@ -130,49 +130,26 @@ With changes that aren't written, `q` asks before it quits. A first Ctrl-C leads
 - The list of blocks needs a screen of at least 11 rows.
 
 ## What's proved
-These are about commands that finish. One that panics is dropped, and the screen says so. They start from the plan as it was read, the chosen block and channel, and the amounts that a command is given. Getting those right from the file and the keys is only tested.
+`stet prove` shows that these rules hold for every plan. The proofs start from the plan as it was read, the chosen block and channel, and the amounts and labels that a command is given. They're about commands that finish. One that panics is dropped, and the screen says so.
 
-**Edits**
-- A split gives two blocks whose edges are on the raster and whose widths add up to the original's, and splits the partner at the same offset. It's accepted exactly when it falls between two channels in both.
-- In every plan, even one that's just been read, a paired block has its partner, exactly the duplex offset away and just as wide.
-- A merge is accepted exactly when the blocks touch and share a raster and a duplex offset, and their partners share a raster. The merged block covers exactly their union, and so does its partner.
-- A move shifts a block and its partner by just the distance asked for, and never off their rasters. Their labels and comments go with them.
-- A split or a merge leaves each channel's label and comments on its frequency. The lower half keeps the block's label and comments, and a merged block has the lower one's label and the comments of both.
-- After a split, the label of each upper half begins with the whole label of its block, less at most a " (part N)" at the end.
-- Adding, resizing, deleting or changing a raster never makes an overlap, or widens one: wherever two blocks overlap afterwards, the same two did before.
-- A new block is accepted exactly when it's a whole number of channels, and it and any partner lie in free spectrum, clear of each other. They get just the edges, raster, offset and labels that were asked for.
-- A resize is accepted exactly when, in the block and in its partner, the edges shift by whole channels and stay in the spectrum, a channel is kept, and nothing that's gained is in another block afterwards. Both then shift by just those distances.
-- A resize leaves the label and comments of each channel that's left on its frequency. It drops a label only at `y`, while the editor asks about that resize.
-- Changing a raster never drops a channel's label or comments, or moves them to another frequency, in the block or in its partner.
-- A new raster is accepted exactly when it's no wider than the block, a new channel would begin wherever a labeled one does, and any partner can give up what's left over as whole channels with no labels.
-- With a new raster, the block keeps its lower edge and gets as many channels as fit. The partner keeps its own raster, and gives up as much at the top as the block does. The present raster leaves nothing to undo.
-- A deletion is made only at `y`. It takes the block and its partner, and is accepted exactly when another block would be left.
-- `m` is refused only if the chosen block can merge with no block above it.
-- Every edit but adding acts on the chosen block, and a split falls at the chosen channel. No other block changes, except the one that's merged in, and the partners of those two. Adding changes no block that's already there.
-- No edit changes the comments after the file's last entry, or those at its top that have a blank line below them. Any other comment belongs to the block or channel below it, and is deleted with that.
-- An edit that's refused leaves the plan as it was, and so does choosing a block or a channel.
+- **Partners stay in step.** In every plan, a paired block has its partner, exactly the duplex offset away and just as wide.
+- **Splits and merges add up.** A split falls at the chosen channel, and gives two blocks on the raster whose widths add up to the original's. The partner is split at the same offset. A merged block covers exactly what the two did, and so does its partner.
+- **An edit does just what was asked.** A split, merge, move, addition, resize, new raster or deletion is made exactly when its section above allows it, and gives the edges and rasters that it describes. No other block changes, nor do the comments at the top and the bottom of the file. An edit that's refused changes nothing.
+- **Channels keep their labels and comments.** Those stay on their frequencies, or go along with a move. They're dropped only by a deletion or a resize, and only at `y`.
+- **Taking spectrum never makes an overlap.** After an addition, a resize, a deletion or a new raster, two blocks overlap only where they did before.
+- **Every edit can be undone.** Undo gives back exactly the plan from before it, all the way to the one that was opened, and redo gives back exactly the one from after it.
+- **What's written is the whole plan.** It has every block, labeled channel and comment, and no two blocks in it overlap. None of the first block's comments is written as part of the top of the file. The proof uses the definition of the format in src/plan_text.stet, and not the program's own reader.
+- **The file is written only when you ask.** That's at `w`, or at `y` when the editor asks whether to overwrite it. `w` replaces only text that the editor opened, wrote or tried to write. It checks just before it writes, so another program's change in that instant can still be lost.
+- **`q` doesn't drop your edits.** Unless the plan is the one that was last written, or else opened, `q` quits only after a write, or at `d` for discard. It doesn't check whether something else has changed the file since.
 
-**Undo**
-- Each edit is one step. Undo gives back exactly the plan from before it, all the way to the one that was opened, and redo gives back exactly the plan from after it. Redo doesn't ask again, even for a deletion or a resize that drops labels.
-
-**Writing**
-- The file is written only at `w`, or at `y` while the editor asks whether to overwrite it, and what's written is the plan that's being edited.
-- `w` replaces the file only if it holds the text that was opened, or one that the editor has written or tried to. That's checked just before the write, so a change that another program makes in that instant can still be lost.
-- The text that's written has every block, labeled channel and comment of that plan, and nothing else. It has every blank line too, but for those that would part the first block from its comments, so none of those comments is written as part of the top of the file. No two blocks in that text overlap. What a text means is defined in src/plan_text.stet, and not by the program's own reader.
-- A plan counts as unmodified only if it's the one that was last written, or else opened. With a modified plan, `q` quits only after a write, or at `d` for discard. It doesn't check whether something else has changed the file since.
+Three things are checked each time as the program runs, and not proved: that the chosen block and channel exist, that a resized block is still a whole number of channels, and that the label which a split makes up is a valid one.
 
 ## What's only tested
-- Reading: that the plan which is opened is all that the file says, and so that what's written reads back with the same blocks and channels, and each comment belonging to what it did.
-- That the file is whole after a crash or a full disk, that `w` asks when someone else has changed the file and not otherwise, and that a failed write leaves nothing wrongly marked as saved.
-- That each key does its job, with the labels and amounts that were typed, and that the chosen block is the highlighted one. What's chosen after a command, that a single Ctrl-C never discards changes, and that `d` quits only from the question.
-- The suggestions in `a`, correcting an answer, and the reason and the block or channel that a refusal gives.
-- Reading the answer to `c`, the amount that it says was given up, and that its question and the help fit 80 by 24.
-- That `e` asks only when a label would be cut off, that a `y` deletes only in answer to `x`, the names and counts in those questions, and that they fit 80 by 24.
-- Which block `m` takes if several suit, the " (part N)" that a split adds to a label, and that the screen shows "modified", until undo or redo reaches the saved plan.
-- Finding and the order of its matches, including that Enter goes to an exact fit if there is one.
-- The rulers, and the gaps and overlaps that they show.
+`stet test --scripts` runs the tests. Besides fixed cases, they make random edits, undos and writes on random plans, and compare the results with a plain model.
 
-Random edits, undos and writes on random plans are compared with a plain model, src/model.tests, both through the editor and through its keys.
-
-## What's checked as it runs
-- That the chosen block and channel exist, that a resized block is still a whole number of channels, and that the label which a split makes up is a valid one.
+- **Reading the file is only tested.** The tests check that the plan which is opened is all that the file says, and that what's written reads back with the same blocks, channels and comments.
+- **Finding is only tested.** The tests check the order of the matches, and that Enter goes to an exact fit if there is one.
+- **The keys and dialogs are only tested.** The tests check that each key does its job with what was typed, what's chosen afterwards, and what each question, suggestion and refusal says. They also check that `y` deletes and `d` quits only in answer to their questions, and that a single Ctrl-C never discards changes.
+- **Some details of the edits are only tested.** These are the block that `m` takes if several suit, the " (part N)" that a split adds, and that `e` asks only when a label would be cut off.
+- **The screen is only tested.** The tests check the rulers with their gaps and overlaps, the highlighted block and the word "modified", and that the questions and the help fit 80 by 24.
+- **Trouble with the disk is only tested.** The tests check that the file is whole after a crash or a full disk, that a failed write leaves nothing wrongly marked as saved, and that `w` asks only when someone else has changed the file.
