@@ -134,8 +134,8 @@ With changes that aren't written, `q` asks before it quits. A first Ctrl-C leads
 
 - **Partners stay in step.** In every plan, a paired block has its partner, exactly the duplex offset away and just as wide.
 - **Splits and merges add up.** A split falls at the chosen channel, and gives two blocks on the raster whose widths add up to the original's. The partner is split at the same offset. A merged block covers exactly what the two did, and so does its partner.
-- **An edit does just what was asked.** A split, merge, move, addition, resize, new raster or deletion is made exactly when its section above allows it, and gives the edges and rasters that it describes. No other block changes, nor do the comments at the top and the bottom of the file. An edit that's refused changes nothing.
-- **Channels keep their labels and comments.** Those stay on their frequencies, or go along with a move. They're dropped only by a deletion or a resize, and only at `y`.
+- **An edit does just what was asked.** A split, merge, move, addition, resize, new raster or deletion is made exactly when its section above allows it, and gives the edges and rasters that it describes. An edit changes no block that's already there but the chosen one, any that's merged in, and their partners. The comments at the top and the bottom of the file stay, and an edit that's refused changes nothing.
+- **Labels and comments are kept.** Those of a channel stay on its frequency, or go along with a move. Only a deletion or a resize drops them, and only at `y`, though redo doesn't ask again. A split drops nothing from a block's label but a " (part N)" at its end.
 - **Taking spectrum never makes an overlap.** After an addition, a resize, a deletion or a new raster, two blocks overlap only where they did before.
 - **Every edit can be undone.** Undo gives back exactly the plan from before it, all the way to the one that was opened, and redo gives back exactly the one from after it.
 - **What's written is the whole plan.** It has every block, labeled channel and comment, and no two blocks in it overlap. None of the first block's comments is written as part of the top of the file. The proof uses the definition of the format in src/plan_text.stet, and not the program's own reader.
